@@ -1,0 +1,32 @@
+# Notes
+
+## Open questions
+The brief leaves these open. Each says what the app does today.
+- **How do "spent", "cleared" and "the bill for walking away" differ?** Spent is the finished steps. The bill for walking away adds the steps that have been started, each in full. Cleared adds the steps that may be started, so it includes the other two. There is no fee for stopping, and no tax: a diagnosis is a step like any other.
+- **May a cheap step pass a dear one that's waiting?** No, not even a free one, since steps are cleared in order. The shop can withdraw the dear one.
+- **Do cleared steps have to be started in order?** No. So a lower ceiling can send an early step back to wait while a later one, which was already started, goes on.
+- **Can the customer turn down one step?** No. They raise the ceiling or stop the job, or write to ask the shop to withdraw the step.
+
+## Rules that always hold
+Who may see and do what:
+- **A visitor** can only join, sign in and reset a password.
+- **A customer** checks computers in. They see their own jobs and nobody else's, and on those they change the ceiling, stop the job and write to the shop.
+- **A technician** sees every job. They add, start, finish and withdraw steps, lower costs, write to the customer, mark a job ready and hand the computer back. They also invite and disable customers.
+- **A manager** is a technician who also gives out roles.
+- On a job for their own computer, a technician or a manager is just the customer.
+
+Money:
+1. The steps that are cleared, started or finished never add up to more than my ceiling.
+2. Steps are cleared in the order they were added: none is cleared while an earlier one waits.
+3. A step never waits if it's next in line and fits under my ceiling.
+4. Only I can check a computer in under my name, change its ceiling or stop its job.
+5. My ceiling is never less than the work already started, even if the technician and I act at once.
+6. Only a cleared step can be started, and work that's started stays started.
+7. Only the shop adds steps, prices them and works on them.
+8. A step keeps its place and its wording, and its cost never goes up.
+9. Once I've stopped a job, it stays stopped and its bill never goes up.
+10. If the bill changes before my stop arrives, the job isn't stopped until I've seen the new one.
+11. A job is never deleted or given to someone else, and doesn't change once I've collected the computer.
+
+## Other rules
+- Amounts are in US dollars, from $0 to $100,000, and a job has at most 200 steps.
