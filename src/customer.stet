@@ -2,6 +2,7 @@
 import server/backend { Tx, User }
 import server/private_rows { Private }
 import ../share/money { Amount }
+import ../share/plan { plan_for }
 import ./job { Computer, Job }
 import ./state { State }
 
@@ -17,6 +18,12 @@ export mutation check_in(
 ) -> Text {
   id = tx.new_id()
   ticket = first_ticket + db.jobs.size()  // No job is ever deleted, so this number is new.
-  db.jobs.insert(id, Private(tx.user_id, Job { ticket, computer, checked_in_at: tx.now, ceiling }))
+  db.jobs.insert(id, Private(tx.user_id, Job {
+    ticket,
+    computer,
+    checked_in_at: tx.now,
+    plan: plan_for(ceiling, []),
+  }))
+
   id
 }

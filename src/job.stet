@@ -1,5 +1,5 @@
 // A job, as it's saved: one computer's visit to the shop.
-import ../share/money { Amount }
+import ../share/plan { Plan }
 
 // A form shows the message that follows each `where`.
 pub type Model = Text
@@ -17,5 +17,5 @@ pub data Job {
   ticket: Int,  // The number that goes on the computer's tag.
   computer: Computer,
   checked_in_at: Moment,
-  ceiling: Amount,
+  plan: Plan,
 }

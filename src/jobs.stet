@@ -1,6 +1,6 @@
 // Jobs, as the page shows them.
 import server/backend { User }
-import ../share/money { Amount }
+import ../share/plan { Plan }
 import ./access
 import ./job { Computer, Job }
 import ./state { State }
@@ -10,12 +10,12 @@ pub data ShownJob {
   ticket: Int,
   computer: Computer,
   checked_in_at: Moment,
-  ceiling: Amount,
+  plan: Plan,
 }
 
 fn shown(id: Text, job: Job) -> ShownJob {
-  Job { ticket, computer, checked_in_at, ceiling } = job
-  ShownJob { id, ticket, computer, checked_in_at, ceiling }
+  Job { ticket, computer, checked_in_at, plan } = job
+  ShownJob { id, ticket, computer, checked_in_at, plan }
 }
 
 // The user's own jobs, newest first.

@@ -1,9 +1,11 @@
 // These tests break each rule in `State.rules` on purpose. The mutations never do, so nothing else
 // would notice if a rule were weakened or removed. The same works for a rule that you add.
 
+import ../share/plan { plan_for }
+
 fn sample_job() -> Job {
   computer = job.Computer { kind: :laptop, model: "ThinkPad", problem: "It won't start." }
-  Job { ticket: 1001, computer, checked_in_at: Moment.epoch(), ceiling: 200 }
+  Job { ticket: 1001, computer, checked_in_at: Moment.epoch(), plan: plan_for(200, []) }
 }
 
 // Returns whether the rules let `user_id` make this edit, starting from a State in which Ann has

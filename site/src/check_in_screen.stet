@@ -15,6 +15,7 @@ view CheckInScreen() at "/check-in" in Shell {
     <form
       class="card"
       on.submit={
+        // allow(unchecked-edit): the form adds a job, and only suggests that it's for a laptop.
         id = await Server.customer.check_in(form)
         form.reset()
         router.push("/jobs/{id}")

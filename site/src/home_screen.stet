@@ -15,7 +15,7 @@ view HomeScreen() at "/" in Shell {
     </header>
     <ul class="list">
       for job in @mine {
-        <li>"{job.computer.model}, up to {dollars(job.ceiling)}"</li>
+        <li>"{job.computer.model}, up to {dollars(job.plan.ceiling)}"</li>
       }
     </ul>
   </main>

@@ -1,0 +1,135 @@
+// A job's steps, its ceiling, and the rule that decides which steps are cleared. The server saves
+// only what `plan_for` returns, and the page calls it too, to show what a change would do.
+import ./money { Amount, Usd }
+
+pub type StepTitle = Text
+  where not it.is_blank() and it.char_count() <= 100, "Name the step, in up to 100 characters."
+
+pub type Reason = Text where it.char_count() <= 1_000, "Keep that to 1,000 characters."
+
+// A step is `withdrawn` by the shop, and `dropped` when the customer stops the job.
+pub type Stage = waiting | cleared | started | finished | withdrawn | dropped
+
+// A step in line hasn't been started, so the ceiling still decides whether it may be.
+pub fn Stage.is_in_line(self) -> Bool { self is :waiting | :cleared }
+
+pub fn Stage.is_billed(self) -> Bool { self is :started | :finished }
+
+// `quoted` is what the step cost when it was added. The shop may lower `cost` afterward.
+pub data Step { title: StepTitle, reason: Reason, quoted: Amount, cost: Amount, stage: Stage }
+
+// ## Totals
+// Each of these includes the one before it.
+
+pub fn spent(steps: [Step]) -> Usd {
+  steps.sum(step => if step.stage is :finished { Usd(step.cost) } else { 0 })
+}
+
+// The work already started, which is the bill for walking away now.
+pub fn billed(steps: [Step]) -> Usd {
+  claim result.units == cents_started(steps)
+
+  steps.sum(step => if step.stage is :finished | :started { Usd(step.cost) } else { 0 })
+}
+
+pub fn cleared(steps: [Step]) -> Usd {
+  claim result.units == cents_started(steps) + cents_to_start(steps)
+
+  steps.sum(step => if step.stage is :finished | :started | :cleared { Usd(step.cost) } else { 0 })
+}
+
+// The ceiling that would clear every step.
+pub fn planned(steps: [Step]) -> Usd {
+  steps.sum(step => if step.stage is :withdrawn | :dropped { 0 } else { Usd(step.cost) })
+}
+
+// The claims have totals of their own, so that a slip in those above can't hide in a proof.
+pub spec fn cents_started(steps: [Step]) -> Int {
+  steps.sum(step => if step.stage is :started | :finished { step.cost.units } else { 0 })
+}
+
+pub spec fn cents_to_start(steps: [Step]) -> Int {
+  steps.sum(step => if step.stage is :cleared { step.cost.units } else { 0 })
+}
+
+// ## Clearing
+
+pub data Plan { ceiling: Amount, steps: List<Step> }
+  // What's cleared never exceeds the ceiling, and so nor does the work that's been started.
+  where cleared(steps) <= ceiling,
+    billed(steps) <= ceiling,
+    is_in_order(steps),
+    nothing_waits_needlessly(ceiling, steps)
+
+// No step is cleared while an earlier one waits.
+fn is_in_order(steps: [Step]) -> Bool {
+  every later in 0..steps.size {
+    steps[later].stage is not :cleared
+      or every earlier in 0..later { steps[earlier].stage is not :waiting }
+  }
+}
+
+fn first_waiting(steps: [Step]) -> Int? { steps.find_where(step => step.stage is :waiting) }
+
+// A step waits only if it doesn't fit, or an earlier one is waiting.
+fn nothing_waits_needlessly(ceiling: Usd, steps: [Step]) -> Bool {
+  at = first_waiting(steps) else return true
+  steps[at].cost > ceiling - cleared(steps)
+}
+
+// Decides afresh which of the steps in line are cleared.
+pub fn plan_for(ceiling: Amount, steps: [Step]) -> Plan {
+  require billed(steps) <= ceiling
+
+  Plan { ceiling, steps: clear_in_order(ceiling, steps) }
+}
+
+// Work that's been started keeps its share of the ceiling. The rest goes to the steps in line, in
+// order, until one doesn't fit. That one waits, and so do all those behind it.
+fn clear_in_order(ceiling: Amount, steps: [Step]) -> List<Step> {
+  require billed(steps) <= ceiling
+  claim cents_started(result) + cents_to_start(result) <= ceiling.units
+  claim is_in_order(result)
+  claim if first_waiting(result) is some(first) {
+    cents_started(result) + cents_to_start(result) + result[first].cost.units > ceiling.units
+  }
+
+  // Clearing never loses a step, alters one or changes the bill.
+  claim result.size == steps.size
+  claim every i in 0..steps.size { is_same_but_for_clearing(steps[i], result[i]) }
+  claim cents_started(result) == cents_started(steps)
+
+  var room = ceiling - billed(steps), is_held_up = false, decided = List<Step>()
+  for at, step in steps {
+    invariant room >= 0
+    invariant room.units == ceiling.units - cents_started(steps) - cents_to_start(decided)
+    invariant cents_started(decided) == cents_started(steps[..at])
+    invariant is_in_order(decided)
+    invariant match first_waiting(decided) {
+      some(first) => is_held_up and decided[first].cost > room
+      none => not is_held_up
+    }
+
+    if not step.stage.is_in_line() {
+      decided.push(step)
+    } else if is_held_up or step.cost > room {
+      is_held_up = true
+      decided.push(Step { ..step, stage: :waiting })
+    } else {
+      room -= step.cost
+      decided.push(Step { ..step, stage: :cleared })
+    }
+  }
+
+  decided
+}
+
+spec fn is_same_but_for_clearing(was: Step, now: Step) -> Bool {
+  now == Step { ..was, stage: now.stage }
+    and if was.stage.is_in_line() { now.stage.is_in_line() } else { now.stage == was.stage }
+}
+
+pub fn Plan.waiting(self) -> List<Step> { @steps.filter(step => step.stage is :waiting) }
+
+// How much of the ceiling no step has been cleared for.
+pub fn Plan.room(self) -> Usd { @ceiling - cleared(@steps) }
