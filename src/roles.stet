@@ -1,22 +1,22 @@
 // Each account has one role, which is saved as its rank (`user.role`). An export that takes `Staff`
-// in place of `User` refuses anyone whose rank is below the staff's.
+// in place of `User` is only for technicians and managers.
 import calls
 
-pub type Role = member | staff | admin
+pub type Role = customer | technician | manager
 
-// The gap is for roles that you add later, since a saved rank can't change its meaning.
+// The gap is for roles that are added later, since a saved rank can't change its meaning.
 pub table Role.rank(self) -> Int {
-  :member => 0
-  :staff  => 1
-  :admin  => 5
+  :customer   => 0
+  :technician => 1
+  :manager    => 5
 }
 
 pub fn with_rank(rank: Int) -> Role {
-  Role.all.filter(role => role.rank() <= rank).max_by(role => role.rank()) else :member
+  Role.all.filter(role => role.rank() <= rank).max_by(role => role.rank()) else :customer
 }
 
 pub fn check_at_least(rank: Int, least: Role) {
   if rank < least.rank() { fail calls.forbidden("You aren't allowed to do that.") }
 }
 
-pub fn is_staff(rank: Int) -> Bool { rank >= Role.staff.rank() }
+pub fn is_staff(rank: Int) -> Bool { rank >= Role.technician.rank() }

@@ -6,13 +6,13 @@ import ./layout { Field, Shell }
 
 view PeopleScreen() at "/people" in Shell {
   live everyone = await Server.people.list()
-  live is_admin = await Server.account.is_admin()
+  live is_manager = await Server.account.is_manager()
 
   <title>"People"</title>
   <main class="flow">
     <h1>"People"</h1>
     <ul class="list">
-      for person in @everyone { <PersonRow person={person} is_admin={@is_admin}/> }
+      for person in @everyone { <PersonRow person={person} is_manager={@is_manager}/> }
     </ul>
     <h2>"Invite someone"</h2>
     <form
@@ -27,20 +27,20 @@ view PeopleScreen() at "/people" in Shell {
       <label>
         "Their role"
         <select name="role">
-          for role in Role.all.filter(it => @is_admin or it is :member) key role {
+          for role in Role.all.filter(it => @is_manager or it is :customer) key role {
             <option value={role}>{role.name}</option>
           }
         </select>
       </label>
-      if @is_admin {
-        <p class="muted">"An admin can demote or disable any other admin, including you."</p>
+      if @is_manager {
+        <p class="muted">"A manager can demote or disable any other manager, including you."</p>
       }
       <button class="primary">"Invite"</button>
     </form>
   </main>
 }
 
-view PersonRow(person: Person, is_admin: Bool) {
+view PersonRow(person: Person, is_manager: Bool) {
   <li tabindex="-1">
     <div>
       "{person.name} ({person.email})"
@@ -50,7 +50,7 @@ view PersonRow(person: Person, is_admin: Bool) {
       </small>
     </div>
     if person.may_change {
-      for role in Role.all.filter(it => is_admin and it != person.role) key role {
+      for role in Role.all.filter(it => is_manager and it != person.role) key role {
         <button
           aria-label="Make {person.email} {role.name}"
           on.click={await Server.people.set_role(person.id, role)}
