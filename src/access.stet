@@ -1,8 +1,9 @@
 // Who may see and do what. Queries and mutations get their rows from these functions, and don't
 // test the user themselves.
-import server/backend { User }
+import calls
+import server/backend { Staff, Tx, User }
 import server/private_rows { Private }
-import ./job { Job }
+import ./job { JobRow }
 import ./roles
 import ./state { State }
 
@@ -16,13 +17,34 @@ pub fn open<T>(user: User, stored: Private<T>) -> read T? {
   stored.read(private_rows.read_as(stored.owner))
 }
 
-// The jobs for the user's own computers, with their ids, newest first.
-pub fn own_jobs(db: State, user: User) -> List<(Text, Job)> {
-  var jobs = List<(Text, Job)>()
-  for row in db.jobs.all_with_key(it => it.customer, user.id).reversed() {
-    stored = row.value()
-    if open(user, stored) is some(job) { jobs.push((row.key(), job)) }
+// A stranger is told the same whether or not the job exists.
+pub fn job_to_read(db: State, user: User, id: Str) -> JobRow {
+  if db.jobs.get(id) is some(stored) and open(user, stored) is some(job) {
+    return JobRow { id, customer_id: stored.owner, job }
   }
 
-  jobs
+  fail calls.not_found("We can't find that job under your account.")
+}
+
+// Nobody works on their own job, or they could lower their own bill.
+pub fn job_to_work_on(db: State, staff: Staff, tx: Tx, id: Str) -> JobRow {
+  row = job_to_read(db, User.of_staff(staff), id)
+  if row.customer_id == tx.user_id {
+    fail calls.forbidden("This is your own computer, so another technician has to work on it.")
+  }
+
+  row
+}
+
+// The jobs for the user's own computers, newest first.
+pub fn own_jobs(db: State, user: User) -> List<JobRow> {
+  ids = db.jobs.all_with_key(it => it.customer, user.id).reversed().keys()
+  ids.map(id => job_to_read(db, user, id))
+}
+
+pub type Side = customer | shop
+
+// Which side of the counter the user is on, for a job that they may read.
+pub fn side(user: User, row: JobRow) -> Side {
+  if row.customer_id == user.id { :customer } else { :shop }
 }

@@ -19,3 +19,6 @@ pub data Job {
   checked_in_at: Moment,
   plan: Plan,
 }
+
+// A job, with what it's saved under.
+pub data JobRow { id: Text, customer_id: Text, job: Job }

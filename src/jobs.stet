@@ -1,8 +1,9 @@
 // Jobs, as the page shows them.
 import server/backend { User }
 import ../share/plan { Plan }
-import ./access
-import ./job { Computer, Job }
+import ./access { Side }
+import ./account
+import ./job { Computer, Job, JobRow }
 import ./state { State }
 
 pub data ShownJob {
@@ -11,14 +12,28 @@ pub data ShownJob {
   computer: Computer,
   checked_in_at: Moment,
   plan: Plan,
+  customer_name: Text,
+  my_side: Side,
 }
 
-fn shown(id: Text, job: Job) -> ShownJob {
-  Job { ticket, computer, checked_in_at, plan } = job
-  ShownJob { id, ticket, computer, checked_in_at, plan }
+fn shown(db: State, user: User, row: JobRow) -> ShownJob {
+  Job { ticket, computer, checked_in_at, plan } = row.job
+  ShownJob {
+    id: row.id,
+    ticket,
+    computer,
+    checked_in_at,
+    plan,
+    customer_name: account.name_of(db, row.customer_id),
+    my_side: access.side(user, row),
+  }
 }
 
 // The user's own jobs, newest first.
 export query mine(user: User, db: State) -> List<ShownJob> {
-  access.own_jobs(db, user).map(((id, job)) => shown(id, job))
+  access.own_jobs(db, user).map(row => shown(db, user, row))
+}
+
+export query one(user: User, db: State, id: Text) -> ShownJob {
+  shown(db, user, access.job_to_read(db, user, id))
 }

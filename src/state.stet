@@ -4,7 +4,8 @@ import server/members
 import server/private_rows { Private }
 import server/saved_state
 import server/store
-import ./job { Job }
+import ./job { Job, JobRow }
+import ./job_rules
 import ./roles { Role }
 
 // A form shows the message that follows each `where`.
@@ -45,7 +46,7 @@ pub State is saved_state.Stored {
   staff_role = Role.technician.rank()  // The lowest rank for an export that takes `Staff`.
 
   // This runs after every change, whichever mutation, job or sign-up made it. If a rule is broken,
-  // nothing is saved. To add a rule, copy one of these, and test it in state.tests.
+  // nothing is saved.
   fn rules(before: State, after: State, edit tx: saved_state.Tx) {
     // A new table won't compile until it's listed here. Give it a rule, or write `name: _`.
     State { names, jobs } = after
@@ -62,5 +63,9 @@ pub State is saved_state.Stored {
 
     kept_owners = tx.keeps_rule("a job belongs for good to whoever checked it in", stays_mine)
     proved require kept_owners
+
+    job_rules.enforce(before, after, edit tx)
   }
 }
+
+pub fn State.save(edit self, row: JobRow) { @jobs.put(row.id, Private(row.customer_id, row.job)) }

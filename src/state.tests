@@ -1,33 +1,82 @@
-// These tests break each rule in `State.rules` on purpose. The mutations never do, so nothing else
-// would notice if a rule were weakened or removed. The same works for a rule that you add.
+// These tests break each rule on purpose. The mutations never do, so nothing else would notice if
+// a rule were weakened or removed.
+import ../share/plan { Step, plan_for, step }
 
-import ../share/plan { plan_for }
-
-fn sample_job() -> Job {
+// Ann's job has a step that's started, one that's cleared and one that's waiting.
+fn anns_job() -> Job {
   computer = job.Computer { kind: :laptop, model: "ThinkPad", problem: "It won't start." }
-  Job { ticket: 1001, computer, checked_in_at: Moment.epoch(), plan: plan_for(200, []) }
+  steps = [step(50, :started), step(100), step(80)]
+  Job { ticket: 1001, computer, checked_in_at: Moment.epoch(), plan: plan_for(200, steps) }
 }
 
-// Returns whether the rules let `user_id` make this edit, starting from a State in which Ann has
-// one job.
-fn is_allowed(user_id: Str, role: Int = 0, make_edit: fn(edit State)) -> Bool {
+table role_of(user_id: Str) -> Role {
+  "tom" => :technician
+  "meg" => :manager
+  else  => :customer
+}
+
+// Returns the name of the rule that this edit breaks, or none if it's allowed.
+fn broken_by(user_id: Str, role: Role? = none, make_edit: fn(edit State)) -> Text? {
   var before = State {}
-  before.jobs.insert("1", Private("ann", sample_job()))
-  var after = copy before, tx = saved_state.fake_tx(user_id, Moment.epoch(), role)
+  before.jobs.insert("1", Private("ann", anns_job()))
+  var after = copy before
+  var tx = saved_state.fake_tx(user_id, Moment.epoch(), (role else role_of(user_id)).rank())
   make_edit(edit after)
   saved_state.run_rules(before, after, edit tx)
-  tx.broken_rule is none  // It's an Error, whose text() is the rule's message, or else its name.
+  tx.broken_rule.map(rule => "{rule.text()}")
+}
+
+fn broken_by_steps(user_id: Str, role: Role? = none, make_edit: fn(edit List<Step>)) -> Text? {
+  var steps = copy anns_job().plan.steps
+  make_edit(edit steps)
+  edited = Job { ..anns_job(), plan: plan_for(200, steps) }
+  broken_by(user_id, role, db => db.jobs.put("1", Private("ann", edited)))
 }
 
 test "only staff can set someone else's name" {
-  expect is_allowed("ann", current => current.names.put("ann", "Ann"))
-  expect not is_allowed("bo", current => current.names.put("ann", "Ann"))
-  expect is_allowed("bo", Role.technician.rank(), current => current.names.put("ann", "Ann"))
+  expect broken_by(each("ann", "tom"), db => db.names.put("ann", "Ann")) is none
+  expect broken_by("bo", db => db.names.put("ann", "Ann"))
+    == "only staff can set someone else's name"
 }
 
-test "a job belongs for good to whoever checked it in" {
-  expect is_allowed("ann", db => db.jobs.put("2", Private("ann", sample_job())))
-  expect not is_allowed("bo", each(0, 1, 5), db => db.jobs.put("2", Private("ann", sample_job())))
-  expect not is_allowed(each("ann", "bo"), db => db.jobs.put("1", Private("bo", sample_job())))
-  expect not is_allowed("ann", db => db.jobs.remove("1"))
+test "a job begins empty, and belongs for good to whoever checked it in" {
+  (rule, empty) =
+    ("a job belongs for good to whoever checked it in", Job { ..anns_job(), plan: plan_for(9, []) })
+  expect broken_by("ann", db => db.jobs.put("2", Private("ann", empty))) is none
+  expect broken_by(each("bo", "meg"), db => db.jobs.put("2", Private("ann", empty))) == rule
+  expect broken_by("meg", db => db.jobs.put("1", Private("meg", anns_job()))) == rule
+  expect broken_by("ann", db => db.jobs.remove("1")) == rule
+  expect broken_by("ann", db => db.jobs.put("2", Private("ann", anns_job())))
+    == "a job begins with no steps"
+}
+
+test "only the shop adds, prices and works on steps" {
+  rule = "only the shop adds, prices and works on steps"
+  expect broken_by_steps("tom", steps => steps.push(step(5))) is none
+  expect broken_by_steps("bo", steps => steps.push(step(5)))
+    == "only its customer or the shop can change a job"
+
+  role = each(Role.customer, Role.manager)
+  expect broken_by_steps("ann", role, steps => steps.push(step(5))) == rule
+  expect broken_by_steps("ann", role, steps => { steps[0].cost = 0 }) == rule
+  expect broken_by_steps("ann", role, steps => { steps[1].stage = :started }) == rule
+  expect broken_by_steps("ann", role, steps => { steps[1].stage = :withdrawn }) == rule
+}
+
+test "a step is never moved, reworded or made dearer" {
+  rule = "a step is never moved, reworded or made dearer"
+  expect broken_by_steps("tom", steps => { steps[0].cost = 49.99 }) is none
+  expect broken_by_steps("tom", steps => { steps[0].cost = 50.01 }) == rule
+  expect broken_by_steps("tom", steps => { steps[1].title = "Something else" }) == rule
+  expect broken_by_steps("tom", steps => steps.swap(1, 2)) == rule
+  expect broken_by_steps("tom", steps => steps.truncate(2)) == rule
+}
+
+test "only a cleared step can be started, and it then stays started" {
+  rule = "only a cleared step can be started"
+  expect broken_by_steps("tom", steps => { steps[1].stage = :started }) is none
+  expect broken_by_steps("tom", steps => { steps[2].stage = :started }) == rule
+  expect broken_by_steps("tom", steps => steps.push(step(5, :finished))) == rule
+  expect broken_by_steps("tom", steps => { steps[0].stage = :cleared })
+    == "work that's started stays started"
 }

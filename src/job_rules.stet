@@ -1,0 +1,96 @@
+// How a saved job may change. `State.rules` holds every mutation to these. They're worded from
+// NOTES.md, and don't call the code that makes the changes.
+import server/private_rows { Private }
+import server/saved_state { Tx }
+import ../share/plan { Step }
+import ./job { Job }
+import ./roles { Role }
+import ./state { State }
+
+pub fn enforce(before: State, after: State, edit tx: Tx) {
+  begins_empty = after.jobs.all_changes(before.jobs, (_, was, now) => {
+    was is not none or (now is some(stored) and contents(stored).plan.steps.is_empty())
+  })
+
+  kept_begins_empty = tx.keeps_rule("a job begins with no steps", begins_empty)
+  proved require kept_begins_empty
+
+  no_strangers = each_change(before, after, tx, change => change.is_by_either_side())
+  kept_no_strangers = tx.keeps_rule("only its customer or the shop can change a job", no_strangers)
+  proved require kept_no_strangers
+
+  shop_works = each_change(before, after, tx, change => change.leaves_work_to_the_shop())
+  kept_shop_works = tx.keeps_rule("only the shop adds, prices and works on steps", shop_works)
+  proved require kept_shop_works
+
+  as_quoted = each_change(before, after, tx, change => change.keeps_steps_as_quoted())
+  kept_as_quoted = tx.keeps_rule("a step is never moved, reworded or made dearer", as_quoted)
+  proved require kept_as_quoted
+
+  cleared_first = each_change(before, after, tx, change => change.starts_only_cleared_steps())
+  kept_cleared_first = tx.keeps_rule("only a cleared step can be started", cleared_first)
+  proved require kept_cleared_first
+
+  stays_started = each_change(before, after, tx, change => change.keeps_started_work())
+  kept_stays_started = tx.keeps_rule("work that's started stays started", stays_started)
+  proved require kept_stays_started
+}
+
+// Whether `holds` is true of each job that was edited.
+fn each_change(before: State, after: State, tx: Tx, holds: fn(Change) -> Bool) -> Bool {
+  after.jobs.all_changes(before.jobs, (_, old_row, new_row) => {
+    (some(was), some(now)) = (old_row, new_row) else return true
+    holds(Change {
+      was: contents(was),
+      now: contents(now),
+      is_by_customer: was.owner == tx.user_id,
+      rank: tx.role,
+    })
+  })
+}
+
+fn contents(stored: Private<Job>) -> Job {
+  stored.read(private_rows.read_as(stored.owner)) else panic("a row's owner can read it")
+}
+
+// One job, before and after a change, and who made that.
+data Change { was: Job, now: Job, is_by_customer: Bool, rank: Int }
+
+fn Change.is_by_shop(self) -> Bool { not @is_by_customer and @rank >= Role.technician.rank() }
+
+// Whether each step that the job had is still in its place, and passes `holds`.
+fn Change.each_step(self, holds: fn(Step, Step) -> Bool) -> Bool {
+  (before, after) = (@was.plan.steps, @now.plan.steps)
+  before.size <= after.size and every i in 0..before.size { holds(before[i], after[i]) }
+}
+
+fn Change.keeps_steps_as_quoted(self) -> Bool {
+  @each_step((was, now) => {
+    (now.title, now.reason, now.quoted) == (was.title, was.reason, was.quoted)
+      and now.cost <= was.cost
+  })
+}
+
+fn Change.starts_only_cleared_steps(self) -> Bool {
+  @each_step(
+    (was, now) => not now.stage.is_billed() or was.stage is :cleared | :started | :finished
+  )
+    and every i in @was.plan.steps.size..@now.plan.steps.size {
+      not @now.plan.steps[i].stage.is_billed()
+    }
+}
+
+fn Change.keeps_started_work(self) -> Bool {
+  @each_step((was, now) => not was.stage.is_billed() or now.stage.is_billed())
+}
+
+// A customer's ceiling can clear a step or send it back to wait, and their stop can drop it.
+fn Change.leaves_work_to_the_shop(self) -> Bool {
+  if @is_by_shop() { return true }
+  @now.plan.steps.size == @was.plan.steps.size and @each_step((was, now) => {
+    is_moved_in_line = was.stage.is_in_line() and now.stage is :waiting | :cleared | :dropped
+    now.cost == was.cost and (now.stage == was.stage or is_moved_in_line)
+  })
+}
+
+fn Change.is_by_either_side(self) -> Bool { @is_by_customer or @is_by_shop() }

@@ -1,0 +1,67 @@
+// What the scenes share.
+import calls { Edit, ExportCall }
+import server/scenarios { TestClient }
+import ../share/money { Amount }
+import ../share/plan { Stage, StepTitle }
+import ./account { joined }
+import ./customer
+import ./job { Computer, Model }
+import ./jobs { ShownJob }
+import ./people { invited }
+import ./shop
+
+// A job, and the two people who deal with it.
+pub data Repair { id: Text, customer: TestClient, technician: TestClient }
+
+// Ann checks in a laptop, for Tom to work on.
+pub fn new_repair(ceiling: Amount) -> Repair {
+  check_in(joined("ann"), invited("tom", :technician).0, "ThinkPad", ceiling)
+}
+
+pub fn check_in(
+  customer: TestClient,
+  technician: TestClient,
+  model: Model,
+  ceiling: Amount,
+) -> Repair {
+  computer = Computer { kind: :laptop, model, problem: "It won't start." }
+  Repair { id: customer.send(Server.customer.check_in(computer, ceiling)), customer, technician }
+}
+
+// Under a ceiling of $200, this has $40 finished, $65.50 started and $30 cleared. A $120 step
+// waits, with a $10 one behind it.
+pub fn busy_repair() -> Repair {
+  repair = new_repair(200)
+  repair.add("Diagnosis", 40)
+  repair.add("Battery", 65.50)
+  repair.add("Fan", 30)
+  repair.add("Screen", 120)
+  repair.add("Cleaning", 10)
+  repair.complete(0)
+  repair.start(1)
+  repair
+}
+
+pub fn Repair.add(self, title: StepTitle, cost: Amount) {
+  @technician.send(Server.shop.add_step(@id, title, cost, ""))
+}
+
+pub fn Repair.start(self, position: Int) { @technician.send(Server.shop.start_step(@id, position)) }
+
+pub fn Repair.complete(self, position: Int) {
+  @start(position)
+  @technician.send(Server.shop.finish_step(@id, position))
+}
+
+pub fn Repair.withdraw(self, position: Int) {
+  @technician.send(Server.shop.withdraw_step(@id, position))
+}
+
+pub fn Repair.set_cost(self, position: Int, cost: Amount) {
+  change = Edit.of(@shown().plan.steps[position].cost, cost)
+  _ = @technician.send(Server.shop.lower_cost(@id, position, change))
+}
+
+pub fn Repair.shown(self) -> ShownJob { @customer.send(Server.jobs.one(@id)) }
+
+pub fn Repair.stages(self) -> List<Stage> { @shown().plan.steps.map(step => step.stage) }

@@ -1,0 +1,73 @@
+// What the shop can do to a job's steps. A step is known by its position, which never changes.
+import calls
+import ../share/money { Amount, dollars }
+import ../share/plan { Reason, Step, StepTitle, plan_for }
+import ./job { Job }
+
+// A job's steps are saved and sent together, so there has to be some limit.
+const max_steps = 200
+
+pub fn add(edit job: Job, title: StepTitle, reason: Reason, cost: Amount) {
+  if job.plan.steps.size >= max_steps {
+    fail calls.invalid("A job can't have more than {max_steps} steps.")
+  }
+
+  var steps = copy job.plan.steps
+  steps.push(Step { title, reason, quoted: cost, cost, stage: :waiting })
+  job.plan = plan_for(job.plan.ceiling, steps)
+}
+
+pub fn start(edit job: Job, position: Int) {
+  step = find(job, position)
+  if step.stage is not :cleared { fail wrong_stage(step) }
+  replace_step(edit job, position, Step { ..step, stage: :started })
+}
+
+pub fn finish(edit job: Job, position: Int) {
+  step = find(job, position)
+  if step.stage is not :started { fail wrong_stage(step) }
+  replace_step(edit job, position, Step { ..step, stage: :finished })
+}
+
+pub fn withdraw(edit job: Job, position: Int) {
+  step = find(job, position)
+  if not step.stage.is_in_line() { fail wrong_stage(step) }
+  replace_step(edit job, position, Step { ..step, stage: :withdrawn })
+}
+
+// A higher cost would let a step spend money that it was never cleared for.
+pub fn lower_cost(edit job: Job, position: Int, cost: Amount) {
+  step = find(job, position)
+  if step.stage is :withdrawn | :dropped { fail wrong_stage(step) }
+  if cost > step.cost {
+    fail calls.invalid(
+      "A cost can't go above its {dollars(step.cost)}. Add the extra as a new step."
+    )
+  }
+
+  replace_step(edit job, position, Step { ..step, cost })
+}
+
+pub fn find(job: Job, position: Int) -> Step {
+  job.plan.steps.get(position) else fail calls.not_found("This job has no such step.")
+}
+
+fn replace_step(edit job: Job, position: Int, step: Step) {
+  var steps = copy job.plan.steps
+  steps[position] = step
+  job.plan = plan_for(job.plan.ceiling, steps)
+}
+
+// The page only offers what a step's stage allows, so this says how it has changed meanwhile.
+fn wrong_stage(step: Step) -> calls.CallError {
+  news = match step.stage {
+    :waiting => "isn't cleared. It's waiting for the customer to raise the ceiling"
+    :cleared => "hasn't been started yet"
+    :started => "has already been started"
+    :finished => "has already been finished"
+    :withdrawn => "has been withdrawn"
+    :dropped => "was dropped when the customer stopped the job"
+  }
+
+  calls.invalid("“{step.title}” {news}.")
+}
