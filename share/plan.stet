@@ -129,7 +129,13 @@ spec fn is_same_but_for_clearing(was: Step, now: Step) -> Bool {
     and if was.stage.is_in_line() { now.stage.is_in_line() } else { now.stage == was.stage }
 }
 
-pub fn Plan.waiting(self) -> List<Step> { @steps.filter(step => step.stage is :waiting) }
+// What the customer is being asked: the steps that wait, and the ceiling that would clear them all.
+pub data Request { waiting: List<Step>, ceiling: Usd }
+
+pub fn Plan.request(self) -> Request? {
+  waiting = @steps.filter(step => step.stage is :waiting)
+  if waiting.is_empty() { none } else { Request { waiting, ceiling: planned(@steps) } }
+}
 
 // How much of the ceiling no step has been cleared for.
 pub fn Plan.room(self) -> Usd { @ceiling - cleared(@steps) }

@@ -26,6 +26,16 @@ pub fn job_to_read(db: State, user: User, id: Str) -> JobRow {
   fail calls.not_found("We can't find that job under your account.")
 }
 
+// The ceiling and the choice to stop are the customer's alone. Even a manager is refused.
+pub fn job_to_decide_on(db: State, user: User, id: Str) -> JobRow {
+  row = job_to_read(db, user, id)
+  if row.customer_id != user.id {
+    fail calls.forbidden("Only the customer can change the ceiling or stop the job.")
+  }
+
+  row
+}
+
 // Nobody works on their own job, or they could lower their own bill.
 pub fn job_to_work_on(db: State, staff: Staff, tx: Tx, id: Str) -> JobRow {
   row = job_to_read(db, User.of_staff(staff), id)

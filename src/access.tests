@@ -4,6 +4,8 @@ import server/two_worlds
 import ./account { joined, signed_in }
 import ./main { play }
 import ./people { invited }
+import ./scenes { check_in }
+import ./customer
 
 // This fails if a user can see or change what's another's, or use what's only for staff. It finds
 // each export by itself, including any that's added later.
@@ -44,6 +46,13 @@ fn set_up_users(name: Str) -> Customer {
   expect signed_out.post("/_calls/sign_out", "").status() == 204
   ((clerk, _), (leaver, leaver_id)) =
     (invited("clerk-{name}", :technician), invited("left-{name}", :technician))
+
+  // The test can't make up an approval by itself.
+  repair = check_in(user, clerk, "{name}'s laptop", 50)
+  repair.add("{name}'s screen", 80)
+  user.send(Server.customer.approve(repair.id, repair.request()))
+  repair.add("{name}'s battery", 60)
+
   Customer {
     people: [user],
     staff: [copy admin, copy clerk],  // They may see every user's data.

@@ -1,8 +1,10 @@
 // What a customer does with their own jobs.
+import calls { Edit, Seen }
 import server/backend { Tx, User }
 import server/private_rows { Private }
-import ../share/money { Amount }
-import ../share/plan { plan_for }
+import ../share/money { Amount, dollars }
+import ../share/plan { Request, billed, plan_for }
+import ./access
 import ./job { Computer, Job }
 import ./state { State }
 
@@ -26,4 +28,39 @@ export mutation check_in(
   }))
 
   id
+}
+
+export mutation set_ceiling(user: User, edit db: State, id: Text, change: Edit<Amount>) -> Amount {
+  var row = access.job_to_decide_on(db, user, id)
+  ceiling = change.over(row.job.plan.ceiling)
+  move_ceiling(edit row.job, ceiling)
+  db.save(row)
+  ceiling
+}
+
+// Raises the ceiling by just enough to clear the waiting steps that the customer was shown.
+export mutation approve(user: User, edit db: State, id: Text, seen: Seen<Request>) {
+  var row = access.job_to_decide_on(db, user, id)
+  request = row.job.plan.request()
+    else fail calls.invalid("Nothing is waiting any more, so your ceiling hasn't been changed.")
+  seen.check_unchanged(
+    request,
+    message: "The steps have changed, so your ceiling hasn't been raised. Have another look.",
+  )
+  ceiling = Amount.of(request.ceiling) else fail calls.invalid("A ceiling can't be over $100,000.")
+  move_ceiling(edit row.job, ceiling)
+  db.save(row)
+}
+
+// Changes are made one at a time. So if a technician starts a step just as the ceiling is lowered,
+// either this sees the started step, or their start sees that it's no longer cleared.
+fn move_ceiling(edit job: Job, ceiling: Amount) {
+  started = billed(job.plan.steps)
+  if ceiling < started {
+    fail calls.invalid(
+      "The shop has already started {dollars(started)} of work, so the ceiling can't go below that."
+    )
+  }
+
+  job.plan = plan_for(ceiling, job.plan.steps)
 }

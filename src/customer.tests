@@ -1,8 +1,9 @@
 // What a customer does, and the mistakes that they can make.
 import test_tabs { css, open_tab }
 import server/scenarios
-import ./account { join_by_form, joined }
+import ./account { join_by_form, joined, signed_in }
 import ./main { play }
+import ./scenes { busy_repair, new_repair }
 import ./jobs
 
 test "a newcomer joins and checks in a computer" with scenarios, test_tabs {
@@ -39,5 +40,59 @@ test "a ceiling that isn't an amount is refused, and what was typed stays"
     expect tab.has_text(css(".field-error"), "at most 2 decimal places")
     expect tab.value("Make and model") == "Dell XPS"
     expect ann.send(Server.jobs.mine()).is_empty()
+  })
+}
+
+test "a higher ceiling clears waiting steps in order, and a lower one sends them back"
+    with scenarios {
+  play(() => {
+    repair = busy_repair()
+    repair.set_ceiling(255.49)
+    expect repair.stages() == [:finished, :started, :cleared, :waiting, :waiting]
+    repair.set_ceiling(255.50)
+    expect repair.stages() == [:finished, :started, :cleared, :cleared, :waiting]
+    repair.set_ceiling(105.50)
+    expect repair.stages() == [:finished, :started, :waiting, :waiting, :waiting]
+    expect repair.set_ceiling(105.49) fails e
+      and e.message.starts_with("The shop has already started $105.50 of work")
+  })
+}
+
+test "an approval only covers the steps that the customer saw" with scenarios {
+  play(() => {
+    repair = busy_repair()
+    stale = Server.customer.approve(repair.id, repair.request())
+    repair.withdraw(3)
+    repair.add("Gold plating", 120)
+    expect repair.customer.send(stale) fails e and e.message.starts_with("The steps have changed")
+    expect repair.shown().plan.ceiling == 200
+
+    repair.customer.send(Server.customer.approve(repair.id, repair.request()))
+    expect repair.shown().plan.ceiling == 265.50 and not repair.stages().has(:waiting)
+    expect repair.customer.send(stale) fails e and e.message.starts_with("Nothing is waiting")
+  })
+}
+
+test "an approval can't take the ceiling past its limit" with scenarios {
+  play(() => {
+    repair = new_repair(10)
+    repair.add("Diagnosis", 1)
+    repair.add("Mainframe", 100_000)
+    expect repair.customer.send(Server.customer.approve(repair.id, repair.request())) fails e
+      and e.message == "A ceiling can't be over $100,000."
+  })
+}
+
+test "nobody but the customer can change the ceiling" with scenarios {
+  play(() => {
+    repair = busy_repair()
+    raise = Server.customer.set_ceiling(repair.id, Edit<Amount>.of(200, 900))
+    approval = Server.customer.approve(repair.id, repair.request())
+    for staff in [copy repair.technician, signed_in("admin")] {
+      expect staff.send(raise) fails e and e.message.starts_with("Only the customer")
+      expect staff.send(approval) fails e and e.message.starts_with("Only the customer")
+    }
+
+    expect joined("mal").send(raise) fails e and e.kind is :not_found
   })
 }

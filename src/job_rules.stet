@@ -2,7 +2,7 @@
 // NOTES.md, and don't call the code that makes the changes.
 import server/private_rows { Private }
 import server/saved_state { Tx }
-import ../share/plan { Step }
+import ../share/plan { Step, billed }
 import ./job { Job }
 import ./roles { Role }
 import ./state { State }
@@ -34,6 +34,14 @@ pub fn enforce(before: State, after: State, edit tx: Tx) {
   stays_started = each_change(before, after, tx, change => change.keeps_started_work())
   kept_stays_started = tx.keeps_rule("work that's started stays started", stays_started)
   proved require kept_stays_started
+
+  own_ceiling = each_change(before, after, tx, change => change.leaves_ceiling_to_the_customer())
+  kept_own_ceiling = tx.keeps_rule("only the customer can change the ceiling", own_ceiling)
+  proved require kept_own_ceiling
+
+  covered = each_change(before, after, tx, change => change.covers_started_work())
+  kept_covered = tx.keeps_rule("the ceiling covers the work already started", covered)
+  proved require kept_covered
 }
 
 // Whether `holds` is true of each job that was edited.
@@ -94,3 +102,9 @@ fn Change.leaves_work_to_the_shop(self) -> Bool {
 }
 
 fn Change.is_by_either_side(self) -> Bool { @is_by_customer or @is_by_shop() }
+
+fn Change.leaves_ceiling_to_the_customer(self) -> Bool {
+  @is_by_customer or @now.plan.ceiling == @was.plan.ceiling
+}
+
+fn Change.covers_started_work(self) -> Bool { billed(@was.plan.steps) <= @now.plan.ceiling }

@@ -1,8 +1,8 @@
 // What the scenes share.
-import calls { Edit, ExportCall }
+import calls { Edit, Seen }
 import server/scenarios { TestClient }
 import ../share/money { Amount }
-import ../share/plan { Stage, StepTitle }
+import ../share/plan { Request, Stage, StepTitle }
 import ./account { joined }
 import ./customer
 import ./job { Computer, Model }
@@ -60,6 +60,14 @@ pub fn Repair.withdraw(self, position: Int) {
 pub fn Repair.set_cost(self, position: Int, cost: Amount) {
   change = Edit.of(@shown().plan.steps[position].cost, cost)
   _ = @technician.send(Server.shop.lower_cost(@id, position, change))
+}
+
+pub fn Repair.set_ceiling(self, ceiling: Amount) {
+  _ = @customer.send(Server.customer.set_ceiling(@id, Edit.of(@shown().plan.ceiling, ceiling)))
+}
+
+pub fn Repair.request(self) -> Seen<Request> {
+  Seen.of(@shown().plan.request() else panic("nothing is waiting"))
 }
 
 pub fn Repair.shown(self) -> ShownJob { @customer.send(Server.jobs.one(@id)) }

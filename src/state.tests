@@ -29,7 +29,10 @@ fn broken_by(user_id: Str, role: Role? = none, make_edit: fn(edit State)) -> Tex
 fn broken_by_steps(user_id: Str, role: Role? = none, make_edit: fn(edit List<Step>)) -> Text? {
   var steps = copy anns_job().plan.steps
   make_edit(edit steps)
-  edited = Job { ..anns_job(), plan: plan_for(200, steps) }
+  broken_by_saving(user_id, role, Job { ..anns_job(), plan: plan_for(200, steps) })
+}
+
+fn broken_by_saving(user_id: Str, role: Role?, edited: Job) -> Text? {
   broken_by(user_id, role, db => db.jobs.put("1", Private("ann", edited)))
 }
 
@@ -79,4 +82,11 @@ test "only a cleared step can be started, and it then stays started" {
   expect broken_by_steps("tom", steps => steps.push(step(5, :finished))) == rule
   expect broken_by_steps("tom", steps => { steps[0].stage = :cleared })
     == "work that's started stays started"
+}
+
+test "only the customer can change the ceiling" {
+  edited = Job { ..anns_job(), plan: plan_for(each(50, 900), anns_job().plan.steps) }
+  expect broken_by_saving("ann", none, edited) is none
+  expect broken_by_saving(each("tom", "meg"), none, edited)
+    == "only the customer can change the ceiling"
 }

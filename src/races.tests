@@ -1,0 +1,73 @@
+// Two people acting at once, lost replies and crashes.
+import calls { Edit }
+import tasks
+import server/scenarios { kill, start }
+import ../share/money { Amount }
+import ./customer
+import ./main { play }
+import ./scenes { busy_repair, new_repair }
+import ./shop
+
+with scenarios
+
+test "if the ceiling is lowered just as a step is started, exactly one of them happens" {
+  play(() => {
+    repair = busy_repair()
+    lowering = Server.customer.set_ceiling(repair.id, Edit<Amount>.of(200, 110))
+    starting = Server.shop.start_step(repair.id, 2)
+    customers_turn = each(0, 1)
+    simulate(only: [], () => {
+      replies = tasks.map_index(2, turn => {
+        if turn == customers_turn {
+          repair.customer.post_call(lowering)
+        } else {
+          repair.technician.post_call(starting)
+        }
+      })
+
+      (to_customer, to_technician) = (replies[customers_turn], replies[1 - customers_turn])
+      outcome = (repair.shown().plan.ceiling, repair.stages()[2])
+      if to_customer.status() == 200 {
+        expect outcome == (110, :waiting) and to_technician.contains("isn't cleared")
+      } else {
+        expect outcome == (200, :started) and to_technician.status() == 200
+        expect to_customer.contains("already started $135.50 of work")
+      }
+    })
+  })
+}
+
+test "of five steps that are added at once, only the first three fit" {
+  play(() => {
+    repair = new_repair(100)
+    simulate(only: [], () => {
+      _ = tasks.map_index(
+        5,
+        _ => repair.technician.post_call(Server.shop.add_step(repair.id, "Part", 30, "")),
+      )
+      expect repair.stages() == [:cleared, :cleared, :cleared, :waiting, :waiting]
+    })
+  })
+}
+
+test "a step is added once, even if the server crashes or its disk fails" {
+  play(() => {
+    repair = new_repair(100)
+    same_call = repair.technician.with_header("idempotency-key", "first-step")
+    adding = Server.shop.add_step(repair.id, "Battery", 60, "")
+    _ = simulate(() => same_call.post_call(adding))
+    same_call.send(adding)
+    expect repair.stages() == [:cleared]
+  })
+}
+
+test "a job is just as it was after a restart" {
+  play(() => {
+    repair = busy_repair()
+    before = repair.shown()
+    kill()
+    start([])
+    expect repair.shown() == before
+    expect repair.set_ceiling(100) fails e and e.message.contains("$105.50")
+  })
+}
