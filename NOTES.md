@@ -30,3 +30,7 @@ Money:
 
 ## Other rules
 - Amounts are in US dollars, from $0 to $100,000, and a job has at most 200 steps.
+- A job can be marked ready only when every step is finished or withdrawn. The shop can reopen a ready job, and the customer can't stop one.
+- A stopped job's computer can be handed back at once. Until then, the shop may finish the steps that it had started.
+- The shop can lower any step's cost, even to nothing, until the computer is handed back. That's also how it makes good a step that was started by mistake.
+- The bill is paid at the counter. The app takes no payments.

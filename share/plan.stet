@@ -139,3 +139,7 @@ pub fn Plan.request(self) -> Request? {
 
 // How much of the ceiling no step has been cleared for.
 pub fn Plan.room(self) -> Usd { @ceiling - cleared(@steps) }
+
+pub fn Plan.has_work_left(self) -> Bool {
+  @steps.any(step => step.stage is :waiting | :cleared | :started)
+}

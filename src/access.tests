@@ -47,11 +47,12 @@ fn set_up_users(name: Str) -> Customer {
   ((clerk, _), (leaver, leaver_id)) =
     (invited("clerk-{name}", :technician), invited("left-{name}", :technician))
 
-  // The test can't make up an approval by itself.
+  // The test can't make up an approval or a stop by itself.
   repair = check_in(user, clerk, "{name}'s laptop", 50)
   repair.add("{name}'s screen", 80)
   user.send(Server.customer.approve(repair.id, repair.request()))
   repair.add("{name}'s battery", 60)
+  check_in(user, clerk, "{name}'s tablet", 50).stop(0)
 
   Customer {
     people: [user],

@@ -2,8 +2,8 @@
 import calls { Edit, Seen }
 import server/backend { Tx, User }
 import server/private_rows { Private }
-import ../share/money { Amount, dollars }
-import ../share/plan { Request, billed, plan_for }
+import ../share/money { Amount, Usd, dollars }
+import ../share/plan { Request, Step, billed, plan_for }
 import ./access
 import ./job { Computer, Job }
 import ./state { State }
@@ -55,6 +55,7 @@ export mutation approve(user: User, edit db: State, id: Text, seen: Seen<Request
 // Changes are made one at a time. So if a technician starts a step just as the ceiling is lowered,
 // either this sees the started step, or their start sees that it's no longer cleared.
 fn move_ceiling(edit job: Job, ceiling: Amount) {
+  job.check_open()
   started = billed(job.plan.steps)
   if ceiling < started {
     fail calls.invalid(
@@ -63,4 +64,24 @@ fn move_ceiling(edit job: Job, ceiling: Amount) {
   }
 
   job.plan = plan_for(ceiling, job.plan.steps)
+}
+
+// `bill` is what the customer was told that walking away would cost.
+export mutation stop(user: User, edit db: State, id: Text, bill: Seen<Usd>) {
+  var row = access.job_to_decide_on(db, user, id)
+  row.job.check_open()
+  owed = billed(row.job.plan.steps)
+  bill.check_unchanged(
+    owed,
+    message: "The bill has just changed to {dollars(owed)}, so the job hasn't been stopped.",
+  )
+
+  steps = row.job.plan.steps.map(drop_unless_started)
+  row.job.plan = plan_for(row.job.plan.ceiling, steps)
+  row.job.status = :stopped
+  db.save(row)
+}
+
+fn drop_unless_started(step: Step) -> Step {
+  if step.stage.is_in_line() { Step { ..step, stage: :dropped } } else { step }
 }

@@ -5,6 +5,7 @@ import ./account { join_by_form, joined, signed_in }
 import ./main { play }
 import ./scenes { busy_repair, new_repair }
 import ./jobs
+import ./shop
 
 test "a newcomer joins and checks in a computer" with scenarios, test_tabs {
   play(() => {
@@ -83,16 +84,42 @@ test "an approval can't take the ceiling past its limit" with scenarios {
   })
 }
 
-test "nobody but the customer can change the ceiling" with scenarios {
+test "nobody but the customer can change the ceiling or stop the job" with scenarios {
   play(() => {
     repair = busy_repair()
     raise = Server.customer.set_ceiling(repair.id, Edit<Amount>.of(200, 900))
     approval = Server.customer.approve(repair.id, repair.request())
+    stopping = Server.customer.stop(repair.id, Seen<Usd>.of(105.50))
     for staff in [copy repair.technician, signed_in("admin")] {
       expect staff.send(raise) fails e and e.message.starts_with("Only the customer")
+      expect staff.send(stopping) fails e and e.message.starts_with("Only the customer")
       expect staff.send(approval) fails e and e.message.starts_with("Only the customer")
     }
 
     expect joined("mal").send(raise) fails e and e.kind is :not_found
+  })
+}
+
+test "stopping drops what hasn't been started, and can't be undone" with scenarios {
+  play(() => {
+    repair = busy_repair()
+    repair.stop(105.50)
+    expect repair.stages() == [:finished, :started, :dropped, :dropped, :dropped]
+
+    stopped = "This job has been stopped by its customer."
+    expect repair.set_ceiling(900) fails e and e.message == stopped
+    expect repair.add("One more thing", 1) fails e and e.message == stopped
+    expect repair.start(2) fails e and e.message == stopped
+    expect repair.technician.send(Server.shop.reopen(repair.id)) fails e and e.message == stopped
+  })
+}
+
+test "a job isn't stopped at a bill that the customer hasn't seen" with scenarios {
+  play(() => {
+    repair = busy_repair()
+    repair.start(2)
+    expect repair.stop(105.50) fails e
+      and e.message.starts_with("The bill has just changed to $135.50")
+    expect repair.shown().status is :open
   })
 }

@@ -42,6 +42,19 @@ pub fn enforce(before: State, after: State, edit tx: Tx) {
   covered = each_change(before, after, tx, change => change.covers_started_work())
   kept_covered = tx.keeps_rule("the ceiling covers the work already started", covered)
   proved require kept_covered
+
+  right_side = each_change(before, after, tx, change => change.moves_status_fairly())
+  kept_right_side =
+    tx.keeps_rule("only the customer stops a job, and only the shop closes one", right_side)
+  proved require kept_right_side
+
+  stop_holds = each_change(before, after, tx, change => change.honors_a_stop())
+  kept_stop_holds = tx.keeps_rule("a stopped job's bill never goes up", stop_holds)
+  proved require kept_stop_holds
+
+  is_final = each_change(before, after, tx, change => change.leaves_a_collected_job_alone())
+  kept_is_final = tx.keeps_rule("a job doesn't change once it's collected", is_final)
+  proved require kept_is_final
 }
 
 // Whether `holds` is true of each job that was edited.
@@ -108,3 +121,20 @@ fn Change.leaves_ceiling_to_the_customer(self) -> Bool {
 }
 
 fn Change.covers_started_work(self) -> Bool { billed(@was.plan.steps) <= @now.plan.ceiling }
+
+fn Change.moves_status_fairly(self) -> Bool {
+  match (@was.status, @now.status) {
+    (:open, :stopped) => @is_by_customer
+    (:open, :ready) | (:ready, :open) | (:ready | :stopped, :collected) => @is_by_shop()
+    (was, now) => was == now
+  }
+}
+
+fn Change.honors_a_stop(self) -> Bool {
+  is_stopped = @was.status is :stopped or @now.status is :stopped
+  not is_stopped or billed(@now.plan.steps) <= billed(@was.plan.steps)
+}
+
+fn Change.leaves_a_collected_job_alone(self) -> Bool {
+  @was.status is not :collected or @now == @was
+}

@@ -3,7 +3,7 @@ import server/backend { User }
 import ../share/plan { Plan }
 import ./access { Side }
 import ./account
-import ./job { Computer, Job, JobRow }
+import ./job { Computer, Job, JobRow, Status }
 import ./state { State }
 
 pub data ShownJob {
@@ -12,18 +12,20 @@ pub data ShownJob {
   computer: Computer,
   checked_in_at: Moment,
   plan: Plan,
+  status: Status,
   customer_name: Text,
   my_side: Side,
 }
 
 fn shown(db: State, user: User, row: JobRow) -> ShownJob {
-  Job { ticket, computer, checked_in_at, plan } = row.job
+  Job { ticket, computer, checked_in_at, plan, status } = row.job
   ShownJob {
     id: row.id,
     ticket,
     computer,
     checked_in_at,
     plan,
+    status,
     customer_name: account.name_of(db, row.customer_id),
     my_side: access.side(user, row),
   }

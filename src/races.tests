@@ -1,8 +1,8 @@
 // Two people acting at once, lost replies and crashes.
-import calls { Edit }
+import calls { Edit, Seen }
 import tasks
 import server/scenarios { kill, start }
-import ../share/money { Amount }
+import ../share/money { Amount, Usd }
 import ./customer
 import ./main { play }
 import ./scenes { busy_repair, new_repair }
@@ -32,6 +32,32 @@ test "if the ceiling is lowered just as a step is started, exactly one of them h
       } else {
         expect outcome == (200, :started) and to_technician.status() == 200
         expect to_customer.contains("already started $135.50 of work")
+      }
+    })
+  })
+}
+
+test "if a job is stopped just as a step is started, exactly one of them happens" {
+  play(() => {
+    repair = busy_repair()
+    stopping = Server.customer.stop(repair.id, Seen<Usd>.of(105.50))
+    starting = Server.shop.start_step(repair.id, 2)
+    customers_turn = each(0, 1)
+    simulate(only: [], () => {
+      replies = tasks.map_index(2, turn => {
+        if turn == customers_turn {
+          repair.customer.post_call(stopping)
+        } else {
+          repair.technician.post_call(starting)
+        }
+      })
+
+      expect replies.count(reply => reply.status() == 200) == 1
+      outcome = (repair.shown().status, repair.stages()[2])
+      if replies[customers_turn].status() == 200 {
+        expect outcome == (:stopped, :dropped)
+      } else {
+        expect outcome == (:open, :started)
       }
     })
   })

@@ -1,7 +1,7 @@
 // What the scenes share.
 import calls { Edit, Seen }
 import server/scenarios { TestClient }
-import ../share/money { Amount }
+import ../share/money { Amount, Usd }
 import ../share/plan { Request, Stage, StepTitle }
 import ./account { joined }
 import ./customer
@@ -64,6 +64,14 @@ pub fn Repair.set_cost(self, position: Int, cost: Amount) {
 
 pub fn Repair.set_ceiling(self, ceiling: Amount) {
   _ = @customer.send(Server.customer.set_ceiling(@id, Edit.of(@shown().plan.ceiling, ceiling)))
+}
+
+pub fn Repair.stop(self, bill: Usd) { @customer.send(Server.customer.stop(@id, Seen.of(bill))) }
+
+pub fn Repair.mark_ready(self) { @technician.send(Server.shop.mark_ready(@id)) }
+
+pub fn Repair.hand_back(self, bill: Usd) {
+  @technician.send(Server.shop.hand_back(@id, Seen.of(bill)))
 }
 
 pub fn Repair.request(self) -> Seen<Request> {

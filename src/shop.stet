@@ -1,8 +1,8 @@
 // What the shop does with a customer's job.
-import calls { Edit }
+import calls { Edit, Seen }
 import server/backend { Staff, Tx }
-import ../share/money { Amount }
-import ../share/plan { Reason, StepTitle }
+import ../share/money { Amount, Usd, dollars }
+import ../share/plan { Reason, StepTitle, billed }
 import ./access
 import ./state { State }
 import ./steps
@@ -52,4 +52,30 @@ export mutation lower_cost(
   steps.lower_cost(edit row.job, position, cost)
   db.save(row)
   cost
+}
+
+export mutation mark_ready(staff: Staff, edit db: State, edit tx: Tx, id: Text) {
+  var row = access.job_to_work_on(db, staff, tx, id)
+  row.job.check_open()
+  if row.job.plan.has_work_left() { fail calls.invalid("Finish or withdraw every step first.") }
+  row.job.status = :ready
+  db.save(row)
+}
+
+// For a fault that turns up before the computer has left. A stopped job can't be reopened.
+export mutation reopen(staff: Staff, edit db: State, edit tx: Tx, id: Text) {
+  var row = access.job_to_work_on(db, staff, tx, id)
+  if row.job.status is not :ready { fail row.job.wrong_status() }
+  row.job.status = :open
+  db.save(row)
+}
+
+// `bill` is what the technician has taken at the counter.
+export mutation hand_back(staff: Staff, edit db: State, edit tx: Tx, id: Text, bill: Seen<Usd>) {
+  var row = access.job_to_work_on(db, staff, tx, id)
+  if row.job.status is :open | :collected { fail row.job.wrong_status() }
+  owed = billed(row.job.plan.steps)
+  bill.check_unchanged(owed, message: "The bill has just changed to {dollars(owed)}.")
+  row.job.status = :collected
+  db.save(row)
 }

@@ -70,6 +70,9 @@ test "only the shop works on a job, and a stranger can't see it" {
         Server.shop.start_step(id, 2),
         Server.shop.finish_step(id, 1),
         Server.shop.withdraw_step(id, 3),
+        Server.shop.mark_ready(id),
+        Server.shop.reopen(id),
+        Server.shop.hand_back(id, Seen<Usd>.of(105.50)),
       ] {
         expect person.send(call) fails e and e.kind is :forbidden
       }
@@ -88,5 +91,27 @@ test "a technician can't work on their own computer" {
     (tom, _) = invited("tom", :technician)
     repair = check_in(tom, tom, "MacBook", 100)
     expect repair.add("Upgrade", 0) fails e and e.message.starts_with("This is your own computer")
+  })
+}
+
+test "a job is ready once no work is left, and final once it's handed back" {
+  play(() => {
+    repair = new_repair(100)
+    repair.add("Diagnosis", 40)
+    expect repair.mark_ready() fails e and e.message == "Finish or withdraw every step first."
+    repair.complete(0)
+    expect repair.hand_back(40) fails e and e.message == "This job is still open."
+    repair.mark_ready()
+    expect repair.stop(40) fails e and e.message.starts_with("This job is finished")
+    expect repair.add("Fan", 30) fails e and e.message.starts_with("This job is finished")
+
+    repair.technician.send(Server.shop.reopen(repair.id))
+    repair.add("Fan", 30)
+    repair.complete(1)
+    repair.mark_ready()
+    expect repair.hand_back(40) fails e and e.message == "The bill has just changed to $70.00."
+    repair.hand_back(70)
+    expect repair.set_cost(0, 0) fails e
+      and e.message == "This computer has already been picked up."
   })
 }

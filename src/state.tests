@@ -16,9 +16,14 @@ table role_of(user_id: Str) -> Role {
 }
 
 // Returns the name of the rule that this edit breaks, or none if it's allowed.
-fn broken_by(user_id: Str, role: Role? = none, make_edit: fn(edit State)) -> Text? {
+fn broken_by(
+  user_id: Str,
+  role: Role? = none,
+  status: job.Status = :open,
+  make_edit: fn(edit State),
+) -> Text? {
   var before = State {}
-  before.jobs.insert("1", Private("ann", anns_job()))
+  before.jobs.insert("1", Private("ann", Job { ..anns_job(), status }))
   var after = copy before
   var tx = saved_state.fake_tx(user_id, Moment.epoch(), (role else role_of(user_id)).rank())
   make_edit(edit after)
@@ -33,7 +38,7 @@ fn broken_by_steps(user_id: Str, role: Role? = none, make_edit: fn(edit List<Ste
 }
 
 fn broken_by_saving(user_id: Str, role: Role?, edited: Job) -> Text? {
-  broken_by(user_id, role, db => db.jobs.put("1", Private("ann", edited)))
+  broken_by(user_id, role: role, db => db.jobs.put("1", Private("ann", edited)))
 }
 
 test "only staff can set someone else's name" {
@@ -89,4 +94,35 @@ test "only the customer can change the ceiling" {
   expect broken_by_saving("ann", none, edited) is none
   expect broken_by_saving(each("tom", "meg"), none, edited)
     == "only the customer can change the ceiling"
+}
+
+fn broken_by_moving(user_id: Str, from: job.Status, to: job.Status) -> Text? {
+  broken_by(user_id, status: from, db => db.jobs.put("1", Private("ann", Job {
+    ..anns_job(),
+    status: to,
+  })))
+}
+
+test "only the customer stops a job, and only the shop closes one" {
+  rule = "only the customer stops a job, and only the shop closes one"
+  expect broken_by_moving("ann", :open, :stopped) is none
+  expect broken_by_moving("tom", :stopped, :collected) is none
+  expect broken_by_moving("tom", :open, each(:stopped, :collected)) == rule
+  expect broken_by_moving("ann", :stopped, :collected) == rule
+  expect broken_by_moving(each("ann", "tom"), :stopped, :open) == rule
+}
+
+test "no work is started on a job that's been stopped or collected" {
+  busier = Job {
+    ..anns_job(),
+    plan: plan_for(200, [step(50, :started), step(100, :started), step(80)]),
+  }
+
+  expect broken_by("tom", status: :stopped, db => {
+    db.jobs.put("1", Private("ann", Job { ..busier, status: :stopped }))
+  }) == "a stopped job's bill never goes up"
+
+  expect broken_by("tom", status: :collected, db => {
+    db.jobs.put("1", Private("ann", Job { ..busier, status: :collected }))
+  }) == "a job doesn't change once it's collected"
 }

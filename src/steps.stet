@@ -8,6 +8,7 @@ import ./job { Job }
 const max_steps = 200
 
 pub fn add(edit job: Job, title: StepTitle, reason: Reason, cost: Amount) {
+  job.check_open()
   if job.plan.steps.size >= max_steps {
     fail calls.invalid("A job can't have more than {max_steps} steps.")
   }
@@ -18,6 +19,7 @@ pub fn add(edit job: Job, title: StepTitle, reason: Reason, cost: Amount) {
 }
 
 pub fn start(edit job: Job, position: Int) {
+  job.check_open()
   step = find(job, position)
   if step.stage is not :cleared { fail wrong_stage(step) }
   replace_step(edit job, position, Step { ..step, stage: :started })
@@ -53,6 +55,7 @@ pub fn find(job: Job, position: Int) -> Step {
 }
 
 fn replace_step(edit job: Job, position: Int, step: Step) {
+  if job.status is :collected { fail job.wrong_status() }
   var steps = copy job.plan.steps
   steps[position] = step
   job.plan = plan_for(job.plan.ceiling, steps)
