@@ -3,7 +3,7 @@ import calls { Edit, Seen }
 import server/backend { Tx, User }
 import server/private_rows { Private }
 import ../share/money { Amount, Usd, dollars }
-import ../share/plan { Request, Step, billed, plan_for }
+import ../share/plan { Request, Step, billed, cents_started, plan_for }
 import ./access
 import ./job { Computer, Job }
 import ./state { State }
@@ -76,12 +76,27 @@ export mutation stop(user: User, edit db: State, id: Text, bill: Seen<Usd>) {
     message: "The bill has just changed to {dollars(owed)}, so the job hasn't been stopped.",
   )
 
-  steps = row.job.plan.steps.map(drop_unless_started)
-  row.job.plan = plan_for(row.job.plan.ceiling, steps)
+  row.job.plan = plan_for(row.job.plan.ceiling, drop_unstarted(row.job.plan.steps))
   row.job.status = :stopped
   db.save(row)
 }
 
-fn drop_unless_started(step: Step) -> Step {
-  if step.stage.is_in_line() { Step { ..step, stage: :dropped } } else { step }
+fn drop_unstarted(steps: [Step]) -> List<Step> {
+  claim cents_started(result) == cents_started(steps)
+  claim result.size == steps.size
+  claim every i in 0..steps.size {
+    result[i] == Step {
+      ..steps[i],
+      stage: if steps[i].stage is :waiting | :cleared { :dropped } else { steps[i].stage },
+    }
+  }
+
+  var left = List<Step>()
+  for at, step in steps {
+    invariant cents_started(left) == cents_started(steps[..at])
+
+    left.push(if step.stage.is_in_line() { Step { ..step, stage: :dropped } } else { step })
+  }
+
+  left
 }
