@@ -143,3 +143,8 @@ pub fn Plan.room(self) -> Usd { @ceiling - cleared(@steps) }
 pub fn Plan.has_work_left(self) -> Bool {
   @steps.any(step => step.stage is :waiting | :cleared | :started)
 }
+
+// The lowest ceiling that clears the step in line at `position`.
+pub fn Plan.ceiling_to_clear(self, position: Int) -> Usd {
+  planned(@steps[..position + 1]) + billed(@steps[position + 1..])
+}

@@ -48,3 +48,15 @@ test "a step is cleared just when it fits with all that's started or ahead of it
     }
   }
 }
+
+test "the ceiling that a step is said to need clears it, and a cent less doesn't" (
+  drawn: List<(u8, Stage)>,
+) {
+  steps = drawn.map(((cost, stage)) => step(Usd(cost % 20), stage))
+  plan = plan_for(billed(steps), steps)
+  for i, listed in plan.steps {
+    if listed.stage is not :waiting { continue }
+    expect stages(plan.ceiling_to_clear(i), steps)[i] is :cleared
+    expect stages(plan.ceiling_to_clear(i) - 0.01, steps)[i] is :waiting
+  }
+}

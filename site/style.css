@@ -11,3 +11,15 @@
 .sign-in-again::backdrop { background: var(--background) }
 fieldset[name=code] { display: contents }
 .account-link { --gap: .5rem; color: inherit; text-decoration: none }
+
+/* A step has the same color in the meter, in its legend and in the list. */
+:root {
+  --finished: light-dark(#16407f, #a9c8f7);
+  --started: light-dark(#3b7ddd, #5691ea);
+  --cleared: light-dark(#b3cff5, #2f4f80);
+  --waiting: light-dark(#e39a1c, #d9982b);
+}
+
+/* Text that someone typed keeps its line breaks, and a long word can't widen the page. */
+.typed { white-space: pre-line; overflow-wrap: anywhere }
+h1 { overflow-wrap: anywhere }

@@ -17,8 +17,8 @@ test "a newcomer joins and checks in a computer" with scenarios, test_tabs {
     tab.type("What's wrong?", "It beeps three times.")
     tab.type("Fix it up to", "1250.50")
     tab.click("Check it in")
-    tab.visit("/")
-    expect tab.texts(css("main li")) == ["Dell XPS, up to $1,250.50"]
+    expect tab.texts(css("h1")) == ["Dell XPS"] and tab.is_visible("It beeps three times.")
+    expect tab.has_text(css("hgroup"), "#1001 · Desktop") and tab.is_visible("Ceiling $1,250.50")
     expect joined("bo").send(Server.jobs.mine()).is_empty()
   })
 }

@@ -26,6 +26,20 @@ pub data Job {
   status: Status = :open,
 }
 
+// Where a job has got to, as people are told it.
+pub type Phase = checked_in | in_progress | waiting | ready | stopped | collected
+
+pub fn Job.phase(self) -> Phase {
+  match @status {
+    :open if @plan.steps.is_empty() => :checked_in
+    :open if @plan.request() is not none => :waiting
+    :open => :in_progress
+    :ready => :ready
+    :stopped => :stopped
+    :collected => :collected
+  }
+}
+
 pub fn Job.check_open(self) {
   if @status is not :open { fail @wrong_status() }
 }

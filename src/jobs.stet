@@ -3,7 +3,7 @@ import server/backend { User }
 import ../share/plan { Plan }
 import ./access { Side }
 import ./account
-import ./job { Computer, Job, JobRow, Status }
+import ./job { Computer, Job, JobRow, Phase, Status }
 import ./state { State }
 
 pub data ShownJob {
@@ -13,6 +13,7 @@ pub data ShownJob {
   checked_in_at: Moment,
   plan: Plan,
   status: Status,
+  phase: Phase,
   customer_name: Text,
   my_side: Side,
 }
@@ -26,6 +27,7 @@ fn shown(db: State, user: User, row: JobRow) -> ShownJob {
     checked_in_at,
     plan,
     status,
+    phase: row.job.phase(),
     customer_name: account.name_of(db, row.customer_id),
     my_side: access.side(user, row),
   }

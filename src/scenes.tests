@@ -1,5 +1,6 @@
 // What the scenes share.
 import calls { Edit, Seen }
+import test_tabs { BrowserTab }
 import server/scenarios { TestClient }
 import ../share/money { Amount, Usd }
 import ../share/plan { Request, Stage, StepTitle }
@@ -81,3 +82,7 @@ pub fn Repair.request(self) -> Seen<Request> {
 pub fn Repair.shown(self) -> ShownJob { @customer.send(Server.jobs.one(@id)) }
 
 pub fn Repair.stages(self) -> List<Stage> { @shown().plan.steps.map(step => step.stage) }
+
+pub fn Repair.customers_tab(self) -> BrowserTab { @customer.open_tab("/jobs/{@id}") }
+
+pub fn Repair.technicians_tab(self) -> BrowserTab { @technician.open_tab("/jobs/{@id}") }

@@ -6,6 +6,7 @@ import ./layout { Layout }
 import ./account_screen
 import ./check_in_screen
 import ./home_screen
+import ./job_screen
 import ./people_screen
 import ./reset_screens
 import ./sign_in { SignInForm }

@@ -1,0 +1,38 @@
+// One job. Its customer and the shop see the same figures, and each gets their own buttons.
+import locale
+import ../../src/jobs
+import ./computers { kind_label }
+import ./figures { Figures }
+import ./layout { Shell }
+import ./phases { PhaseBadge }
+import ./step_list { StepList }
+
+view JobScreen(id: Text) at "/jobs/{id}" in Shell {
+  live job = await Server.jobs.one(id)
+  live computer = @job.computer
+
+  <title>"#{@job.ticket} {@computer.model}"</title>
+  <main class="flow">
+    <header>
+      <hgroup>
+        <h1>{@computer.model}</h1>
+        <p>
+          "#{@job.ticket} · {kind_label(@computer.kind)} · "
+          "Checked in by {@job.customer_name} on {locale.moment_date(@job.checked_in_at)}"
+        </p>
+      </hgroup>
+      <PhaseBadge phase={@job.phase} side={@job.my_side}/>
+    </header>
+    <Figures job={@job}/>
+    <div class="columns">
+      <section class="wide">
+        <h2>"Steps"</h2>
+        <StepList job={@job}/>
+      </section>
+      <section>
+        <h2>"What's wrong"</h2>
+        <p class="typed">{@computer.problem}</p>
+      </section>
+    </div>
+  </main>
+}

@@ -1,0 +1,36 @@
+.steps { margin: 0; padding: 0; list-style: none }
+
+.step {
+  display: grid;
+  grid-template-columns: auto 1fr auto;
+  gap: .5rem .85rem;
+  align-items: start;
+  margin: 0;
+  padding: .8rem .6rem;
+  border-bottom: 1px solid var(--border);
+}
+
+.mark {
+  display: grid;
+  place-items: center;
+  width: 1.6rem;
+  height: 1.6rem;
+  border-radius: 50%;
+  background: var(--muted);
+  font-size: .8rem;
+  font-weight: 600;
+}
+
+.about { display: grid; gap: .1rem }
+.about p { margin: 0 }
+.cost { display: grid; justify-items: end; font-variant-numeric: tabular-nums }
+small { color: var(--muted-foreground) }
+
+.finished .mark { background: var(--finished); color: var(--background) }
+.started .mark { background: var(--started); color: var(--background) }
+.started .stage { color: var(--primary-text); font-weight: 500 }
+.cleared .mark { background: var(--cleared) }
+.waiting { background: color-mix(in srgb, var(--waiting) 9%, transparent) }
+.waiting .mark { border: 1.5px dashed var(--waiting); background: none }
+.withdrawn, .dropped { color: var(--muted-foreground) }
+:is(.withdrawn, .dropped) :is(strong, b) { font-weight: 400; text-decoration: line-through }
