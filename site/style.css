@@ -23,3 +23,5 @@ fieldset[name=code] { display: contents }
 /* Text that someone typed keeps its line breaks, and a long word can't widen the page. */
 .typed { white-space: pre-line; overflow-wrap: anywhere }
 h1 { overflow-wrap: anywhere }
+
+@media print { .no-print { display: none } }

@@ -2,6 +2,7 @@
 import locale
 import ../../src/jobs
 import ./computers { kind_label }
+import ./customer_prompt { CustomerPrompt }
 import ./figures { Figures }
 import ./layout { Shell }
 import ./phases { PhaseBadge }
@@ -23,6 +24,7 @@ view JobScreen(id: Text) at "/jobs/{id}" in Shell {
       </hgroup>
       <PhaseBadge phase={@job.phase} side={@job.my_side}/>
     </header>
+    if @job.my_side is :customer { <CustomerPrompt job={@job}/> }
     <Figures job={@job}/>
     <div class="columns">
       <section class="wide">

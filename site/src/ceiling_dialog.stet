@@ -1,0 +1,68 @@
+// Where a customer tries out a ceiling, and sees what it would clear before they save it.
+import editing { Draft }
+import locale
+import widgets/dialog
+import ../../share/money { dollars }
+import ../../share/plan { Plan, Stage, billed, plan_for }
+import ../../src/customer
+import ../../src/jobs { ShownJob }
+import ./layout { MoneyField }
+import ./meter { Meter }
+
+pub view CeilingDialog(job: ShownJob, on.close) {
+  var draft = Draft.of(job.plan.ceiling)
+  live lowest = billed(job.plan.steps)
+
+  <dialog.Dialog aria-label="Change your ceiling" on.close={on.close()}>
+    <h2>"Change your ceiling"</h2>
+    <form
+      edits={edit @draft}
+      key={job.id}
+      on.submit={
+        await Server.customer.set_ceiling(job.id, form)
+        on.close()
+      }
+    >
+      <MoneyField label="Fix it up to" value={edit @draft} autofocus/>
+      if @draft.value() is some(ceiling) and ceiling >= @lowest {
+        <Preview was={job.plan} now={plan_for(ceiling, job.plan.steps)}/>
+      } else {
+        <Meter plan={job.plan}/>
+      }
+      if @lowest > 0 {
+        <p class="muted">
+          "The lowest that you can go is {dollars(@lowest)}, for the work that's been started."
+        </p>
+      }
+      <footer>
+        <button class="primary">"Set ceiling"</button>
+        <button type="button" on.click={on.close()}>"Cancel"</button>
+      </footer>
+    </form>
+  </dialog.Dialog>
+}
+
+view Preview(was: Plan, now: Plan) {
+  <Meter plan={now}/>
+  <div class="effects" role="status">
+    <Effect label="Clears" titles={moved(was, now, :waiting, :cleared)}/>
+    <Effect label="Sends back to wait" titles={moved(was, now, :cleared, :waiting)}/>
+    <Effect label="Leaves waiting" titles={moved(was, now, :waiting, :waiting)}/>
+  </div>
+}
+
+view Effect(label: Str, titles: List<Text>) {
+  if not titles.is_empty() {
+    <p class="typed"><b>"{label}: "</b>{locale.list(titles)}</p>
+  }
+}
+
+// The titles of the steps that would go from one stage to the other.
+fn moved(was: Plan, now: Plan, from: Stage, to: Stage) -> List<Text> {
+  var titles = List<Text>()
+  for i, step in was.steps {
+    if step.stage == from and now.steps[i].stage == to { titles.push(step.title) }
+  }
+
+  titles
+}

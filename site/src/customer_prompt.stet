@@ -1,0 +1,74 @@
+// What a customer is told about their job, and the choices that they have.
+import calls { Seen }
+import widgets/dialog
+import widgets/toasts
+import ../../share/money { dollars }
+import ../../share/plan { Request, billed }
+import ../../src/customer
+import ../../src/jobs { ShownJob }
+import ./ceiling_dialog { CeilingDialog }
+import ./prompt { Prompt }
+
+pub view CustomerPrompt(job: ShownJob) {
+  live news = news_of(job)
+  var is_changing_ceiling = false
+
+  <Prompt phase={job.phase} headline={@news.0} detail={@news.1}>
+    if job.status is :open {
+      if job.plan.request() is some(request) { <ApproveButton id={job.id} request={request}/> }
+      <button on.click={@is_changing_ceiling = true}>"Change ceiling"</button>
+      <button on.click={await stop(job)}>"Stop the job"</button>
+    }
+  </Prompt>
+  if @is_changing_ceiling {
+    <CeilingDialog job={job} on.close={@is_changing_ceiling = false}/>
+  }
+}
+
+// Returns a headline, and a sentence to go under it.
+fn news_of(job: ShownJob) -> (Text, Text) {
+  if job.plan.request() is some(request) {
+    over = dollars(request.ceiling - job.plan.ceiling)
+    return (
+      "{request.waiting.size.with_noun("step is", "steps are")} waiting for you",
+      "The work so far would go {over} over your ceiling. Raise it, or stop the job.",
+    )
+  }
+
+  (bill, ceiling) = (dollars(billed(job.plan.steps)), dollars(job.plan.ceiling))
+  match job.status {
+    :open =>
+      ("There's nothing you need to do", "We'll ask you only if the work would go over {ceiling}.")
+    :ready => ("Your computer is ready", "Come and pick it up. There's {bill} to pay.")
+    :stopped => ("You stopped this job", "Come and pick up your computer. There's {bill} to pay.")
+    :collected => ("You've picked up this computer", "You paid {bill}. Thank you.")
+  }
+}
+
+view ApproveButton(id: Str, request: Request) {
+  live decision = calls.deciding_on(request)
+
+  <button
+    class="primary"
+    on.click={
+      await Server.customer.approve(id, @decision.seen)
+      toasts.show("Your ceiling has been raised.", kind: :success)
+    }
+  >
+    "Raise to {dollars(request.ceiling)}"
+  </button>
+}
+
+// The server is sent the very bill that the question names, however long that stays open.
+fn stop(job: ShownJob) {
+  bill = billed(job.plan.steps)
+  is_sure = await dialog.confirm(
+    "Stop this job?",
+    detail: "You'll pay {dollars(bill)} for the work that's been started, and we won't start any more. This can't be undone.",
+    accept: "Stop at {dollars(bill)}",
+    decline: "Keep going",
+    is_destructive: true,
+  )
+
+  if is_sure { await Server.customer.stop(job.id, Seen.of(bill)) }
+}

@@ -1,0 +1,17 @@
+.prompt {
+  --tone: var(--primary);
+  display: flex;
+  flex-wrap: wrap;
+  align-items: center;
+  gap: .75rem 1.5rem;
+  padding: 1rem 1.25rem;
+  border: 1px solid color-mix(in srgb, var(--tone) 35%, var(--card));
+  border-radius: calc(var(--radius) + 4px);
+  background: color-mix(in srgb, var(--tone) 9%, var(--card));
+}
+
+.waiting { --tone: var(--waiting) }
+.ready { --tone: #1f9d55 }
+.words { flex: 1 1 20rem }
+h2 { margin: 0 0 .15rem; font-size: 1.05rem }
+p { margin: 0 }

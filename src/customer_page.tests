@@ -1,0 +1,86 @@
+// A customer's choices, made through the page.
+import test_tabs { css }
+import server/scenarios { becomes_true, wait }
+import ./jobs { figures }
+import ./main { play }
+import ./scenes { busy_repair }
+
+with scenarios, test_tabs
+
+test "one press raises the ceiling by just enough, whatever the network does" {
+  play(() => {
+    tab = busy_repair().customers_tab()
+    expect tab.is_visible("2 steps are waiting for you")
+      and tab.has_text(css(".prompt"), "$65.50 over")
+    tab.set_network(each(:ok, :lost_request(1), :lost_reply(1)))
+    tab.click("Raise to $265.50")
+    wait(45s)
+    expect figures(tab) == ["$40.00", "$105.50", "$265.50", "$265.50"]
+    expect tab.is_visible("There's nothing you need to do")
+    expect not tab.screen().contains("Nothing is waiting any more")
+  })
+}
+
+test "a press is stopped once if the amount has just changed under it" {
+  play(() => {
+    repair = busy_repair()
+    tab = repair.customers_tab()
+    repair.add("Motherboard", 600)
+    expect becomes_true(15s, () => tab.is_visible("Raise to $865.50"))
+    tab.click("Raise to $865.50")
+    expect repair.shown().plan.ceiling == 200 and tab.screen().contains("has changed since")
+  })
+}
+
+test "a customer sees what a ceiling would do before they set it" {
+  play(() => {
+    tab = busy_repair().customers_tab()
+    tab.click("Change ceiling")
+    tab.type("Fix it up to", "260")
+    expect tab.texts(css(".effects p")) == ["Clears: Screen", "Leaves waiting: Cleaning"]
+
+    tab.type("Fix it up to", "100")
+    tab.click("Set ceiling")
+    expect tab.has_text(css("dialog"), "The shop has already started $105.50 of work")
+
+    tab.type("Fix it up to", "110")
+    expect tab.texts(css(".effects p"))
+      == ["Sends back to wait: Fan", "Leaves waiting: Screen and Cleaning"]
+    tab.click("Set ceiling")
+    expect figures(tab) == ["$40.00", "$105.50", "$105.50", "$110.00"]
+  })
+}
+
+test "a lower ceiling that a technician's start overtakes is refused, with the reason" {
+  play(() => {
+    repair = busy_repair()
+    tab = repair.customers_tab()
+    tab.click("Change ceiling")
+    tab.type("Fix it up to", "110")
+    tab.set_network(:late_request(2s))
+    tab.click("Set ceiling")
+    repair.start(2)
+    expect becomes_true(15s, () => tab.screen().contains("already started $135.50 of work"))
+    expect repair.shown().plan.ceiling == 200
+  })
+}
+
+test "a customer stops only at the bill that they were asked about" {
+  play(() => {
+    repair = busy_repair()
+    tab = repair.customers_tab()
+    tab.click("Stop the job")
+    tab.click("Keep going")
+    tab.click("Stop the job")
+    repair.start(2)
+    wait(15s)
+    tab.click("Stop at $105.50")
+    expect tab.screen().contains("The bill has just changed to $135.50")
+
+    tab.click("Stop the job")
+    tab.click("Stop at $135.50")
+    expect tab.is_visible("Come and pick up your computer. There's $135.50 to pay.")
+    expect figures(tab) == ["$135.50", "$200.00"] and not tab.is_visible("Change ceiling")
+    expect tab.texts(css(".step .stage"))[3] == "Never started, no charge"
+  })
+}
