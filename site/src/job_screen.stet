@@ -5,7 +5,9 @@ import ./computers { kind_label }
 import ./customer_prompt { CustomerPrompt }
 import ./figures { Figures }
 import ./layout { Shell }
+import ./new_step_form { NewStepForm }
 import ./phases { PhaseBadge }
+import ./shop_prompt { ShopPrompt }
 import ./step_list { StepList }
 
 view JobScreen(id: Text) at "/jobs/{id}" in Shell {
@@ -24,12 +26,15 @@ view JobScreen(id: Text) at "/jobs/{id}" in Shell {
       </hgroup>
       <PhaseBadge phase={@job.phase} side={@job.my_side}/>
     </header>
-    if @job.my_side is :customer { <CustomerPrompt job={@job}/> }
+    if @job.my_side is :customer { <CustomerPrompt job={@job}/> } else { <ShopPrompt job={@job}/> }
     <Figures job={@job}/>
     <div class="columns">
       <section class="wide">
         <h2>"Steps"</h2>
         <StepList job={@job}/>
+        if @job.my_side is :shop and @job.status is :open {
+          <NewStepForm id={id} plan={@job.plan}/>
+        }
       </section>
       <section>
         <h2>"What's wrong"</h2>

@@ -34,3 +34,9 @@ small { color: var(--muted-foreground) }
 .waiting .mark { border: 1.5px dashed var(--waiting); background: none }
 .withdrawn, .dropped { color: var(--muted-foreground) }
 :is(.withdrawn, .dropped) :is(strong, b) { font-weight: 400; text-decoration: line-through }
+
+.step :global(.step-buttons) { display: flex; grid-column: 4; justify-content: end; gap: .25rem; width: 7.25rem }
+
+@media (max-width: 36rem) {
+  .step :global(.step-buttons) { grid-column: 2 / 4; justify-content: start }
+}

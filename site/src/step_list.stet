@@ -3,6 +3,7 @@ import icons { Icon }
 import ../../share/money { dollars }
 import ../../share/plan { Plan, Step }
 import ../../src/jobs { ShownJob }
+import ./step_buttons { StepButtons }
 
 pub view StepList(job: ShownJob) {
   if job.plan.steps.is_empty() {
@@ -36,6 +37,9 @@ view StepRow(job: ShownJob, position: Int, step: Step) {
       <b>{dollars(step.cost)}</b>
       if step.cost != step.quoted { <small>"was {dollars(step.quoted)}"</small> }
     </div>
+    if job.my_side is :shop and job.status is not :collected {
+      <StepButtons id={job.id} position={position} step={step}/>
+    }
   </li>
 }
 

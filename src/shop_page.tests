@@ -1,0 +1,74 @@
+// A technician's work, done through the page.
+import test_tabs { BrowserTab, css }
+import server/scenarios { becomes_true, wait }
+import ./jobs { figures }
+import ./main { play }
+import ./scenes { busy_repair, new_repair }
+
+with scenarios, test_tabs
+
+// Adds a step, and returns what the form said would happen to it.
+fn add_by_form(tab: BrowserTab, title: Str, cost: Str) -> Text {
+  tab.type("Next step", title)
+  tab.type("Cost", cost)
+  forecast = tab.texts(css(".forecast")).join("")
+  tab.click("Add step")
+  forecast
+}
+
+test "a technician takes a job from its first step to the counter" {
+  play(() => {
+    repair = new_repair(100)
+    tab = repair.technicians_tab()
+    expect add_by_form(tab, "Battery", "100") == "It fits, with $0.00 to spare."
+    expect add_by_form(tab, "Screen", "120") == "It's $120.00 over the ceiling, so it will wait."
+    expect add_by_form(tab, "Fan", "15") == "It will wait behind the steps that are waiting."
+    expect tab.value("Cost") == "" and tab.value("Next step") == ""
+    expect not tab.is_visible("Start Screen") and not tab.is_visible("Change ceiling")
+
+    tab.click("Start Battery")
+    tab.click("More for Battery")
+    tab.click("Lower the cost")
+    tab.type("New cost", "80")
+    tab.click("Save")
+    expect tab.is_visible("was $100.00")
+    tab.click("More for Screen")
+    tab.click("Withdraw")
+    tab.click("Withdraw it")
+    expect figures(tab) == ["$0.00", "$80.00", "$95.00", "$100.00"]
+    expect not tab.is_visible("Mark as ready")
+
+    for button in ["Finish Battery", "Start Fan", "Finish Fan", "Mark as ready", "Hand it back"] {
+      tab.click(button)
+    }
+
+    expect tab.is_visible("Has ann paid $95.00?")
+    tab.click("Paid and handed back")
+    expect tab.count(css(".step button")) == 0 and not tab.is_visible("Add step")
+    expect repair.customers_tab().is_visible("You paid $95.00. Thank you.")
+  })
+}
+
+test "a start that the customer's lower ceiling overtakes is refused, with the reason" {
+  play(() => {
+    repair = busy_repair()
+    tab = repair.technicians_tab()
+    tab.set_network(:late_request(2s))
+    tab.click("Start Fan")
+    repair.set_ceiling(110)
+    expect becomes_true(15s, () => tab.screen().contains("“Fan” isn't cleared."))
+    expect figures(tab) == ["$40.00", "$105.50", "$105.50", "$110.00"]
+  })
+}
+
+test "a step is added once, whatever the network does" {
+  play(() => {
+    repair = new_repair(100)
+    tab = repair.technicians_tab()
+    tab.set_network(each(:lost_request(1), :lost_reply(1), :repeat(5s)))
+    tab.type("Why it's needed (optional)", "It has swollen.")
+    _ = add_by_form(tab, "Battery", "60")
+    wait(45s)
+    expect repair.stages() == [:cleared] and repair.customers_tab().is_visible("It has swollen.")
+  })
+}
