@@ -27,6 +27,7 @@ Money:
 9. Once I've stopped a job, it stays stopped and its bill never goes up.
 10. If the bill changes before my stop arrives, the job isn't stopped until I've seen the new one.
 11. A job is never deleted or given to someone else, and doesn't change once I've collected the computer.
+12. Every change to a job is in its history, which is never rewritten.
 
 ## Other rules
 - Amounts are in US dollars, from $0 to $100,000, and a job has at most 200 steps.
@@ -34,3 +35,4 @@ Money:
 - A stopped job's computer can be handed back at once. Until then, the shop may finish the steps that it had started.
 - The shop can lower any step's cost, even to nothing, until the computer is handed back. That's also how it makes good a step that was started by mistake.
 - The bill is paid at the counter. The app takes no payments.
+- Messages about a job close when the computer is handed back.

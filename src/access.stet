@@ -3,6 +3,7 @@
 import calls
 import server/backend { Staff, Tx, User }
 import server/private_rows { Private }
+import ./event { Entry }
 import ./job { JobRow }
 import ./roles
 import ./state { State }
@@ -50,6 +51,12 @@ pub fn job_to_work_on(db: State, staff: Staff, tx: Tx, id: Str) -> JobRow {
 pub fn own_jobs(db: State, user: User) -> List<JobRow> {
   ids = db.jobs.all_with_key(it => it.customer, user.id).reversed().keys()
   ids.map(id => job_to_read(db, user, id))
+}
+
+// Oldest first.
+pub fn history(db: State, user: User, id: Str) -> List<Entry> {
+  _ = job_to_read(db, user, id)
+  db.history.all().under(id).values().filter_map(stored => copy open(user, stored))
 }
 
 pub type Side = customer | shop

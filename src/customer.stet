@@ -1,11 +1,10 @@
 // What a customer does with their own jobs.
 import calls { Edit, Seen }
 import server/backend { Tx, User }
-import server/private_rows { Private }
 import ../share/money { Amount, Usd, dollars }
 import ../share/plan { Request, Step, billed, cents_started, plan_for }
 import ./access
-import ./job { Computer, Job }
+import ./job { Computer, Job, JobRow }
 import ./state { State }
 
 const first_ticket = 1001
@@ -19,28 +18,29 @@ export mutation check_in(
   ceiling: Amount,
 ) -> Text {
   id = tx.new_id()
+  if db.jobs.has(id) { panic("a new id is never in use") }
   ticket = first_ticket + db.jobs.size()  // No job is ever deleted, so this number is new.
-  db.jobs.insert(id, Private(tx.user_id, Job {
-    ticket,
-    computer,
-    checked_in_at: tx.now,
-    plan: plan_for(ceiling, []),
-  }))
-
+  checked_in = Job { ticket, computer, checked_in_at: tx.now, plan: plan_for(ceiling, []) }
+  db.save(edit tx, JobRow { id, customer_id: tx.user_id, job: checked_in }, :checked_in(ceiling))
   id
 }
 
-export mutation set_ceiling(user: User, edit db: State, id: Text, change: Edit<Amount>) -> Amount {
-  var row = access.job_to_decide_on(db, user, id)
+export mutation set_ceiling(
+  user: User,
+  edit db: State,
+  edit tx: Tx,
+  id: Text,
+  change: Edit<Amount>,
+) -> Amount {
+  row = access.job_to_decide_on(db, user, id)
   ceiling = change.over(row.job.plan.ceiling)
-  move_ceiling(edit row.job, ceiling)
-  db.save(row)
+  move_ceiling(edit db, edit tx, row, ceiling)
   ceiling
 }
 
 // Raises the ceiling by just enough to clear the waiting steps that the customer was shown.
-export mutation approve(user: User, edit db: State, id: Text, seen: Seen<Request>) {
-  var row = access.job_to_decide_on(db, user, id)
+export mutation approve(user: User, edit db: State, edit tx: Tx, id: Text, seen: Seen<Request>) {
+  row = access.job_to_decide_on(db, user, id)
   request = row.job.plan.request()
     else fail calls.invalid("Nothing is waiting any more, so your ceiling hasn't been changed.")
   seen.check_unchanged(
@@ -48,26 +48,28 @@ export mutation approve(user: User, edit db: State, id: Text, seen: Seen<Request
     message: "The steps have changed, so your ceiling hasn't been raised. Have another look.",
   )
   ceiling = Amount.of(request.ceiling) else fail calls.invalid("A ceiling can't be over $100,000.")
-  move_ceiling(edit row.job, ceiling)
-  db.save(row)
+  move_ceiling(edit db, edit tx, row, ceiling)
 }
 
 // Changes are made one at a time. So if a technician starts a step just as the ceiling is lowered,
 // either this sees the started step, or their start sees that it's no longer cleared.
-fn move_ceiling(edit job: Job, ceiling: Amount) {
-  job.check_open()
-  started = billed(job.plan.steps)
+fn move_ceiling(edit db: State, edit tx: Tx, take row: JobRow, ceiling: Amount) {
+  row.job.check_open()
+  started = billed(row.job.plan.steps)
   if ceiling < started {
     fail calls.invalid(
       "The shop has already started {dollars(started)} of work, so the ceiling can't go below that."
     )
   }
 
-  job.plan = plan_for(ceiling, job.plan.steps)
+  was = row.job.plan.ceiling
+  if ceiling == was { return }
+  row.job.plan = plan_for(ceiling, row.job.plan.steps)
+  db.save(edit tx, row, :moved_ceiling(was, ceiling))
 }
 
 // `bill` is what the customer was told that walking away would cost.
-export mutation stop(user: User, edit db: State, id: Text, bill: Seen<Usd>) {
+export mutation stop(user: User, edit db: State, edit tx: Tx, id: Text, bill: Seen<Usd>) {
   var row = access.job_to_decide_on(db, user, id)
   row.job.check_open()
   owed = billed(row.job.plan.steps)
@@ -78,7 +80,7 @@ export mutation stop(user: User, edit db: State, id: Text, bill: Seen<Usd>) {
 
   row.job.plan = plan_for(row.job.plan.ceiling, drop_unstarted(row.job.plan.steps))
   row.job.status = :stopped
-  db.save(row)
+  db.save(edit tx, row, :stopped(owed))
 }
 
 fn drop_unstarted(steps: [Step]) -> List<Step> {

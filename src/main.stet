@@ -17,7 +17,7 @@ import ./people
 import ./routes
 import ./state { database }
 
-// Only `access.open` and the rules can look inside a saved job. This doesn't cover a copy of one.
+// Only `access.open` and the rules can look inside a job or its history. This doesn't cover a copy.
 claim never uses private_rows.read_as except [access.open, state.State.rules]
 
 fn main() {

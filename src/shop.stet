@@ -18,25 +18,25 @@ export mutation add_step(
 ) {
   var row = access.job_to_work_on(db, staff, tx, id)
   steps.add(edit row.job, title, reason, cost)
-  db.save(row)
+  db.save(edit tx, row, :added_step(title, cost))
 }
 
 export mutation start_step(staff: Staff, edit db: State, edit tx: Tx, id: Text, position: Int) {
   var row = access.job_to_work_on(db, staff, tx, id)
   steps.start(edit row.job, position)
-  db.save(row)
+  db.save(edit tx, row, :started_step(steps.find(row.job, position).title))
 }
 
 export mutation finish_step(staff: Staff, edit db: State, edit tx: Tx, id: Text, position: Int) {
   var row = access.job_to_work_on(db, staff, tx, id)
   steps.finish(edit row.job, position)
-  db.save(row)
+  db.save(edit tx, row, :finished_step(steps.find(row.job, position).title))
 }
 
 export mutation withdraw_step(staff: Staff, edit db: State, edit tx: Tx, id: Text, position: Int) {
   var row = access.job_to_work_on(db, staff, tx, id)
   steps.withdraw(edit row.job, position)
-  db.save(row)
+  db.save(edit tx, row, :withdrew_step(steps.find(row.job, position).title))
 }
 
 export mutation lower_cost(
@@ -48,9 +48,13 @@ export mutation lower_cost(
   change: Edit<Amount>,
 ) -> Amount {
   var row = access.job_to_work_on(db, staff, tx, id)
-  cost = change.over(steps.find(row.job, position).cost)
+  step = steps.find(row.job, position)
+  cost = change.over(step.cost)
   steps.lower_cost(edit row.job, position, cost)
-  db.save(row)
+  if cost != step.cost {
+    db.save(edit tx, row, :lowered_cost(step.title, step.cost, cost))
+  }
+
   cost
 }
 
@@ -59,7 +63,7 @@ export mutation mark_ready(staff: Staff, edit db: State, edit tx: Tx, id: Text) 
   row.job.check_open()
   if row.job.plan.has_work_left() { fail calls.invalid("Finish or withdraw every step first.") }
   row.job.status = :ready
-  db.save(row)
+  db.save(edit tx, row, :marked_ready)
 }
 
 // For a fault that turns up before the computer has left. A stopped job can't be reopened.
@@ -67,7 +71,7 @@ export mutation reopen(staff: Staff, edit db: State, edit tx: Tx, id: Text) {
   var row = access.job_to_work_on(db, staff, tx, id)
   if row.job.status is not :ready { fail row.job.wrong_status() }
   row.job.status = :open
-  db.save(row)
+  db.save(edit tx, row, :reopened)
 }
 
 // `bill` is what the technician has taken at the counter.
@@ -77,5 +81,5 @@ export mutation hand_back(staff: Staff, edit db: State, edit tx: Tx, id: Text, b
   owed = billed(row.job.plan.steps)
   bill.check_unchanged(owed, message: "The bill has just changed to {dollars(owed)}.")
   row.job.status = :collected
-  db.save(row)
+  db.save(edit tx, row, :handed_back(owed))
 }

@@ -4,6 +4,7 @@ import server/members
 import server/private_rows { Private }
 import server/saved_state
 import server/store
+import ./event { Entry, Event }
 import ./job { Job, JobRow }
 import ./job_rules
 import ./roles { Role }
@@ -23,6 +24,9 @@ pub type State {
   // By user id. Show these to others, and not email addresses.
   pub names: store.Table<Text, UserName> = store.Table(),
   pub jobs: store.Table<Text, Private<Job>, store.InMemory, JobIndexes> = store.Table(),  // by id
+
+  // By job, and then counting from 0.
+  pub history: store.Table<(Text, Int), Private<Entry>> = store.Table(),
 }
 
 pub State is store.Tables
@@ -49,7 +53,7 @@ pub State is saved_state.Stored {
   // nothing is saved.
   fn rules(before: State, after: State, edit tx: saved_state.Tx) {
     // A new table won't compile until it's listed here. Give it a rule, or write `name: _`.
-    State { names, jobs } = after
+    State { names, jobs, history } = after
 
     only_own_name = names.all_changes(before.names, (member_id, _, _) => member_id == tx.user_id)
     tx.guard_rule(
@@ -64,8 +68,27 @@ pub State is saved_state.Stored {
     kept_owners = tx.keeps_rule("a job belongs for good to whoever checked it in", stays_mine)
     proved require kept_owners
 
+    is_recorded = jobs.all_changes(before.jobs, (id, _, _) => {
+      history.count_under(id) > before.history.count_under(id)
+    })
+
+    tx.guard_rule("every change to a job is in its history", is_recorded)
+
+    history_is_fixed = history.all_old_rows(before.history, _ => false)
+    kept_history = tx.keeps_rule("a job's history is never rewritten", history_is_fixed)
+    proved require kept_history
+
     job_rules.enforce(before, after, edit tx)
   }
 }
 
-pub fn State.save(edit self, row: JobRow) { @jobs.put(row.id, Private(row.customer_id, row.job)) }
+// Saves a job, along with what was done to it.
+pub fn State.save(edit self, edit tx: saved_state.Tx, row: JobRow, happened: Event) {
+  @record(edit tx, row, happened)
+  @jobs.put(row.id, Private(row.customer_id, row.job))
+}
+
+pub fn State.record(edit self, edit tx: saved_state.Tx, row: JobRow, happened: Event) {
+  entry = Entry { at: tx.now, author_id: tx.user_id, event: happened }
+  @history.insert((row.id, @history.count_under(row.id)), Private(row.customer_id, entry))
+}

@@ -9,13 +9,18 @@ fn anns_job() -> Job {
   Job { ticket: 1001, computer, checked_in_at: Moment.epoch(), plan: plan_for(200, steps) }
 }
 
+fn entry(happened: Event) -> Private<Entry> {
+  Private("ann", Entry { at: Moment.epoch(), author_id: "ann", event: happened })
+}
+
 table role_of(user_id: Str) -> Role {
   "tom" => :technician
   "meg" => :manager
   else  => :customer
 }
 
-// Returns the name of the rule that this edit breaks, or none if it's allowed.
+// Returns the name of the rule that this edit breaks, or none if it's allowed. The edit comes with
+// a line of history for jobs 1 and 2.
 fn broken_by(
   user_id: Str,
   role: Role? = none,
@@ -24,7 +29,9 @@ fn broken_by(
 ) -> Text? {
   var before = State {}
   before.jobs.insert("1", Private("ann", Job { ..anns_job(), status }))
+  before.history.insert(("1", 0), entry(:checked_in(200)))
   var after = copy before
+  for key in [("1", 1), ("2", 0)] { after.history.insert(key, entry(:reopened)) }
   var tx = saved_state.fake_tx(user_id, Moment.epoch(), (role else role_of(user_id)).rank())
   make_edit(edit after)
   saved_state.run_rules(before, after, edit tx)
@@ -125,4 +132,15 @@ test "no work is started on a job that's been stopped or collected" {
   expect broken_by("tom", status: :collected, db => {
     db.jobs.put("1", Private("ann", Job { ..busier, status: :collected }))
   }) == "a job doesn't change once it's collected"
+}
+
+test "every change to a job is in its history, which is never rewritten" {
+  expect broken_by("ann", db => {
+    db.jobs.put("1", Private("ann", Job { ..anns_job(), status: :stopped }))
+    db.history.remove(("1", 1))
+  }) == "every change to a job is in its history"
+
+  rule = "a job's history is never rewritten"
+  expect broken_by("meg", db => db.history.put(("1", 0), entry(:checked_in(900)))) == rule
+  expect broken_by("meg", db => db.history.remove(("1", 0))) == rule
 }

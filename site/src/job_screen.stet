@@ -1,6 +1,8 @@
 // One job. Its customer and the shop see the same figures, and each gets their own buttons.
 import locale
+import ../../src/history
 import ../../src/jobs
+import ./activity { Activity, MessageForm }
 import ./computers { kind_label }
 import ./customer_prompt { CustomerPrompt }
 import ./figures { Figures }
@@ -12,6 +14,7 @@ import ./step_list { StepList }
 
 view JobScreen(id: Text) at "/jobs/{id}" in Shell {
   live job = await Server.jobs.one(id)
+  live entries = await Server.history.list(id)
   live computer = @job.computer
 
   <title>"#{@job.ticket} {@computer.model}"</title>
@@ -28,17 +31,22 @@ view JobScreen(id: Text) at "/jobs/{id}" in Shell {
     </header>
     if @job.my_side is :customer { <CustomerPrompt job={@job}/> } else { <ShopPrompt job={@job}/> }
     <Figures job={@job}/>
-    <div class="columns">
-      <section class="wide">
+    <div class="job-columns">
+      <section>
         <h2>"Steps"</h2>
+        <p class="typed problem"><b>"What's wrong: "</b><span>{@computer.problem}</span></p>
         <StepList job={@job}/>
         if @job.my_side is :shop and @job.status is :open {
           <NewStepForm id={id} plan={@job.plan}/>
         }
       </section>
       <section>
-        <h2>"What's wrong"</h2>
-        <p class="typed">{@computer.problem}</p>
+        <h2>"Messages and history"</h2>
+        if @job.status is not :collected {
+          reader = if @job.my_side is :customer { "the shop" } else { @job.customer_name }
+          <MessageForm id={id} label="Write to {reader}"/>
+        }
+        <Activity entries={@entries}/>
       </section>
     </div>
   </main>

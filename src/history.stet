@@ -1,0 +1,30 @@
+// A job's history, which has the messages between its customer and the shop too.
+import server/backend { Tx, User }
+import ./access
+import ./account
+import ./event { Event, Message }
+import ./state { State }
+
+pub data ShownEntry { key number: Int, at: Moment, author: Text, is_mine: Bool, event: Event }
+
+// Newest first.
+export query list(user: User, db: State, id: Text) -> List<ShownEntry> {
+  var shown = List<ShownEntry>()
+  for number, entry in reverse access.history(db, user, id) {
+    shown.push(ShownEntry {
+      number,
+      at: entry.at,
+      author: account.name_of(db, entry.author_id),
+      is_mine: entry.author_id == user.id,
+      event: entry.event,
+    })
+  }
+
+  shown
+}
+
+export mutation send_message(user: User, edit db: State, edit tx: Tx, id: Text, message: Message) {
+  row = access.job_to_read(db, user, id)
+  if row.job.status is :collected { fail row.job.wrong_status() }
+  db.record(edit tx, row, :wrote(message))
+}
