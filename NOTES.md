@@ -36,3 +36,4 @@ Money:
 - The shop can lower any step's cost, even to nothing, until the computer is handed back. That's also how it makes good a step that was started by mistake.
 - The bill is paid at the counter. The app takes no payments.
 - Messages about a job close when the computer is handed back.
+- The bench's "To do" has every job that the shop can act on, including one that's waiting but has cleared steps, and one whose customer wrote last.

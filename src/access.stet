@@ -53,6 +53,18 @@ pub fn own_jobs(db: State, user: User) -> List<JobRow> {
   ids.map(id => job_to_read(db, user, id))
 }
 
+// The jobs whose computers haven't been collected.
+pub fn jobs_in_shop(db: State, staff: Staff) -> List<JobRow> {
+  db.jobs
+    .all_by(it => it.ticket_in_shop)
+    .keys()
+    .map(id => job_to_read(db, User.of_staff(staff), id))
+}
+
+pub fn every_job(db: State, staff: Staff) -> List<JobRow> {
+  db.jobs.all().keys().map(id => job_to_read(db, User.of_staff(staff), id))
+}
+
 // Oldest first.
 pub fn history(db: State, user: User, id: Str) -> List<Entry> {
   _ = job_to_read(db, user, id)

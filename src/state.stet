@@ -13,10 +13,14 @@ import ./roles { Role }
 pub type UserName = Text
   where not it.is_blank() and it.char_count() <= 100, "Enter a name of up to 100 characters."
 
-pub data JobIndexes { customer: store.Index<Text> }
+pub data JobIndexes { customer: store.Index<Text>, ticket_in_shop: store.Index<Int> }
 
 pub JobIndexes is store.Indexes<Text, Private<Job>> {
-  fn add_keys(edit self, _id: Text, job: Private<Job>) { @customer.add(job.owner) }
+  fn add_keys(edit self, _id: Text, stored: Private<Job>) {
+    @customer.add(stored.owner)
+    Job { ticket, status, .. } = stored.read_for_index(@ticket_in_shop)
+    if status is not :collected { @ticket_in_shop.add(ticket) }
+  }
 }
 
 // A private row's owner is the job's customer.

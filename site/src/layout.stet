@@ -31,10 +31,11 @@ pub view Shell(children: view()) in Layout {
     <header>
       <a class="brand" href="/"><Icon name={icons.arrow_up_to_line}/>"Fix It Up To"</a>
       <nav>
-        <NavLink to="/" section=""><Icon name={icons.laptop}/>"My repairs"</NavLink>
         if @is_staff {
+          <NavLink to="/bench" section="bench"><Icon name={icons.wrench}/>"Bench"</NavLink>
           <NavLink to="/people" section="people"><Icon name={icons.users}/>"People"</NavLink>
         }
+        <NavLink to="/repairs" section="repairs"><Icon name={icons.laptop}/>"My repairs"</NavLink>
       </nav>
       <div class="row">
         <a class="row account-link" href="/account" aria-label="Your account">

@@ -9,7 +9,7 @@ import ./layout { Shell }
 import ./meter { Meter }
 import ./phases { PhaseBadge }
 
-view HomeScreen() at "/" in Shell {
+view RepairsScreen() at "/repairs" in Shell {
   live mine = await Server.jobs.mine()
 
   <title>"My repairs"</title>

@@ -1,0 +1,108 @@
+// The shop's list of jobs.
+import fields
+import text_search
+import extra/data_table { Query, ServerPage }
+import server/backend { Staff, User }
+import ../share/money { Usd }
+import ../share/plan { billed, cleared }
+import ./access
+import ./account
+import ./job { JobRow, Kind, Phase }
+import ./state { State }
+
+// A job can be on several shelves. One that's waiting may still have cleared steps to do.
+pub type Shelf = to_do | waiting | pickup | every_job
+
+pub data BenchJob {
+  key id: Text,
+  ticket: Int,
+  kind: Kind,
+  model: Text,
+  customer: Text,
+  phase: Phase,
+  next_step: Text?,
+  is_unanswered: Bool,
+  bill: Usd,
+  cleared: Usd,
+  ceiling: Usd,
+  checked_in_at: Moment,
+}
+
+pub BenchJob is fields.Fields
+
+pub data Counts { to_do: Int, waiting: Int, pickup: Int }
+
+export query counts(staff: Staff, db: State) -> Counts {
+  jobs = access.jobs_in_shop(db, staff).map(row => listed(db, staff, row))
+  Counts {
+    to_do: jobs.count(job => job.is_on(:to_do)),
+    waiting: jobs.count(job => job.is_on(:waiting)),
+    pickup: jobs.count(job => job.is_on(:pickup)),
+  }
+}
+
+export query list(staff: Staff, db: State, shelf: Shelf, query: Query) -> ServerPage<BenchJob> {
+  rows = if shelf is :every_job {
+    access.every_job(db, staff)
+  } else {
+    access.jobs_in_shop(db, staff)
+  }
+
+  words = query.search_words()
+  var jobs = rows.map(row => listed(db, staff, row))
+  jobs.retain(job => job.is_on(shelf) and job.has_words(words))
+
+  order = query.order("ticket")
+  sort(edit jobs, order.field)
+  if order.is_descending { jobs.reverse() }
+  query.page_of(jobs)
+}
+
+fn listed(db: State, staff: Staff, row: JobRow) -> BenchJob {
+  (job, steps) = (row.job, row.job.plan.steps)
+  is_in_shop = job.status is not :collected
+  BenchJob {
+    id: row.id,
+    ticket: job.ticket,
+    kind: job.computer.kind,
+    model: job.computer.model,
+    customer: account.name_of(db, row.customer_id),
+    phase: job.phase(),
+    next_step: steps.first_where(step => is_in_shop and step.stage is :started | :cleared)?.title,
+    is_unanswered: is_in_shop and customer_wrote_last(db, staff, row),
+    bill: billed(steps),
+    cleared: cleared(steps),
+    ceiling: job.plan.ceiling,
+    checked_in_at: job.checked_in_at,
+  }
+}
+
+fn customer_wrote_last(db: State, staff: Staff, row: JobRow) -> Bool {
+  entries = access.history(db, User.of_staff(staff), row.id)
+  entries.last_where(entry => entry.event is :wrote(_))?.author_id == row.customer_id
+}
+
+fn BenchJob.is_on(self, shelf: Shelf) -> Bool {
+  match shelf {
+    :to_do => @phase is :checked_in | :in_progress or @next_step is not none or @is_unanswered
+    :waiting => @phase is :waiting
+    :pickup => @phase is :ready | :stopped
+    :every_job => true
+  }
+}
+
+fn BenchJob.has_words(self, words: [Text]) -> Bool {
+  words.all(word => text_search.contains("#{@ticket} {@model} {@customer}", word))
+}
+
+fn sort(edit jobs: List<BenchJob>, field: Str) {
+  match field {
+    "model" => jobs.sort_by(job => text_search.fold(job.model))
+    "customer" => jobs.sort_by(job => text_search.fold(job.customer))
+    "phase" => jobs.sort_by(job => Int(job.phase))
+    "bill" => jobs.sort_by(job => job.bill)
+    "cleared" => jobs.sort_by(job => job.cleared)
+    "ceiling" => jobs.sort_by(job => job.ceiling)
+    else => jobs.sort_by(job => job.ticket)  // That's also the order of checking in.
+  }
+}

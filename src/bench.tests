@@ -1,0 +1,77 @@
+import test_tabs { BrowserTab, css }
+import server/scenarios
+import ./account { joined }
+import ./history
+import ./main { play }
+import ./people { invited }
+import ./scenes { Repair, busy_repair, check_in }
+
+with scenarios, test_tabs
+
+// Fills the shop with a job in each phase. Returns one that can only wait for its customer.
+fn fill_shop() -> Repair {
+  (tom, bo) = (busy_repair().technician, joined("bo"))
+  _ = check_in(bo, tom, "iMac", 900)
+  check_in(bo, tom, "Surface", 50).stop(0)
+  check_in(bo, tom, "Aspire", 60).mark_ready()
+
+  gone = check_in(bo, tom, "Pavilion", 70)
+  gone.add("Diagnosis", 40)
+  gone.start(0)
+  gone.stop(40)
+  gone.hand_back(40)
+
+  stuck = check_in(bo, tom, "Zenbook", 10)
+  stuck.add("Diagnosis", 40)
+  stuck
+}
+
+fn computers(tab: BrowserTab) -> List<Text> { tab.texts(css(".row-link")) }
+
+test "each shelf lists and counts its own jobs" {
+  play(() => {
+    tab = fill_shop().technician.open_tab("/")
+    expect tab.texts(css("[role=tab]")) == ["To do (2)", "Waiting (2)", "Pickup (2)", "All jobs"]
+    expect computers(tab) == ["ThinkPad", "iMac"] and tab.is_visible("Next: Battery")
+    expect tab.texts(css("tbody td"))[1..7]
+      == ["#1001", "ann", "Waiting for customer", "$105.50", "$135.50", "$200.00"]
+    tab.click("Waiting (2)")
+    expect computers(tab) == ["ThinkPad", "Zenbook"]
+    tab.click("Pickup (2)")
+    expect computers(tab) == ["Surface", "Aspire"]
+  })
+}
+
+test "all the jobs can be sorted and searched" {
+  play(() => {
+    tab = fill_shop().technician.open_tab("/bench")
+    tab.click("All jobs")
+    tab.click("Ceiling")
+    expect computers(tab) == ["Zenbook", "Surface", "Aspire", "Pavilion", "ThinkPad", "iMac"]
+    tab.click("Computer")
+    expect computers(tab) == ["Aspire", "iMac", "Pavilion", "Surface", "ThinkPad", "Zenbook"]
+    tab.visit("/bench?shelf=every_job&search=BO+1005")
+    expect computers(tab) == ["Pavilion"]
+  })
+}
+
+test "a customer's message is something to do until it's answered" {
+  play(() => {
+    stuck = fill_shop()
+    stuck.customer.send(Server.history.send_message(stuck.id, "Is it worth it?"))
+    tab = stuck.technician.open_tab("/bench")
+    expect computers(tab) == ["ThinkPad", "iMac", "Zenbook"] and tab.count(css(".unanswered")) == 1
+    stuck.technician.send(Server.history.send_message(stuck.id, "It is."))
+    tab.reload()
+    expect computers(tab) == ["ThinkPad", "iMac"]
+  })
+}
+
+test "a new shop's bench is empty, and a customer can't see it" {
+  play(() => {
+    expect invited("tom", :technician).0.open_tab("/").is_visible("There's nothing to work on.")
+    ann = joined("ann")
+    expect ann.send(Server.bench.counts()) fails e and e.kind is :forbidden
+    expect ann.send(Server.bench.list(:every_job, Query {})) fails e and e.kind is :forbidden
+  })
+}
