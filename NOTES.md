@@ -37,3 +37,4 @@ Money:
 - The bill is paid at the counter. The app takes no payments.
 - Messages about a job close when the computer is handed back.
 - The bench's "To do" has every job that the shop can act on, including one that's waiting but has cleared steps, and one whose customer wrote last.
+- A customer is emailed when a new step makes their job wait, when the shop writes, and when the computer is ready. Further steps on a job that's already waiting send nothing.

@@ -3,6 +3,7 @@ import server/backend { Tx, User }
 import ./access
 import ./account
 import ./event { Event, Message }
+import ./job_mail
 import ./state { State }
 
 pub data ShownEntry { key number: Int, at: Moment, author: Text, is_mine: Bool, event: Event }
@@ -27,4 +28,5 @@ export mutation send_message(user: User, edit db: State, edit tx: Tx, id: Text, 
   row = access.job_to_read(db, user, id)
   if row.job.status is :collected { fail row.job.wrong_status() }
   db.record(edit tx, row, :wrote(message))
+  if access.side(user, row) is :shop { job_mail.pass_on_message(edit tx, row, message) }
 }

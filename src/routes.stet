@@ -6,6 +6,7 @@ import ./account_mail
 import ./bench
 import ./customer
 import ./history
+import ./job_mail
 import ./jobs
 import ./people
 import ./reset
@@ -32,6 +33,7 @@ pub fn add(edit router: backend.Router) {
   backend.add_sign_out(edit router, database)
   router.background(() => account_mail.send_codes(database))
   router.background(() => account_mail.send_links(database))
+  router.background(() => job_mail.send_queued())
 }
 
 // Says who sent each request.

@@ -4,6 +4,7 @@ import server/backend { Staff, Tx }
 import ../share/money { Amount, Usd, dollars }
 import ../share/plan { Reason, StepTitle, billed }
 import ./access
+import ./job_mail
 import ./state { State }
 import ./steps
 
@@ -17,8 +18,12 @@ export mutation add_step(
   reason: Reason,
 ) {
   var row = access.job_to_work_on(db, staff, tx, id)
+  was_waiting = row.job.phase() is :waiting
   steps.add(edit row.job, title, reason, cost)
   db.save(edit tx, row, :added_step(title, cost))
+  if row.job.phase() is :waiting and not was_waiting {
+    job_mail.ask_about_step(edit tx, row, title)
+  }
 }
 
 export mutation start_step(staff: Staff, edit db: State, edit tx: Tx, id: Text, position: Int) {
@@ -64,6 +69,7 @@ export mutation mark_ready(staff: Staff, edit db: State, edit tx: Tx, id: Text) 
   if row.job.plan.has_work_left() { fail calls.invalid("Finish or withdraw every step first.") }
   row.job.status = :ready
   db.save(edit tx, row, :marked_ready)
+  job_mail.say_ready(edit tx, row)
 }
 
 // For a fault that turns up before the computer has left. A stopped job can't be reopened.
