@@ -38,3 +38,4 @@ Money:
 - Messages about a job close when the computer is handed back.
 - The bench's "To do" has every job that the shop can act on, including one that's waiting but has cleared steps, and one whose customer wrote last.
 - A customer is emailed when a new step makes their job wait, when the shop writes, and when the computer is ready. Further steps on a job that's already waiting send nothing.
+- As a technician types a step, they're offered earlier ones, each at the price that it was last added for.

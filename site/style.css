@@ -24,6 +24,4 @@ fieldset[name=code] { display: contents }
 .typed { white-space: pre-line; overflow-wrap: anywhere }
 h1 { overflow-wrap: anywhere }
 
-.title-and-cost { display: grid; grid-template-columns: 1fr 8rem; gap: .75rem; align-items: start }
-
 @media print { .no-print { display: none } }

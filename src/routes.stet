@@ -9,6 +9,7 @@ import ./history
 import ./job_mail
 import ./jobs
 import ./people
+import ./prices
 import ./reset
 import ./shop
 import ./state { database }
@@ -28,6 +29,7 @@ pub fn add(edit router: backend.Router) {
   history.add_routes(edit router)
   jobs.add_routes(edit router)
   people.add_routes(edit router)
+  prices.add_routes(edit router)
   reset.add_routes(edit router)
   shop.add_routes(edit router)
   backend.add_sign_out(edit router, database)

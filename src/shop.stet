@@ -5,7 +5,8 @@ import ../share/money { Amount, Usd, dollars }
 import ../share/plan { Reason, StepTitle, billed }
 import ./access
 import ./job_mail
-import ./state { State }
+import ./prices
+import ./state { Price, State }
 import ./steps
 
 export mutation add_step(
@@ -21,6 +22,7 @@ export mutation add_step(
   was_waiting = row.job.phase() is :waiting
   steps.add(edit row.job, title, reason, cost)
   db.save(edit tx, row, :added_step(title, cost))
+  prices.remember(edit db, Price { title, cost })
   if row.job.phase() is :waiting and not was_waiting {
     job_mail.ask_about_step(edit tx, row, title)
   }

@@ -4,6 +4,8 @@ import server/members
 import server/private_rows { Private }
 import server/saved_state
 import server/store
+import ../share/money { Amount }
+import ../share/plan { StepTitle }
 import ./event { Entry, Event }
 import ./job { Job, JobRow }
 import ./job_rules
@@ -23,6 +25,8 @@ pub JobIndexes is store.Indexes<Text, Private<Job>> {
   }
 }
 
+pub data Price { title: StepTitle, cost: Amount }
+
 // A private row's owner is the job's customer.
 pub type State {
   // By user id. Show these to others, and not email addresses.
@@ -31,6 +35,7 @@ pub type State {
 
   // By job, and then counting from 0.
   pub history: store.Table<(Text, Int), Private<Entry>> = store.Table(),
+  pub prices: store.Table<Text, Price> = store.Table(),  // by title, whatever its capitals
 }
 
 pub State is store.Tables
@@ -57,13 +62,16 @@ pub State is saved_state.Stored {
   // nothing is saved.
   fn rules(before: State, after: State, edit tx: saved_state.Tx) {
     // A new table won't compile until it's listed here. Give it a rule, or write `name: _`.
-    State { names, jobs, history } = after
+    State { names, jobs, history, prices } = after
 
     only_own_name = names.all_changes(before.names, (member_id, _, _) => member_id == tx.user_id)
     tx.guard_rule(
       "only staff can set someone else's name",
       only_own_name or tx.role >= Role.technician.rank(),
     )
+
+    same_prices = prices.all_changes(before.prices, (_, _, _) => false)
+    tx.guard_rule("only staff set prices", same_prices or tx.role >= Role.technician.rank())
 
     stays_mine = jobs.all_changes(before.jobs, (_, was, now) => {
       now is some(job) and job.owner == (was?.owner else tx.user_id)

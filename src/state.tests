@@ -144,3 +144,9 @@ test "every change to a job is in its history, which is never rewritten" {
   expect broken_by("meg", db => db.history.put(("1", 0), entry(:checked_in(900)))) == rule
   expect broken_by("meg", db => db.history.remove(("1", 0))) == rule
 }
+
+test "only staff set prices" {
+  price = Price { title: "Fan", cost: 30 }
+  expect broken_by("tom", db => db.prices.put("fan", price)) is none
+  expect broken_by("ann", db => db.prices.put("fan", price)) == "only staff set prices"
+}

@@ -1,24 +1,44 @@
 // Where a technician adds a step, and is told beforehand whether it will be cleared.
 import icons { Icon }
+import widgets/combobox
 import ../../share/money { Amount, Usd, dollars }
 import ../../share/plan { Plan }
+import ../../src/prices
 import ../../src/shop
 import ./layout { Field, MoneyField }
 
 pub view NewStepForm(id: Str, plan: Plan) {
+  var title = ""
   var typed_cost = ""
+  live suggested = Server.prices.suggest(@title)
 
   <form
-    id="new-step"
     class="card no-print"
     on.submit={
       await Server.shop.add_step(id, form)
       form.reset()
-      @typed_cost = ""
+      (@title, @typed_cost) = ("", "")
     }
   >
     <div class="title-and-cost">
-      <Field label="Next step" name="title" autocomplete="off" required/>
+      <div class="title">
+        <label for="step-title">"Next step"</label>
+        <combobox.Combobox
+          id="step-title"
+          name="title"
+          popup_label="Earlier steps"
+          required
+          text={@title}
+          options={@suggested else []}
+          no_options=""
+          on.input={@title = value}
+          on.pick={(@title, @typed_cost) = (value.title, "{value.cost}")}
+        >
+          view row(price) {
+            <span class="suggestion">{price.title} <b>{dollars(price.cost)}</b></span>
+          }
+        </combobox.Combobox>
+      </div>
       <MoneyField label="Cost" name="cost" value={edit @typed_cost}/>
     </div>
     <Field
