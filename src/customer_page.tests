@@ -11,7 +11,7 @@ test "one press raises the ceiling by just enough, whatever the network does" {
   play(() => {
     tab = busy_repair().customers_tab()
     expect tab.is_visible("2 steps are waiting for you")
-      and tab.has_text(css(".prompt"), "$65.50 over")
+      and tab.is_visible("“Screen” and “Cleaning” would take the job $65.50 over your ceiling.")
     tab.set_network(each(:ok, :lost_request(1), :lost_reply(1)))
     tab.click("Raise to $265.50")
     wait(45s)

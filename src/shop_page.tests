@@ -72,3 +72,11 @@ test "a step is added once, whatever the network does" {
     expect repair.stages() == [:cleared] and repair.customers_tab().is_visible("It has swollen.")
   })
 }
+
+test "a double click on Start doesn't also finish the step" {
+  play(() => {
+    repair = busy_repair()
+    repair.technicians_tab().double_click("Start Fan")
+    expect repair.stages()[2] is :started
+  })
+}

@@ -1,9 +1,10 @@
 // What a customer is told about their job, and the choices that they have.
 import calls { Seen }
+import locale
 import widgets/dialog
 import widgets/toasts
 import ../../share/money { dollars }
-import ../../share/plan { Request, billed }
+import ../../share/plan { Request, Step, billed }
 import ../../src/customer
 import ../../src/jobs { ShownJob }
 import ./ceiling_dialog { CeilingDialog }
@@ -31,7 +32,7 @@ fn news_of(job: ShownJob) -> (Text, Text) {
     over = dollars(request.ceiling - job.plan.ceiling)
     return (
       "{request.waiting.size.with_noun("step is", "steps are")} waiting for you",
-      "The work so far would go {over} over your ceiling. Raise it, or stop the job.",
+      "{name_steps(request.waiting)} would take the job {over} over your ceiling.",
     )
   }
 
@@ -43,6 +44,10 @@ fn news_of(job: ShownJob) -> (Text, Text) {
     :stopped => ("You stopped this job", "Come and pick up your computer. There's {bill} to pay.")
     :collected => ("You've picked up this computer", "You paid {bill}. Thank you.")
   }
+}
+
+fn name_steps(steps: [Step]) -> Text {
+  if steps.size > 3 { "They" } else { locale.list(steps.map(step => "“{step.title}”")) }
 }
 
 view ApproveButton(id: Str, request: Request) {

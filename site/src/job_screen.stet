@@ -33,14 +33,15 @@ view JobScreen(id: Text) at "/jobs/{id}" in Shell {
     <Figures job={@job}/>
     <div class="job-columns">
       <section>
+        <h2>"What's wrong"</h2>
+        <p class="typed problem">{@computer.problem}</p>
         <h2>"Steps"</h2>
-        <p class="typed problem"><b>"What's wrong: "</b><span>{@computer.problem}</span></p>
         <StepList job={@job}/>
         if @job.my_side is :shop and @job.status is :open {
           <NewStepForm id={id} plan={@job.plan}/>
         }
       </section>
-      <section>
+      <section class="no-print">
         <h2>"Messages and history"</h2>
         if @job.status is not :collected {
           reader = if @job.my_side is :customer { "the shop" } else { @job.customer_name }

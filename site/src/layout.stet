@@ -36,8 +36,11 @@ pub view Shell(children: view()) in Layout {
           <NavLink to="/people" section="people"><Icon name={icons.users}/>"People"</NavLink>
         }
         <NavLink to="/repairs" section="repairs"><Icon name={icons.laptop}/>"My repairs"</NavLink>
+        if not @is_staff {
+          <NavLink to="/check-in" section="check-in"><Icon name={icons.plus}/>"Check in"</NavLink>
+        }
       </nav>
-      <div class="row">
+      <div class="row no-print">
         <a class="row account-link" href="/account" aria-label="Your account">
           <Avatar name={@name}/>
           <span class="wide-only">{@name}</span>

@@ -15,3 +15,4 @@
 .words { flex: 1 1 20rem }
 h2 { margin: 0 0 .15rem; font-size: 1.05rem }
 p { margin: 0 }
+.prompt :global(button:not(.primary, :hover)) { background: var(--card); box-shadow: inset 0 0 0 1px var(--border) }

@@ -1,6 +1,7 @@
 .repairs { display: grid; grid-template-columns: repeat(auto-fill, minmax(min(100%, 26rem), 1fr)); gap: 1rem }
 
 .repair { --meter-height: .75rem; position: relative; display: grid; gap: .5rem }
+.repair > :global(*) { margin: 0 }
 .repair:hover { border-color: var(--primary) }
 .needs-answer { border-color: var(--waiting) }
 .repair header { display: grid; grid-template-columns: auto 1fr auto; gap: .75rem; align-items: start }

@@ -30,7 +30,7 @@ small { color: var(--muted-foreground) }
 .started .mark { background: var(--started); color: var(--background) }
 .started .stage { color: var(--primary-text); font-weight: 500 }
 .cleared .mark { background: var(--cleared) }
-.waiting { background: color-mix(in srgb, var(--waiting) 9%, transparent) }
+.waiting { background: color-mix(in srgb, var(--waiting) 9%, var(--card)) }
 .waiting .mark { border: 1.5px dashed var(--waiting); background: none }
 .withdrawn, .dropped { color: var(--muted-foreground) }
 :is(.withdrawn, .dropped) :is(strong, b) { font-weight: 400; text-decoration: line-through }

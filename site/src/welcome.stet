@@ -9,7 +9,7 @@ pub view Welcome() {
   <main class="welcome">
     <div class="pitch">
       <p class="name"><Icon name={icons.arrow_up_to_line}/>"Fix It Up To"</p>
-      <h1>"Name your limit. We'll get on with the repair."</h1>
+      <h1>"Name your limit."<br/>"We'll get on with the repair."</h1>
     </div>
     <div class="door"><SignInForm/></div>
     <div class="how">
