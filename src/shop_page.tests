@@ -20,6 +20,8 @@ test "a technician takes a job from its first step to the counter" {
   play(() => {
     repair = new_repair(100)
     tab = repair.technicians_tab()
+    tab.click("Add a step")
+    expect tab.is_focused("Next step")
     expect add_by_form(tab, "Battery", "100") == "It fits, with $0.00 to spare."
     expect add_by_form(tab, "Screen", "120") == "It's $120.00 over the ceiling, so it will wait."
     expect add_by_form(tab, "Fan", "15") == "It will wait behind the steps that are waiting."

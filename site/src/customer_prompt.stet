@@ -64,7 +64,6 @@ view ApproveButton(id: Str, request: Request) {
   </button>
 }
 
-// The server is sent the very bill that the question names, however long that stays open.
 fn stop(job: ShownJob) {
   bill = billed(job.plan.steps)
   is_sure = await dialog.confirm(
@@ -75,5 +74,6 @@ fn stop(job: ShownJob) {
     is_destructive: true,
   )
 
+  // allow(unchecked-edit): this is the very bill that the question named, however long it was open.
   if is_sure { await Server.customer.stop(job.id, Seen.of(bill)) }
 }

@@ -15,6 +15,7 @@ pub view NewStepForm(id: Str, plan: Plan) {
   <form
     class="card no-print"
     on.submit={
+      // allow(unchecked-edit): the form adds a step, and an earlier one is only a suggestion.
       await Server.shop.add_step(id, form)
       form.reset()
       (@title, @typed_cost) = ("", "")

@@ -22,7 +22,7 @@ view RepairsScreen() at "/repairs" in Shell {
       <div class="empty">
         <Icon name={icons.laptop}/>
         <h2>"Nothing of yours is in the shop"</h2>
-        <p>"Check in a computer, and name the most that we may spend on it."</p>
+        <p>"Check in a computer, and name your ceiling."</p>
       </div>
     }
     <div class="repairs">

@@ -11,6 +11,11 @@ pub view ShopPrompt(job: ShownJob) {
   live news = news_of(job)
 
   <Prompt phase={job.phase} headline={@news.0} detail={@news.1}>
+    if job.status is :open {
+      <button class.primary={job.phase is :checked_in} on.click={Window.focus("step-title")}>
+        "Add a step"
+      </button>
+    }
     if job.status is :open and not job.plan.has_work_left() {
       <button
         class.primary={job.phase is :in_progress}
@@ -33,7 +38,8 @@ fn news_of(job: ShownJob) -> (Text, Text) {
   (name, room, bill) =
     (job.customer_name, dollars(job.plan.room()), dollars(billed(job.plan.steps)))
   match job.phase {
-    :checked_in => ("Add the first step", "{name} will pay up to {room} without being asked.")
+    :checked_in =>
+      ("This one needs a diagnosis", "{name} will pay up to {room} without being asked.")
     :in_progress if job.plan.has_work_left() =>
       ("Every step is cleared", "There's room for {room} more.")
     :in_progress => ("There's no work left", "Add another step, or mark the computer as ready.")
@@ -55,5 +61,6 @@ fn hand_back(job: ShownJob) {
     accept: "Paid and handed back",
   )
 
+  // allow(unchecked-edit): this is the very bill that the question named, however long it was open.
   if is_paid { await Server.shop.hand_back(job.id, Seen.of(bill)) }
 }

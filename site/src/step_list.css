@@ -38,5 +38,7 @@ small { color: var(--muted-foreground) }
 .step :global(.step-buttons) { display: flex; grid-column: 4; justify-content: end; gap: .25rem; width: 7.25rem }
 
 @media (max-width: 36rem) {
-  .step :global(.step-buttons) { grid-column: 2 / 4; justify-content: start }
+  .step { row-gap: 0 }
+  .about { grid-row: span 2 }
+  .step :global(.step-buttons) { grid-column: 3; width: auto }
 }
