@@ -44,8 +44,10 @@ pub fn planned(steps: [Step]) -> Usd {
 }
 
 // The claims have totals of their own, so that a slip in those above can't hide in a proof.
-pub spec fn cents_started(steps: [Step]) -> Int {
-  steps.sum(step => if step.stage is :started | :finished { step.cost.units } else { 0 })
+pub spec fn cents_started(steps: [Step]) -> Int { steps.sum(cents_owed) }
+
+pub spec fn cents_owed(step: Step) -> Int {
+  if step.stage is :started | :finished { step.cost.units } else { 0 }
 }
 
 pub spec fn cents_to_start(steps: [Step]) -> Int {
@@ -79,7 +81,7 @@ fn nothing_waits_needlessly(ceiling: Usd, steps: [Step]) -> Bool {
 
 // Decides afresh which of the steps in line are cleared.
 pub fn plan_for(ceiling: Amount, steps: [Step]) -> Plan {
-  require billed(steps) <= ceiling
+  proved require cents_started(steps) <= ceiling.units
 
   Plan { ceiling, steps: clear_in_order(ceiling, steps) }
 }
@@ -87,7 +89,7 @@ pub fn plan_for(ceiling: Amount, steps: [Step]) -> Plan {
 // Work that's been started keeps its share of the ceiling. The rest goes to the steps in line, in
 // order, until one doesn't fit. That one waits, and so do all those behind it.
 fn clear_in_order(ceiling: Amount, steps: [Step]) -> List<Step> {
-  require billed(steps) <= ceiling
+  proved require cents_started(steps) <= ceiling.units
   claim cents_started(result) + cents_to_start(result) <= ceiling.units
   claim is_in_order(result)
   claim if first_waiting(result) is some(first) {

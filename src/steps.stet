@@ -1,7 +1,7 @@
 // What the shop can do to a job's steps. A step is known by its position, which never changes.
 import calls
 import ../share/money { Amount, dollars }
-import ../share/plan { Reason, Step, StepTitle, plan_for }
+import ../share/plan { Reason, Step, StepTitle, cents_owed, cents_started, plan_for }
 import ./job { Job }
 
 // A job's steps are saved and sent together, so there has to be some limit.
@@ -55,10 +55,23 @@ pub fn find(job: Job, position: Int) -> Step {
 }
 
 fn replace_step(edit job: Job, position: Int, step: Step) {
+  proved require 0 <= position < job.plan.steps.size
+  proved require bill_with(job.plan.steps, position, step) <= job.plan.ceiling.units
+  claim if succeeds {
+    cents_started(job.plan.steps) == bill_with(old job.plan.steps, position, step)
+  }
+
   if job.status is :collected { fail job.wrong_status() }
   var steps = copy job.plan.steps
   steps[position] = step
   job.plan = plan_for(job.plan.ceiling, steps)
+}
+
+// The bill in cents, if `step` took the place of the one at `position`.
+spec fn bill_with(steps: [Step], position: Int, step: Step) -> Int {
+  require 0 <= position < steps.size
+
+  cents_started(steps) - cents_owed(steps[position]) + cents_owed(step)
 }
 
 // The page only offers what a step's stage allows, so this says how it has changed meanwhile.

@@ -2,7 +2,7 @@
 import editing { Draft }
 import locale
 import widgets/dialog
-import ../../share/money { dollars }
+import ../../share/money { Amount, dollars }
 import ../../share/plan { Plan, Stage, billed, plan_for }
 import ../../src/customer
 import ../../src/jobs { ShownJob }
@@ -24,8 +24,8 @@ pub view CeilingDialog(job: ShownJob, on.close) {
       }
     >
       <MoneyField label="Fix it up to" value={edit @draft} autofocus/>
-      if @draft.value() is some(ceiling) and ceiling >= @lowest {
-        <Preview was={job.plan} now={plan_for(ceiling, job.plan.steps)}/>
+      if with_ceiling(job.plan, @draft.value()) is some(tried) {
+        <Preview was={job.plan} now={tried}/>
       } else {
         <Meter plan={job.plan}/>
       }
@@ -40,6 +40,12 @@ pub view CeilingDialog(job: ShownJob, on.close) {
       </footer>
     </form>
   </dialog.Dialog>
+}
+
+// Returns none for a ceiling that the server would refuse.
+fn with_ceiling(plan: Plan, typed: Amount?) -> Plan? {
+  ceiling = try typed
+  if ceiling < billed(plan.steps) { none } else { plan_for(ceiling, plan.steps) }
 }
 
 view Preview(was: Plan, now: Plan) {
