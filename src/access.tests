@@ -1,11 +1,14 @@
+import calls { Edit }
 import server/access_test { Customer }
 import server/scenarios { anonymous }
 import server/two_worlds
+import ../share/money { Amount }
 import ./account { joined, signed_in }
 import ./main { play }
 import ./people { invited }
-import ./scenes { check_in }
+import ./scenes { busy_repair, check_in }
 import ./customer
+import ./history
 
 // This fails if a user can see or change what's another's, or use what's only for staff. It finds
 // each export by itself, including any that's added later.
@@ -18,8 +21,7 @@ test "each route keeps users apart" with scenarios {
 }
 
 // The test above lets a `:shared` route send anything. This one plays a scene twice, changing only
-// a secret, and fails if any route then sends an outsider something different. Copy it for each
-// thing that your app hides, such as a private title or a bid.
+// a secret, and fails if any route then sends an outsider something different.
 test "only staff can tell what a member's email address is" with scenarios {
   set_time_limit(5m)
   two_worlds.run(play, worlds => {
@@ -33,8 +35,39 @@ test "only staff can tell what a member's email address is" with scenarios {
   })
 }
 
+test "another customer can't tell what a job's ceiling is" with scenarios {
+  set_time_limit(5m)
+  two_worlds.run(play, worlds => {
+    (repair, bo) = (busy_repair(), joined("bo"))
+    _ = check_in(bo, repair.technician, "iMac", 90)
+    _ = worlds.secretly_either(
+      owner: repair.customer,
+      outsiders: [bo, anonymous()],
+      () => repair.customer.post_call(
+        Server.customer.set_ceiling(repair.id, Edit<Amount>.of(200, 150))
+      ),
+      () => repair.customer.post_call(
+        Server.customer.set_ceiling(repair.id, Edit<Amount>.of(200, 900))
+      ),
+    )
+  })
+}
+
+test "another customer can't tell what's been written about a job" with scenarios {
+  set_time_limit(5m)
+  two_worlds.run(play, worlds => {
+    repair = busy_repair()
+    _ = worlds.secretly_either(
+      owner: repair.customer,
+      outsiders: [joined("bo"), anonymous()],
+      () => repair.customer.post_call(Server.history.send_message(repair.id, "The PIN is 1234")),
+      () => repair.customer.post_call(Server.history.send_message(repair.id, "The PIN is 9876")),
+    )
+  })
+}
+
 // List what a lower role may use after `except`, so that a route that's added later is refused too.
-const only_for_admins = """
+const only_for_managers = """
   /_calls/people/* except /_calls/people/list /_calls/people/invite /_calls/people/withdraw
   /_calls/people/set_disabled
   """
@@ -58,7 +91,7 @@ fn set_up_users(name: Str) -> Customer {
     people: [user],
     staff: [copy admin, copy clerk],  // They may see every user's data.
     staff_only: ["/_calls/bench/*", "/_calls/people/*", "/_calls/prices/*", "/_calls/shop/*"],
-    refused: [(signed_out, "/_calls/account/my_name"), (clerk, only_for_admins)],
+    refused: [(signed_out, "/_calls/account/my_name"), (clerk, only_for_managers)],
     leavers: [(leaver, admin.new_call(Server.people.set_disabled(leaver_id, true)))],
   }
 }

@@ -63,6 +63,16 @@ test "if a job is stopped just as a step is started, exactly one of them happens
   })
 }
 
+test "a ceiling that arrives late doesn't undo a newer one" {
+  play(() => {
+    repair = busy_repair()
+    late = Server.customer.set_ceiling(repair.id, Edit<Amount>.of(200, 900))
+    repair.set_ceiling(150)
+    expect repair.customer.send(late) fails e and e.code == "changed_elsewhere"
+    expect repair.shown().plan.ceiling == 150
+  })
+}
+
 test "of five steps that are added at once, only the first three fit" {
   play(() => {
     repair = new_repair(100)

@@ -63,15 +63,13 @@ pub State is saved_state.Stored {
   fn rules(before: State, after: State, edit tx: saved_state.Tx) {
     // A new table won't compile until it's listed here. Give it a rule, or write `name: _`.
     State { names, jobs, history, prices } = after
+    is_staff = tx.role >= Role.technician.rank()
 
     only_own_name = names.all_changes(before.names, (member_id, _, _) => member_id == tx.user_id)
-    tx.guard_rule(
-      "only staff can set someone else's name",
-      only_own_name or tx.role >= Role.technician.rank(),
-    )
+    tx.guard_rule("only staff can set someone else's name", only_own_name or is_staff)
 
     same_prices = prices.all_changes(before.prices, (_, _, _) => false)
-    tx.guard_rule("only staff set prices", same_prices or tx.role >= Role.technician.rank())
+    tx.guard_rule("only staff set prices", same_prices or is_staff)
 
     stays_mine = jobs.all_changes(before.jobs, (_, was, now) => {
       now is some(job) and job.owner == (was?.owner else tx.user_id)
@@ -91,6 +89,10 @@ pub State is saved_state.Stored {
     proved require kept_history
 
     job_rules.enforce(before, after, edit tx)
+
+    in_own_history =
+      history.all_new_values(before.history, entry => entry.owner, id => id == tx.user_id)
+    tx.guard_rule("a stranger can't write in a job's history", in_own_history or is_staff)
   }
 }
 

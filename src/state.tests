@@ -150,3 +150,8 @@ test "only staff set prices" {
   expect broken_by("tom", db => db.prices.put("fan", price)) is none
   expect broken_by("ann", db => db.prices.put("fan", price)) == "only staff set prices"
 }
+
+test "a stranger can't write in a job's history" {
+  expect broken_by(each("ann", "tom"), _ => {}) is none
+  expect broken_by("bo", _ => {}) == "a stranger can't write in a job's history"
+}
