@@ -1,12 +1,13 @@
-import calls { Edit }
+import calls { Edit, Seen }
 import server/access_test { Customer }
-import server/scenarios { anonymous }
+import server/scenarios { TestClient, anonymous }
 import server/two_worlds
 import ../share/money { Amount }
+import ../share/plan { Request }
 import ./account { joined, signed_in }
 import ./main { play }
 import ./people { invited }
-import ./scenes { busy_repair, check_in }
+import ./scenes { Repair, busy_repair, check_in }
 import ./customer
 import ./history
 
@@ -50,19 +51,32 @@ test "another customer can't tell what a job's ceiling is" with scenarios {
         Server.customer.set_ceiling(repair.id, Edit<Amount>.of(200, 900))
       ),
     )
+
+    guess_at_ceiling(bo, repair)
   })
+}
+
+// `two_worlds` can't make up these calls, whose refusals might confirm a guess.
+fn guess_at_ceiling(outsider: TestClient, repair: Repair) {
+  _ = outsider.post_call(Server.customer.set_ceiling(repair.id, Edit<Amount>.of(150, 160)))
+  _ = outsider.post_call(Server.customer.approve(repair.id, Seen.of(Request {
+    waiting: [],
+    ceiling: 0,
+  })))
 }
 
 test "another customer can't tell what's been written about a job" with scenarios {
   set_time_limit(5m)
   two_worlds.run(play, worlds => {
-    repair = busy_repair()
+    (repair, bo) = (busy_repair(), joined("bo"))
     _ = worlds.secretly_either(
       owner: repair.customer,
-      outsiders: [joined("bo"), anonymous()],
+      outsiders: [bo, anonymous()],
       () => repair.customer.post_call(Server.history.send_message(repair.id, "The PIN is 1234")),
       () => repair.customer.post_call(Server.history.send_message(repair.id, "The PIN is 9876")),
     )
+
+    guess_at_ceiling(bo, repair)
   })
 }
 

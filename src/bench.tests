@@ -30,7 +30,8 @@ fn computers(tab: BrowserTab) -> List<Text> { tab.texts(css(".row-link")) }
 
 test "each shelf lists and counts its own jobs" {
   play(() => {
-    tab = fill_shop().technician.open_tab("/")
+    stuck = fill_shop()
+    tab = stuck.technician.open_tab("/")
     expect tab.texts(css("[role=tab]")) == ["To do (2)", "Waiting (2)", "Pickup (2)", "All jobs"]
     expect computers(tab) == ["ThinkPad", "iMac"] and tab.is_visible("Next: Battery")
     expect tab.texts(css("tbody td"))[1..7]
@@ -39,6 +40,10 @@ test "each shelf lists and counts its own jobs" {
     expect computers(tab) == ["ThinkPad", "Zenbook"]
     tab.click("Pickup (2)")
     expect computers(tab) == ["Surface", "Aspire"]
+
+    stuck.set_ceiling(40)
+    tab.reload()
+    expect tab.texts(css("[role=tab]")) == ["To do (3)", "Waiting (1)", "Pickup (2)", "All jobs"]
   })
 }
 
@@ -48,6 +53,8 @@ test "all the jobs can be sorted and searched" {
     tab.click("All jobs")
     tab.click("Ceiling")
     expect computers(tab) == ["Zenbook", "Surface", "Aspire", "Pavilion", "ThinkPad", "iMac"]
+    tab.click("Ceiling")
+    expect computers(tab)[..2] == ["iMac", "ThinkPad"]
     tab.click("Computer")
     expect computers(tab) == ["Aspire", "iMac", "Pavilion", "Surface", "ThinkPad", "Zenbook"]
     tab.visit("/bench?shelf=every_job&search=BO+1005")

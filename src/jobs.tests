@@ -41,6 +41,16 @@ test "the meter draws each stage and the ceiling to scale" {
   })
 }
 
+test "the meter ends at the ceiling when every step fits" {
+  play(() => {
+    repair = new_repair(200)
+    repair.add("Diagnosis", 50)
+    tab = repair.customers_tab()
+    expect tab.attribute(css(".band"), "style") == "width: 25%;"
+    expect tab.attribute(css(".ceiling-line"), "style") == "left: 100%;"
+  })
+}
+
 test "an open screen follows the shop's work, from no steps and a ceiling of nothing" {
   play(() => {
     repair = new_repair(0)

@@ -115,3 +115,14 @@ test "a job is ready once no work is left, and final once it's handed back" {
       and e.message == "This computer has already been picked up."
   })
 }
+
+test "a job isn't ready while a step is waiting or unfinished" {
+  play(() => {
+    repair = new_repair(10)
+    repair.add("Diagnosis", 40)
+    expect repair.mark_ready() fails e and e.message == "Finish or withdraw every step first."
+    repair.set_ceiling(40)
+    repair.start(0)
+    expect repair.mark_ready() fails e and e.message == "Finish or withdraw every step first."
+  })
+}

@@ -3,7 +3,7 @@ import test_tabs { BrowserTab, css }
 import server/scenarios { becomes_true, wait }
 import ./jobs { figures }
 import ./main { play }
-import ./scenes { busy_repair, new_repair }
+import ./scenes { Repair, busy_repair, new_repair }
 
 with scenarios, test_tabs
 
@@ -82,3 +82,24 @@ test "a double click on Start doesn't also finish the step" {
     expect repair.stages()[2] is :started
   })
 }
+
+test "a technician is told the room that's left, and then the bill" {
+  play(() => {
+    repair = new_repair(100)
+    expect advice(repair) == ["ann will pay up to $100.00 without being asked."]
+    repair.add("Diagnosis", 40)
+    expect advice(repair) == ["There's room for $60.00 more."]
+    repair.complete(0)
+    repair.mark_ready()
+    expect advice(repair) == ["There's $40.00 to pay."]
+    repair.technicians_tab().click("Reopen")
+    repair.add("Fan", 25)
+    repair.start(1)
+    repair.stop(65)
+    expect advice(repair) == ["No more work may be started. There's $65.00 to pay."]
+    repair.hand_back(65)
+    expect advice(repair) == ["They paid $65.00."]
+  })
+}
+
+fn advice(repair: Repair) -> List<Text> { repair.technicians_tab().texts(css(".prompt p")) }
