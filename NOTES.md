@@ -6,6 +6,7 @@ The brief leaves these open. Each says what the app does today.
 - **May a cheap step pass a dear one that's waiting?** No, not even a free one, since steps are cleared in order. The shop can withdraw the dear one.
 - **Do cleared steps have to be started in order?** No. So a lower ceiling can send an early step back to wait while a later one, which was already started, goes on.
 - **Can the customer turn down one step?** No. They raise the ceiling or stop the job, or write to ask the shop to withdraw the step.
+- **What becomes of a disabled customer's jobs?** They go on under their ceilings, though the customer can't sign in to stop them and gets no email. The shop can withdraw what's left and hand the computer back.
 
 ## Rules that always hold
 Who may see and do what:
