@@ -2,7 +2,7 @@
 import calls { Edit, Seen }
 import server/backend { Tx, User }
 import ../share/money { Amount, Usd, dollars }
-import ../share/plan { Request, Step, billed, cents_started, plan_for }
+import ../share/plan { Plan, Request, Step, billed, cents_started, plan_for }
 import ./access
 import ./job { Computer, Job, JobRow }
 import ./state { State }
@@ -78,27 +78,25 @@ export mutation stop(user: User, edit db: State, edit tx: Tx, id: Text, bill: Se
     message: "The bill has just changed to {dollars(owed)}, so the job hasn't been stopped.",
   )
 
-  row.job.plan = plan_for(row.job.plan.ceiling, drop_unstarted(row.job.plan.steps))
+  row.job.plan = drop_unstarted(row.job.plan)
   row.job.status = :stopped
   db.save(edit tx, row, :stopped(owed))
 }
 
-fn drop_unstarted(steps: [Step]) -> List<Step> {
-  claim cents_started(result) == cents_started(steps)
-  claim result.size == steps.size
-  claim every i in 0..steps.size {
-    result[i] == Step {
-      ..steps[i],
-      stage: if steps[i].stage is :waiting | :cleared { :dropped } else { steps[i].stage },
-    }
+fn drop_unstarted(plan: Plan) -> Plan {
+  claim result.ceiling == plan.ceiling and result.steps.size == plan.steps.size
+  claim cents_started(result.steps) == cents_started(plan.steps)
+  claim every i, step in plan.steps {
+    result.steps[i]
+      == if step.stage is :waiting | :cleared { Step { ..step, stage: :dropped } } else { step }
   }
 
   var left = List<Step>()
-  for at, step in steps {
-    invariant cents_started(left) == cents_started(steps[..at])
+  for at, step in plan.steps {
+    invariant cents_started(left) == cents_started(plan.steps[..at])
 
     left.push(if step.stage.is_in_line() { Step { ..step, stage: :dropped } } else { step })
   }
 
-  left
+  plan_for(plan.ceiling, left)
 }
