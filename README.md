@@ -24,7 +24,7 @@ Of every mutation, including any that's added later:
 - A stopped job is never reopened, and its bill never goes up. A job doesn't change once it's collected.
 - No job is deleted or given to someone else, and no line of its history is rewritten.
 
-Apart from the rules and one index of ticket numbers, only one function can look inside a saved job or its history, and it does so only for the customer or for staff.
+Apart from the rules and the store's indexes, only one function can look inside a saved job or its history, and it does so only for the customer or for staff. What's done with its answer is only tested.
 
 ## What's only tested
 - That a fair request is accepted, that it saves what was asked for, and that a refusal says why.
@@ -32,7 +32,7 @@ Apart from the rules and one index of ticket numbers, only one function can look
 - Two people acting at once, lost and late requests, crashes and restarts.
 - That no reply gives one customer another's job. Ticket numbers and ids do show roughly how busy the shop is.
 - That every change to a job adds to its history, which is also checked on every change.
-- The amount spent, the ceiling that a waiting step needs, the bench, the emails, the accounts and everything on the page, apart from the printed bill, which isn't tested.
+- The amount spent, the ceiling that a waiting step needs, the bench, the emails, the accounts, and the page's figures, lists and buttons. Printing a bill isn't tested.
 
 Run them with `stet test`. `.ci/run` runs the proofs and the tests in full.
 
