@@ -22,6 +22,11 @@ pub data Step { title: StepTitle, reason: Reason, quoted: Amount, cost: Amount, 
 // Each of these includes the one before it.
 
 pub fn spent(steps: [Step]) -> Usd {
+  claim result.units == cents_finished(steps)
+
+  // Nobody is told that they've spent more than they'd pay by walking away.
+  claim 0 <= result.units <= cents_started(steps)
+
   steps.sum(step => if step.stage is :finished { Usd(step.cost) } else { 0 })
 }
 
@@ -40,10 +45,16 @@ pub fn cleared(steps: [Step]) -> Usd {
 
 // The ceiling that would clear every step.
 pub fn planned(steps: [Step]) -> Usd {
+  claim result.units == cents_started(steps) + cents_in_line(steps)
+
   steps.sum(step => if step.stage is :withdrawn | :dropped { 0 } else { Usd(step.cost) })
 }
 
 // The claims have totals of their own, so that a slip in those above can't hide in a proof.
+spec fn cents_finished(steps: [Step]) -> Int {
+  steps.sum(step => if step.stage is :finished { step.cost.units } else { 0 })
+}
+
 pub spec fn cents_started(steps: [Step]) -> Int { steps.sum(cents_owed) }
 
 pub spec fn cents_owed(step: Step) -> Int {
@@ -52,6 +63,10 @@ pub spec fn cents_owed(step: Step) -> Int {
 
 pub spec fn cents_to_start(steps: [Step]) -> Int {
   steps.sum(step => if step.stage is :cleared { step.cost.units } else { 0 })
+}
+
+pub spec fn cents_in_line(steps: [Step]) -> Int {
+  steps.sum(step => if step.stage is :waiting | :cleared { step.cost.units } else { 0 })
 }
 
 // ## Clearing
@@ -96,6 +111,12 @@ fn clear_in_order(ceiling: Amount, steps: [Step]) -> List<Step> {
     cents_started(result) + cents_to_start(result) + result[first].cost.units > ceiling.units
   }
 
+  // A step in line is cleared just when it fits with all that's started or ahead of it.
+  claim every i, step in steps {
+    (result[i].stage is :cleared)
+      == (step.stage is :waiting | :cleared and cents_needed(steps, i) <= ceiling.units)
+  }
+
   // Clearing never loses a step, alters one or changes the bill.
   claim result.size == steps.size
   claim every i in 0..steps.size { is_same_but_for_clearing(steps[i], result[i]) }
@@ -107,6 +128,12 @@ fn clear_in_order(ceiling: Amount, steps: [Step]) -> List<Step> {
     invariant room.units == ceiling.units - cents_started(steps) - cents_to_start(decided)
     invariant cents_started(decided) == cents_started(steps[..at])
     invariant is_in_order(decided)
+    invariant if is_held_up {
+      cents_started(steps) + cents_in_line(steps[..at]) > ceiling.units
+    } else {
+      cents_to_start(decided) == cents_in_line(steps[..at])
+    }
+
     invariant match first_waiting(decided) {
       some(first) => is_held_up and decided[first].cost > room
       none => not is_held_up
@@ -126,6 +153,13 @@ fn clear_in_order(ceiling: Amount, steps: [Step]) -> List<Step> {
   decided
 }
 
+// The work that's started, with the steps in line up to and including the one at `position`.
+spec fn cents_needed(steps: [Step], position: Int) -> Int {
+  require 0 <= position < steps.size
+
+  cents_started(steps) + cents_in_line(steps[..position + 1])
+}
+
 spec fn is_same_but_for_clearing(was: Step, now: Step) -> Bool {
   now == Step { ..was, stage: now.stage }
     and if was.stage.is_in_line() { now.stage.is_in_line() } else { now.stage == was.stage }
@@ -135,12 +169,22 @@ spec fn is_same_but_for_clearing(was: Step, now: Step) -> Bool {
 pub data Request { waiting: List<Step>, ceiling: Usd }
 
 pub fn Plan.request(self) -> Request? {
+  claim (result is none) == nothing_waits(@steps)
+  claim if result is some(request) {
+    request.waiting == @steps.filter(step => step.stage is :waiting)
+  }
+
   waiting = @steps.filter(step => step.stage is :waiting)
   if waiting.is_empty() { none } else { Request { waiting, ceiling: planned(@steps) } }
 }
 
 // How much of the ceiling no step has been cleared for.
-pub fn Plan.room(self) -> Usd { @ceiling - cleared(@steps) }
+pub fn Plan.room(self) -> Usd {
+  claim result.units == @ceiling.units - cents_started(@steps) - cents_to_start(@steps)
+  claim result >= 0
+
+  @ceiling - cleared(@steps)
+}
 
 pub fn Plan.has_work_left(self) -> Bool {
   @steps.any(step => step.stage is :waiting | :cleared | :started)
@@ -148,5 +192,35 @@ pub fn Plan.has_work_left(self) -> Bool {
 
 // The lowest ceiling that clears the step in line at `position`.
 pub fn Plan.ceiling_to_clear(self, position: Int) -> Usd {
+  require 0 <= position < @steps.size
+  claim result.units == cents_needed(@steps, position)
+
   planned(@steps[..position + 1]) + billed(@steps[position + 1..])
+}
+
+// ## What a customer is asked for
+
+pub spec fn nothing_waits(steps: [Step]) -> Bool {
+  every step in steps { step.stage is not :waiting }
+}
+
+// "Waiting for a ceiling of $X": that much or more clears the step, and nothing less does.
+pub proof fn a_step_needs_what_it_says(plan: Plan, position: Int, tried: Amount) {
+  require 0 <= position < plan.steps.size and plan.steps[position].stage is :waiting
+  require cents_started(plan.steps) <= tried.units
+  claim (plan_for(tried, plan.steps).steps[position].stage is :cleared)
+    == (tried >= plan.ceiling_to_clear(position))
+}
+
+// "Raise to $X": that much or more clears every waiting step, and nothing less does.
+pub proof fn a_request_is_just_enough(plan: Plan, tried: Amount) {
+  require cents_started(plan.steps) <= tried.units
+  claim if plan.request() is some(request) {
+    nothing_waits(plan_for(tried, plan.steps).steps) == (tried >= request.ceiling)
+  }
+}
+
+// Nobody is asked to "raise" their ceiling to where it already is, or lower.
+pub proof fn a_request_is_a_raise(plan: Plan) {
+  claim if plan.request() is some(request) { request.ceiling > plan.ceiling }
 }

@@ -60,3 +60,10 @@ test "the ceiling that a step is said to need clears it, and a cent less doesn't
     expect stages(plan.ceiling_to_clear(i) - 0.01, steps)[i] is :waiting
   }
 }
+
+test "a request counts work that was started out of turn, and not what's withdrawn" {
+  steps = [step(60), step(500, :withdrawn), step(50, :started), step(0)]
+  expect plan_for(100, steps).request() == Request { waiting: [step(60), step(0)], ceiling: 110 }
+  expect plan_for(110, steps).request() is none
+  expect plan_for(0, []).request() is none
+}
