@@ -78,6 +78,23 @@ pub data Plan { ceiling: Amount, steps: List<Step> }
     is_in_order(steps),
     nothing_waits_needlessly(ceiling, steps)
 
+// NOTES.md's first three rules, worded apart from the `where` above so that it can't be loosened
+// unnoticed.
+pub proof fn every_plan_is_fair(plan: Plan) {
+  spec steps = plan.steps
+  spec total = cents_started(steps) + cents_to_start(steps)
+  claim total <= plan.ceiling.units
+  claim every i, step in steps {
+    if step.stage is :cleared { nothing_waits(steps[..i]) }
+  }
+
+  claim every i, step in steps {
+    if step.stage is :waiting and nothing_waits(steps[..i]) {
+      total + step.cost.units > plan.ceiling.units
+    }
+  }
+}
+
 // No step is cleared while an earlier one waits.
 fn is_in_order(steps: [Step]) -> Bool {
   every later in 0..steps.size {
