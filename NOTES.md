@@ -22,7 +22,7 @@ Money:
 3. A step never waits if it's next in line and fits under my ceiling.
 4. Only I can check a computer in under my name, change its ceiling or stop its job.
 5. My ceiling is never less than the work already started, even if the technician and I act at once.
-6. Only a cleared step can be started, and work that's started stays started.
+6. Only a cleared step can be started, and work that's started stays started. A step that's finished, withdrawn or dropped stays so.
 7. Only the shop adds steps, prices them and works on them.
 8. A step keeps its place and its wording, and its cost never goes up.
 9. Once I've stopped a job, it stays stopped and its bill never goes up.

@@ -13,8 +13,6 @@ pub type Stage = waiting | cleared | started | finished | withdrawn | dropped
 // A step in line hasn't been started, so the ceiling still decides whether it may be.
 pub fn Stage.is_in_line(self) -> Bool { self is :waiting | :cleared }
 
-pub fn Stage.is_billed(self) -> Bool { self is :started | :finished }
-
 // `quoted` is what the step cost when it was added. The shop may lower `cost` afterward.
 pub data Step { title: StepTitle, reason: Reason, quoted: Amount, cost: Amount, stage: Stage }
 

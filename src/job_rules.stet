@@ -35,6 +35,15 @@ pub fn enforce(before: State, after: State, edit tx: Tx) {
   kept_stays_started = tx.keeps_rule("work that's started stays started", stays_started)
   proved require kept_stays_started
 
+  stays_ended = each_change(before, after, tx, change => change.keeps_ended_steps())
+  kept_stays_ended =
+    tx.keeps_rule("a step that's finished, withdrawn or dropped stays so", stays_ended)
+  proved require kept_stays_ended
+
+  at_quote = each_change(before, after, tx, change => change.adds_steps_as_quoted())
+  kept_at_quote = tx.keeps_rule("a new step joins the line at its quoted cost", at_quote)
+  proved require kept_at_quote
+
   own_ceiling = each_change(before, after, tx, change => change.leaves_ceiling_to_the_customer())
   kept_own_ceiling = tx.keeps_rule("only the customer can change the ceiling", own_ceiling)
   proved require kept_own_ceiling
@@ -85,6 +94,10 @@ fn Change.each_step(self, holds: fn(Step, Step) -> Bool) -> Bool {
   before.size <= after.size and every i in 0..before.size { holds(before[i], after[i]) }
 }
 
+fn Change.each_new_step(self, holds: fn(Step) -> Bool) -> Bool {
+  every i in @was.plan.steps.size..@now.plan.steps.size { holds(@now.plan.steps[i]) }
+}
+
 fn Change.keeps_steps_as_quoted(self) -> Bool {
   @each_step((was, now) => {
     (now.title, now.reason, now.quoted) == (was.title, was.reason, was.quoted)
@@ -94,22 +107,29 @@ fn Change.keeps_steps_as_quoted(self) -> Bool {
 
 fn Change.starts_only_cleared_steps(self) -> Bool {
   @each_step(
-    (was, now) => not now.stage.is_billed() or was.stage is :cleared | :started | :finished
+    (was, now) => now.stage is not :started | :finished or was.stage is :cleared | :started | :finished
   )
-    and every i in @was.plan.steps.size..@now.plan.steps.size {
-      not @now.plan.steps[i].stage.is_billed()
-    }
+    and @each_new_step(step => step.stage is not :started | :finished)
 }
 
 fn Change.keeps_started_work(self) -> Bool {
-  @each_step((was, now) => not was.stage.is_billed() or now.stage.is_billed())
+  @each_step((was, now) => was.stage is not :started | :finished or now.stage is :started | :finished)
+}
+
+// A step that came back would be ahead of those that were added since.
+fn Change.keeps_ended_steps(self) -> Bool {
+  @each_step((was, now) => was.stage is not :finished | :withdrawn | :dropped or now.stage == was.stage)
+}
+
+fn Change.adds_steps_as_quoted(self) -> Bool {
+  @each_new_step(step => step.stage is :waiting | :cleared and step.cost == step.quoted)
 }
 
 // A customer's ceiling can clear a step or send it back to wait, and their stop can drop it.
 fn Change.leaves_work_to_the_shop(self) -> Bool {
   if @is_by_shop() { return true }
   @now.plan.steps.size == @was.plan.steps.size and @each_step((was, now) => {
-    is_moved_in_line = was.stage.is_in_line() and now.stage is :waiting | :cleared | :dropped
+    is_moved_in_line = was.stage is :waiting | :cleared and now.stage is :waiting | :cleared | :dropped
     now.cost == was.cost and (now.stage == was.stage or is_moved_in_line)
   })
 }

@@ -1,6 +1,6 @@
 // These tests break each rule on purpose. The mutations never do, so nothing else would notice if
 // a rule were weakened or removed.
-import ../share/plan { Step, plan_for, step }
+import ../share/plan { Stage, Step, plan_for, step }
 
 // Ann's job has a step that's started, one that's cleared and one that's waiting.
 fn anns_job() -> Job {
@@ -24,11 +24,11 @@ table role_of(user_id: Str) -> Role {
 fn broken_by(
   user_id: Str,
   role: Role? = none,
-  status: job.Status = :open,
+  was: Job = anns_job(),
   make_edit: fn(edit State),
 ) -> Text? {
   var before = State {}
-  before.jobs.insert("1", Private("ann", Job { ..anns_job(), status }))
+  before.jobs.insert("1", Private("ann", was))
   before.history.insert(("1", 0), entry(:checked_in(200)))
   var after = copy before
   for key in [("1", 1), ("2", 0)] { after.history.insert(key, entry(:reopened)) }
@@ -46,6 +46,15 @@ fn broken_by_steps(user_id: Str, role: Role? = none, make_edit: fn(edit List<Ste
 
 fn broken_by_saving(user_id: Str, role: Role?, edited: Job) -> Text? {
   broken_by(user_id, role: role, db => db.jobs.put("1", Private("ann", edited)))
+}
+
+// Ann's job, with a $10 step at each of these stages.
+fn job_at(status: job.Status, stages: [Stage]) -> Job {
+  Job { ..anns_job(), status, plan: plan_for(200, stages.map(stage => step(10, stage))) }
+}
+
+fn broken_between(user_id: Str, was: Job, now: Job) -> Text? {
+  broken_by(user_id, was: was, db => db.jobs.put("1", Private("ann", now)))
 }
 
 test "only staff can set someone else's name" {
@@ -96,6 +105,24 @@ test "only a cleared step can be started, and it then stays started" {
     == "work that's started stays started"
 }
 
+test "a step that's finished, withdrawn or dropped stays so" {
+  rule = "a step that's finished, withdrawn or dropped stays so"
+  expect broken_between("tom", job_at(:open, [:started]), job_at(:open, [:finished])) is none
+  expect broken_between("tom", job_at(:open, [:finished]), job_at(:open, [:started])) == rule
+
+  both_in_line = job_at(:open, [:cleared, :cleared])
+  expect broken_between("tom", both_in_line, job_at(:open, [:withdrawn, :cleared])) is none
+  expect broken_between("tom", job_at(:open, [:withdrawn, :cleared]), both_in_line) == rule
+  revived = job_at(:stopped, [each(Stage.cleared, Stage.withdrawn)])
+  expect broken_between("tom", job_at(:stopped, [:dropped]), revived) == rule
+}
+
+test "a new step joins the line at its quoted cost" {
+  odd_step = each(step(5, :withdrawn), step(5, :dropped), Step { ..step(5), quoted: 900 })
+  expect broken_by_steps("tom", steps => steps.push(odd_step))
+    == "a new step joins the line at its quoted cost"
+}
+
 test "only the customer can change the ceiling" {
   edited = Job { ..anns_job(), plan: plan_for(each(50, 900), anns_job().plan.steps) }
   expect broken_by_saving("ann", none, edited) is none
@@ -104,10 +131,11 @@ test "only the customer can change the ceiling" {
 }
 
 fn broken_by_moving(user_id: Str, from: job.Status, to: job.Status) -> Text? {
-  broken_by(user_id, status: from, db => db.jobs.put("1", Private("ann", Job {
-    ..anns_job(),
-    status: to,
-  })))
+  broken_by(
+    user_id,
+    was: Job { ..anns_job(), status: from },
+    db => db.jobs.put("1", Private("ann", Job { ..anns_job(), status: to })),
+  )
 }
 
 test "only the customer stops a job, and only the shop closes one" {
@@ -125,11 +153,11 @@ test "no work is started on a job that's been stopped or collected" {
     plan: plan_for(200, [step(50, :started), step(100, :started), step(80)]),
   }
 
-  expect broken_by("tom", status: :stopped, db => {
+  expect broken_by("tom", was: Job { ..anns_job(), status: :stopped }, db => {
     db.jobs.put("1", Private("ann", Job { ..busier, status: :stopped }))
   }) == "a stopped job's bill never goes up"
 
-  expect broken_by("tom", status: :collected, db => {
+  expect broken_by("tom", was: Job { ..anns_job(), status: :collected }, db => {
     db.jobs.put("1", Private("ann", Job { ..busier, status: :collected }))
   }) == "a job doesn't change once it's collected"
 }
