@@ -25,7 +25,7 @@ Money:
 6. Only a cleared step can be started, and work that's started stays started. A step that's finished, withdrawn or dropped stays so.
 7. Only the shop adds steps, prices them and works on them.
 8. A step keeps its place and its wording, and its cost never goes up.
-9. Once I've stopped a job, it stays stopped and its bill never goes up.
+9. Once I've stopped a job, it stays stopped, with no step left in line, and nothing else drops a step. A ready job has no work left. Only an open job gains steps, or has its bill go up.
 10. If the bill changes before my stop arrives, the job isn't stopped until I've seen the new one.
 11. A job is never deleted or given to someone else, and doesn't change once I've collected the computer.
 12. Every change to a job is in its history, which is never rewritten.

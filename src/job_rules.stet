@@ -1,9 +1,9 @@
 // How a saved job may change. `State.rules` holds every mutation to these. They're worded from
 // NOTES.md, and don't call the code that makes the changes.
 import server/private_rows { Private }
-import server/saved_state { Tx }
-import ../share/plan { Step, billed }
-import ./job { Job }
+import server/saved_state { Checks, Tx }
+import ../share/plan { Stage, Step, billed }
+import ./job { Job, Status }
 import ./roles { Role }
 import ./state { State }
 
@@ -57,13 +57,47 @@ pub fn enforce(before: State, after: State, edit tx: Tx) {
     tx.keeps_rule("only the customer stops a job, and only the shop closes one", right_side)
   proved require kept_right_side
 
-  stop_holds = each_change(before, after, tx, change => change.honors_a_stop())
-  kept_stop_holds = tx.keeps_rule("a stopped job's bill never goes up", stop_holds)
-  proved require kept_stop_holds
+  bill_holds = each_change(before, after, tx, change => change.bills_only_while_open())
+  kept_bill_holds = tx.keeps_rule("only an open job's bill can go up", bill_holds)
+  proved require kept_bill_holds
+
+  none_added = each_change(before, after, tx, change => change.adds_only_while_open())
+  kept_none_added = tx.keeps_rule("only an open job gains steps", none_added)
+  proved require kept_none_added
+
+  by_a_stop = each_change(before, after, tx, change => change.drops_only_by_stopping())
+  kept_by_a_stop = tx.keeps_rule("only stopping the job drops a step", by_a_stop)
+  proved require kept_by_a_stop
 
   is_final = each_change(before, after, tx, change => change.leaves_a_collected_job_alone())
   kept_is_final = tx.keeps_rule("a job doesn't change once it's collected", is_final)
   proved require kept_is_final
+}
+
+// A proof starts from any rows at all, so this lets off a job that was already wrong. There's no
+// such job, since a new release also runs this on all that's saved, as if each row were new.
+pub fn check_statuses(before: State, after: State, edit checks: Checks) {
+  all_agree = after.jobs.all_changes(before.jobs, (_, old_row, new_row) => {
+    now = new_row else return true
+    status_suits_steps(contents(now))
+      or (old_row is some(was) and not status_suits_steps(contents(was)))
+  })
+
+  kept_all_agree = checks.keeps_rule("a job's status agrees with its steps", all_agree)
+  proved require kept_all_agree
+}
+
+fn status_suits_steps(job: Job) -> Bool {
+  job.plan.steps.all(step => may_have(job.status, step.stage))
+}
+
+table may_have(status: Status, stage: Stage) -> Bool {
+  _      | :finished or :withdrawn => true
+  :ready | _                       => false
+  :open  | :dropped                => false
+  :open  | _                       => true
+  _      | :waiting or :cleared    => false
+  _      | :started or :dropped    => true
 }
 
 // Whether `holds` is true of each job that was edited.
@@ -107,18 +141,22 @@ fn Change.keeps_steps_as_quoted(self) -> Bool {
 
 fn Change.starts_only_cleared_steps(self) -> Bool {
   @each_step(
-    (was, now) => now.stage is not :started | :finished or was.stage is :cleared | :started | :finished
-  )
-    and @each_new_step(step => step.stage is not :started | :finished)
+    (was, now) => now.stage is not :started | :finished
+      or was.stage is :cleared | :started | :finished
+  ) and @each_new_step(step => step.stage is not :started | :finished)
 }
 
 fn Change.keeps_started_work(self) -> Bool {
-  @each_step((was, now) => was.stage is not :started | :finished or now.stage is :started | :finished)
+  @each_step(
+    (was, now) => was.stage is not :started | :finished or now.stage is :started | :finished
+  )
 }
 
 // A step that came back would be ahead of those that were added since.
 fn Change.keeps_ended_steps(self) -> Bool {
-  @each_step((was, now) => was.stage is not :finished | :withdrawn | :dropped or now.stage == was.stage)
+  @each_step(
+    (was, now) => was.stage is not :finished | :withdrawn | :dropped or now.stage == was.stage
+  )
 }
 
 fn Change.adds_steps_as_quoted(self) -> Bool {
@@ -129,7 +167,8 @@ fn Change.adds_steps_as_quoted(self) -> Bool {
 fn Change.leaves_work_to_the_shop(self) -> Bool {
   if @is_by_shop() { return true }
   @now.plan.steps.size == @was.plan.steps.size and @each_step((was, now) => {
-    is_moved_in_line = was.stage is :waiting | :cleared and now.stage is :waiting | :cleared | :dropped
+    is_moved_in_line =
+      was.stage is :waiting | :cleared and now.stage is :waiting | :cleared | :dropped
     now.cost == was.cost and (now.stage == was.stage or is_moved_in_line)
   })
 }
@@ -150,9 +189,19 @@ fn Change.moves_status_fairly(self) -> Bool {
   }
 }
 
-fn Change.honors_a_stop(self) -> Bool {
-  is_stopped = @was.status is :stopped or @now.status is :stopped
-  not is_stopped or billed(@now.plan.steps) <= billed(@was.plan.steps)
+fn Change.stays_open(self) -> Bool { @was.status is :open and @now.status is :open }
+
+fn Change.bills_only_while_open(self) -> Bool {
+  @stays_open() or billed(@now.plan.steps) <= billed(@was.plan.steps)
+}
+
+fn Change.adds_only_while_open(self) -> Bool {
+  @stays_open() or @now.plan.steps.size == @was.plan.steps.size
+}
+
+fn Change.drops_only_by_stopping(self) -> Bool {
+  is_a_stop = @was.status is :open and @now.status is :stopped
+  is_a_stop or @each_step((was, now) => now.stage is not :dropped or was.stage is :dropped)
 }
 
 fn Change.leaves_a_collected_job_alone(self) -> Bool {

@@ -94,6 +94,10 @@ pub State is saved_state.Stored {
       history.all_new_values(before.history, entry => entry.owner, id => id == tx.user_id)
     tx.guard_rule("a stranger can't write in a job's history", in_own_history or is_staff)
   }
+
+  fn invariants(before: State, after: State, edit checks: saved_state.Checks) {
+    job_rules.check_statuses(before, after, edit checks)
+  }
 }
 
 // Saves a job, along with what was done to it.

@@ -131,11 +131,7 @@ test "only the customer can change the ceiling" {
 }
 
 fn broken_by_moving(user_id: Str, from: job.Status, to: job.Status) -> Text? {
-  broken_by(
-    user_id,
-    was: Job { ..anns_job(), status: from },
-    db => db.jobs.put("1", Private("ann", Job { ..anns_job(), status: to })),
-  )
+  broken_between(user_id, job_at(from, [:finished]), job_at(to, [:finished]))
 }
 
 test "only the customer stops a job, and only the shop closes one" {
@@ -147,19 +143,47 @@ test "only the customer stops a job, and only the shop closes one" {
   expect broken_by_moving(each("ann", "tom"), :stopped, :open) == rule
 }
 
-test "no work is started on a job that's been stopped or collected" {
-  busier = Job {
+test "no work is started on a job that isn't open, or as it's closed" {
+  rule = "only an open job's bill can go up"
+  expect broken_between("tom", job_at(:open, [:cleared]), job_at(:ready, [:finished])) == rule
+  status: job.Status = each(:ready, :stopped, :collected)
+  expect broken_between("tom", job_at(status, [:cleared]), job_at(status, [:started])) == rule
+}
+
+test "only an open job gains steps" {
+  status: job.Status = each(:ready, :stopped, :collected)
+  expect broken_between("tom", job_at(status, []), job_at(status, [:cleared]))
+    == "only an open job gains steps"
+}
+
+test "a stop drops every step in line, and nothing else drops any" {
+  busy = job_at(:open, [:started, :cleared, :cleared])
+  expect broken_between("ann", busy, job_at(:stopped, [:started, :dropped, :dropped])) is none
+  expect broken_between("ann", busy, job_at(:stopped, [:started, :dropped, :cleared]))
+    == "a job's status agrees with its steps"
+  expect broken_between(each("ann", "tom"), busy, job_at(:open, [:started, :dropped, :cleared]))
+    == "only stopping the job drops a step"
+}
+
+test "a ready job has no work left" {
+  stage: Stage = each(:waiting, :cleared, :started, :finished, :withdrawn)
+  was = Job {
     ..anns_job(),
-    plan: plan_for(200, [step(50, :started), step(100, :started), step(80)]),
+    plan: plan_for(if stage is :waiting { 0 } else { 10 }, [step(10, stage)]),
   }
 
-  expect broken_by("tom", was: Job { ..anns_job(), status: :stopped }, db => {
-    db.jobs.put("1", Private("ann", Job { ..busier, status: :stopped }))
-  }) == "a stopped job's bill never goes up"
+  broken = broken_between("tom", was, Job { ..was, status: :ready })
+  if stage is :finished | :withdrawn {
+    expect broken is none
+  } else {
+    expect broken == "a job's status agrees with its steps"
+  }
+}
 
-  expect broken_by("tom", was: Job { ..anns_job(), status: :collected }, db => {
-    db.jobs.put("1", Private("ann", Job { ..busier, status: :collected }))
-  }) == "a job doesn't change once it's collected"
+test "a job doesn't change once it's collected" {
+  expect broken_between("tom", job_at(:stopped, [:started]), job_at(:stopped, [:finished])) is none
+  expect broken_between("tom", job_at(:collected, [:started]), job_at(:collected, [:finished]))
+    == "a job doesn't change once it's collected"
 }
 
 test "every change to a job is in its history, which is never rewritten" {
