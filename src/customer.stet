@@ -4,10 +4,8 @@ import server/backend { Tx, User }
 import ../share/money { Amount, Usd, dollars }
 import ../share/plan { Plan, Request, Step, billed, cents_started, plan_for }
 import ./access
-import ./job { Computer, Job, JobRow }
+import ./job { Computer, Job, JobRow, first_ticket }
 import ./state { State }
-
-const first_ticket = 1001
 
 // Returns the new job's id.
 export mutation check_in(

@@ -18,6 +18,8 @@ pub data Computer { kind: Kind, model: Model, problem: Problem }
 // the computer stays in the shop until it's `collected`.
 pub type Status = open | ready | stopped | collected
 
+pub const first_ticket = 1001
+
 pub data Job {
   ticket: Int,  // The number that goes on the computer's tag.
   computer: Computer,

@@ -3,17 +3,31 @@
 import server/private_rows { Private }
 import server/saved_state { Checks, Tx }
 import ../share/plan { Stage, Step, billed }
-import ./job { Job, Status }
+import ./job { Job, Status, first_ticket }
 import ./roles { Role }
 import ./state { State }
 
 pub fn enforce(before: State, after: State, edit tx: Tx) {
-  begins_empty = after.jobs.all_changes(before.jobs, (_, was, now) => {
-    was is not none or (now is some(stored) and contents(stored).plan.steps.is_empty())
-  })
-
+  begins_empty = each_new_job(before, after, job => job.plan.steps.is_empty())
   kept_begins_empty = tx.keeps_rule("a job begins with no steps", begins_empty)
   proved require kept_begins_empty
+
+  begins_now = each_new_job(before, after, job => job.status is :open and job.checked_in_at == tx.now)
+  kept_begins_now = tx.keeps_rule("a job begins open, at the time of its check-in", begins_now)
+  proved require kept_begins_now
+
+  // No job is deleted or renumbered, so no two have the same ticket.
+  count = before.jobs.size()
+  is_next = each_new_job(before, after, job => {
+    job.ticket == first_ticket + count and after.jobs.size() == count + 1
+  })
+
+  kept_is_next = tx.keeps_rule("a new job gets the next ticket", is_next)
+  proved require kept_is_next
+
+  same_check_in = each_change(before, after, tx, change => change.keeps_the_check_in())
+  kept_same_check_in = tx.keeps_rule("what was checked in never changes", same_check_in)
+  proved require kept_same_check_in
 
   no_strangers = each_change(before, after, tx, change => change.is_by_either_side())
   kept_no_strangers = tx.keeps_rule("only its customer or the shop can change a job", no_strangers)
@@ -100,6 +114,13 @@ table may_have(status: Status, stage: Stage) -> Bool {
   _      | :started or :dropped    => true
 }
 
+fn each_new_job(before: State, after: State, holds: fn(Job) -> Bool) -> Bool {
+  after.jobs.all_changes(before.jobs, (_, old_row, new_row) => {
+    (none, some(added)) = (old_row, new_row) else return true
+    holds(contents(added))
+  })
+}
+
 // Whether `holds` is true of each job that was edited.
 fn each_change(before: State, after: State, tx: Tx, holds: fn(Change) -> Bool) -> Bool {
   after.jobs.all_changes(before.jobs, (_, old_row, new_row) => {
@@ -130,6 +151,10 @@ fn Change.each_step(self, holds: fn(Step, Step) -> Bool) -> Bool {
 
 fn Change.each_new_step(self, holds: fn(Step) -> Bool) -> Bool {
   every i in @was.plan.steps.size..@now.plan.steps.size { holds(@now.plan.steps[i]) }
+}
+
+fn Change.keeps_the_check_in(self) -> Bool {
+  @now.ticket == @was.ticket and @now.computer == @was.computer and @now.checked_in_at == @was.checked_in_at
 }
 
 fn Change.keeps_steps_as_quoted(self) -> Bool {

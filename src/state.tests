@@ -9,6 +9,8 @@ fn anns_job() -> Job {
   Job { ticket: 1001, computer, checked_in_at: Moment.epoch(), plan: plan_for(200, steps) }
 }
 
+fn second_job() -> Job { Job { ..anns_job(), ticket: 1002, plan: plan_for(9, []) } }
+
 fn entry(happened: Event) -> Private<Entry> {
   Private("ann", Entry { at: Moment.epoch(), author_id: "ann", event: happened })
 }
@@ -64,14 +66,47 @@ test "only staff can set someone else's name" {
 }
 
 test "a job begins empty, and belongs for good to whoever checked it in" {
-  (rule, empty) =
-    ("a job belongs for good to whoever checked it in", Job { ..anns_job(), plan: plan_for(9, []) })
+  (rule, empty) = ("a job belongs for good to whoever checked it in", second_job())
   expect broken_by("ann", db => db.jobs.put("2", Private("ann", empty))) is none
   expect broken_by(each("bo", "meg"), db => db.jobs.put("2", Private("ann", empty))) == rule
   expect broken_by("meg", db => db.jobs.put("1", Private("meg", anns_job()))) == rule
   expect broken_by("ann", db => db.jobs.remove("1")) == rule
   expect broken_by("ann", db => db.jobs.put("2", Private("ann", anns_job())))
     == "a job begins with no steps"
+}
+
+fn broken_by_adding(added: Job) -> Text? {
+  broken_by("ann", db => db.jobs.put("2", Private("ann", added)))
+}
+
+test "a job begins open, at the time of its check-in" {
+  rule = "a job begins open, at the time of its check-in"
+  expect broken_by_adding(Job { ..second_job(), status: each(:ready, :stopped, :collected) })
+    == rule
+  expect broken_by_adding(Job { ..second_job(), checked_in_at: Moment.epoch() + 1s }) == rule
+}
+
+test "no two jobs get the same ticket" {
+  rule = "a new job gets the next ticket"
+  expect broken_by_adding(Job { ..second_job(), ticket: each(1001, 1003) }) == rule
+  expect broken_by("ann", db => {
+    for id in ["2", "3"] { db.jobs.put(id, Private("ann", second_job())) }
+    db.history.insert(("3", 0), entry(:checked_in(9)))
+  }) == rule
+}
+
+test "what was checked in never changes" {
+  var edited = anns_job()
+  match each(0..5) {
+    0 => edited.ticket = 1002
+    1 => edited.computer.kind = :tablet
+    2 => edited.computer.model = "iPad"
+    3 => edited.computer.problem = "It was dropped."
+    else => edited.checked_in_at += 1s
+  }
+
+  expect broken_by_saving(each("ann", "tom", "meg"), none, edited)
+    == "what was checked in never changes"
 }
 
 test "only the shop adds, prices and works on steps" {
