@@ -12,7 +12,8 @@ pub fn enforce(before: State, after: State, edit tx: Tx) {
   kept_begins_empty = tx.keeps_rule("a job begins with no steps", begins_empty)
   proved require kept_begins_empty
 
-  begins_now = each_new_job(before, after, job => job.status is :open and job.checked_in_at == tx.now)
+  begins_now =
+    each_new_job(before, after, job => job.status is :open and job.checked_in_at == tx.now)
   kept_begins_now = tx.keeps_rule("a job begins open, at the time of its check-in", begins_now)
   proved require kept_begins_now
 
@@ -134,7 +135,8 @@ fn each_change(before: State, after: State, tx: Tx, holds: fn(Change) -> Bool) -
   })
 }
 
-fn contents(stored: Private<Job>) -> Job {
+// The claim in main.stet keeps this from any code but the rules.
+pub fn contents<T: Copy>(stored: Private<T>) -> T {
   stored.read(private_rows.read_as(stored.owner)) else panic("a row's owner can read it")
 }
 
@@ -154,7 +156,9 @@ fn Change.each_new_step(self, holds: fn(Step) -> Bool) -> Bool {
 }
 
 fn Change.keeps_the_check_in(self) -> Bool {
-  @now.ticket == @was.ticket and @now.computer == @was.computer and @now.checked_in_at == @was.checked_in_at
+  @now.ticket == @was.ticket
+    and @now.computer == @was.computer
+    and @now.checked_in_at == @was.checked_in_at
 }
 
 fn Change.keeps_steps_as_quoted(self) -> Bool {

@@ -18,7 +18,11 @@ import ./routes
 import ./state { database }
 
 // Only `access.open` and the rules can look inside a job or its history. This doesn't cover a copy.
-claim never uses private_rows.read_as except [access.open, state.State.rules, state.State.invariants]
+claim never uses private_rows.read_as except [
+  access.open,
+  state.State.rules,
+  state.State.invariants,
+]
 
 fn main() {
   system.private_file_modes()  // so that this machine's other users can't read what it saves

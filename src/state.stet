@@ -7,6 +7,7 @@ import server/store
 import ../share/money { Amount }
 import ../share/plan { StepTitle }
 import ./event { Entry, Event }
+import ./history_rules
 import ./job { Job, JobRow }
 import ./job_rules
 import ./roles { Role }
@@ -62,7 +63,7 @@ pub State is saved_state.Stored {
   // nothing is saved.
   fn rules(before: State, after: State, edit tx: saved_state.Tx) {
     // A new table won't compile until it's listed here. Give it a rule, or write `name: _`.
-    State { names, jobs, history, prices } = after
+    State { names, jobs, history: _, prices } = after
     is_staff = tx.role >= Role.technician.rank()
 
     only_own_name = names.all_changes(before.names, (member_id, _, _) => member_id == tx.user_id)
@@ -78,21 +79,8 @@ pub State is saved_state.Stored {
     kept_owners = tx.keeps_rule("a job belongs for good to whoever checked it in", stays_mine)
     proved require kept_owners
 
-    is_recorded = jobs.all_changes(before.jobs, (id, _, _) => {
-      history.count_under(id) > before.history.count_under(id)
-    })
-
-    tx.guard_rule("every change to a job is in its history", is_recorded)
-
-    history_is_fixed = history.all_old_rows(before.history, _ => false)
-    kept_history = tx.keeps_rule("a job's history is never rewritten", history_is_fixed)
-    proved require kept_history
-
     job_rules.enforce(before, after, edit tx)
-
-    in_own_history =
-      history.all_new_values(before.history, entry => entry.owner, id => id == tx.user_id)
-    tx.guard_rule("a stranger can't write in a job's history", in_own_history or is_staff)
+    history_rules.enforce(before, after, edit tx)
   }
 
   fn invariants(before: State, after: State, edit checks: saved_state.Checks) {

@@ -11,8 +11,8 @@ fn anns_job() -> Job {
 
 fn second_job() -> Job { Job { ..anns_job(), ticket: 1002, plan: plan_for(9, []) } }
 
-fn entry(happened: Event) -> Private<Entry> {
-  Private("ann", Entry { at: Moment.epoch(), author_id: "ann", event: happened })
+fn line_by(author_id: Str, owner: Str = "ann", at: Moment = Moment.epoch()) -> Private<Entry> {
+  Private(owner, Entry { at, author_id, event: :wrote("Hello") })
 }
 
 table role_of(user_id: Str) -> Role {
@@ -21,9 +21,9 @@ table role_of(user_id: Str) -> Role {
   else  => :customer
 }
 
-// Returns the name of the rule that this edit breaks, or none if it's allowed. The edit comes with
-// a line of history for jobs 1 and 2.
-fn broken_by(
+// Returns the name of the rule that this edit breaks, or none if it's allowed. It starts with one
+// job, which is Ann's and has one line of history.
+fn broken_by_just(
   user_id: Str,
   role: Role? = none,
   was: Job = anns_job(),
@@ -31,13 +31,29 @@ fn broken_by(
 ) -> Text? {
   var before = State {}
   before.jobs.insert("1", Private("ann", was))
-  before.history.insert(("1", 0), entry(:checked_in(200)))
+  before.history.insert(("1", 0), line_by("ann"))
   var after = copy before
-  for key in [("1", 1), ("2", 0)] { after.history.insert(key, entry(:reopened)) }
   var tx = saved_state.fake_tx(user_id, Moment.epoch(), (role else role_of(user_id)).rank())
   make_edit(edit after)
   saved_state.run_rules(before, after, edit tx)
   tx.broken_rule.map(rule => "{rule.text()}")
+}
+
+// The same, but each job that the edit adds or changes also gets a line of history.
+fn broken_by(
+  user_id: Str,
+  role: Role? = none,
+  was: Job = anns_job(),
+  make_edit: fn(edit State),
+) -> Text? {
+  broken_by_just(user_id, role: role, was: was, db => {
+    old_jobs = copy db.jobs
+    make_edit(edit db)
+    for (id, stored) in db.jobs.all().to_list() {
+      if old_jobs.get(id) == stored { continue }
+      db.history.insert((id, db.history.count_under(id)), line_by(user_id, owner: stored.owner))
+    }
+  })
 }
 
 fn broken_by_steps(user_id: Str, role: Role? = none, make_edit: fn(edit List<Step>)) -> Text? {
@@ -91,7 +107,6 @@ test "no two jobs get the same ticket" {
   expect broken_by_adding(Job { ..second_job(), ticket: each(1001, 1003) }) == rule
   expect broken_by("ann", db => {
     for id in ["2", "3"] { db.jobs.put(id, Private("ann", second_job())) }
-    db.history.insert(("3", 0), entry(:checked_in(9)))
   }) == rule
 }
 
@@ -221,24 +236,58 @@ test "a job doesn't change once it's collected" {
     == "a job doesn't change once it's collected"
 }
 
-test "every change to a job is in its history, which is never rewritten" {
-  expect broken_by("ann", db => {
-    db.jobs.put("1", Private("ann", Job { ..anns_job(), status: :stopped }))
-    db.history.remove(("1", 1))
-  }) == "every change to a job is in its history"
-
-  rule = "a job's history is never rewritten"
-  expect broken_by("meg", db => db.history.put(("1", 0), entry(:checked_in(900)))) == rule
-  expect broken_by("meg", db => db.history.remove(("1", 0))) == rule
-}
-
 test "only staff set prices" {
   price = Price { title: "Fan", cost: 30 }
   expect broken_by("tom", db => db.prices.put("fan", price)) is none
   expect broken_by("ann", db => db.prices.put("fan", price)) == "only staff set prices"
 }
 
-test "a stranger can't write in a job's history" {
-  expect broken_by(each("ann", "tom"), _ => {}) is none
-  expect broken_by("bo", _ => {}) == "a stranger can't write in a job's history"
+test "every change to a job is in its history, which is never rewritten" {
+  raised = Job { ..anns_job(), plan: plan_for(900, anns_job().plan.steps) }
+  expect broken_by_just("ann", db => db.jobs.put("1", Private("ann", raised)))
+    == "every change to a job is in its history"
+
+  rule = "a job's history is never rewritten"
+  expect broken_by("meg", db => db.history.put(("1", 0), line_by("meg"))) == rule
+  expect broken_by("meg", db => db.history.remove(("1", 0))) == rule
+}
+
+fn broken_by_writing(
+  user_id: Str,
+  line: Private<Entry>,
+  job_id: Str = "1",
+  number: Int = 1,
+) -> Text? {
+  broken_by(user_id, db => db.history.insert((job_id, number), line))
+}
+
+test "a stranger can't write in a job's history, even a line of their own" {
+  writer = each("ann", "tom")
+  expect broken_by_writing(writer, line_by(writer)) is none
+  expect broken_by_writing("bo", line_by("bo", owner: each("ann", "bo")))
+    == "a stranger can't write in a job's history"
+}
+
+test "a job's history belongs to its customer" {
+  rule = "a job's history belongs to its customer"
+  expect broken_by_writing("tom", line_by("tom", owner: each("tom", "bo"))) == rule
+  expect broken_by_writing("ann", line_by("ann", owner: "bo")) == rule
+  expect broken_by_writing("tom", line_by("tom"), job_id: "no such job", number: 0) == rule
+}
+
+test "a line of history has its real author and time" {
+  rule = "a line of history has its real author and time"
+  expect broken_by_writing(each("tom", "meg"), line_by("ann")) == rule
+  expect broken_by_writing("ann", line_by("tom")) == rule
+  expect broken_by_writing("tom", line_by("tom", at: Moment.epoch() + 1s)) == rule
+}
+
+test "a new line goes at the end of the history, until the job is collected" {
+  expect broken_by_writing("tom", line_by("tom"), number: each(-1, 2))
+    == "a new line goes at the end of the history"
+  expect broken_by(
+    "tom",
+    was: job_at(:collected, []),
+    db => db.history.insert(("1", 1), line_by("tom")),
+  ) == "a job's history ends when it's collected"
 }
