@@ -24,4 +24,5 @@ fieldset[name=code] { display: contents }
 .typed { white-space: pre-line; overflow-wrap: anywhere }
 h1 { overflow-wrap: anywhere }
 
-@media print { .no-print { display: none } }
+/* This has to win over a view's own `display`. */
+@media print { .no-print { display: none !important } }

@@ -1,0 +1,67 @@
+// The bill on paper, which is the job's screen with its print styles. Those need Chromium.
+import test_tabs
+import server/scenarios
+import ./history
+import ./main { play }
+import ./scenes { Repair, busy_repair, new_repair }
+
+with scenarios, test_tabs
+
+test "the printed bill has the job and its charges, and no buttons or messages" {
+  set_time_limit(2m)
+  play(() => {
+    repair = busy_repair()
+    repair.withdraw(3)
+    repair.set_cost(1, 50)
+    repair.customer.send(Server.history.send_message(repair.id, "The PIN is 1234"))
+    repair.stop(90)
+    anns_news = "You stopped this job\nCome and pick up your computer."
+    toms_news = "ann stopped this job\nNo more work may be started."
+    for (tab, news) in [
+      (repair.customers_tab(), anns_news),
+      (repair.technicians_tab(), toms_news),
+    ] {
+      expect tab.screen().contains("The PIN")
+      tab.set_printing(true)
+      expect tab.screen() == """
+        at /jobs/{repair.id}
+        [Fix It Up To]
+        ThinkPad #1001 · Laptop · Checked in by ann on Mar 1, 2027 Stopped
+        {news} There's $90.00 to pay.
+        Final bill
+        $90.00
+        Work that was started
+        Ceiling
+        $200.00
+        $110.00 wasn't used
+        Ceiling $200.00
+        Finished $40.00
+        Started $50.00
+        What's wrong
+        It won't start.
+        Steps
+        DiagnosisFinished $40.00
+        2 BatteryStarted $50.00was $65.50
+        3 FanNever started, no charge $30.00
+        4 ScreenWithdrawn by the shop, no charge $120.00
+        5 CleaningNever started, no charge $10.00
+        """
+    }
+  })
+}
+
+// Whether the customer is offered a printed bill, and whether the technician is.
+fn offers(repair: Repair) -> List<Bool> {
+  [repair.customers_tab(), repair.technicians_tab()].map(tab => tab.is_visible("Print the bill"))
+}
+
+test "either side can print the bill, once the job isn't open" {
+  play(() => {
+    repair = new_repair(100)
+    expect offers(repair) == [false, false]
+    if each(true, false) { repair.stop(0) } else { repair.mark_ready() }
+    expect offers(repair) == [true, true]
+    repair.hand_back(0)
+    expect offers(repair) == [true, true]
+  })
+}
