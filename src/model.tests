@@ -1,0 +1,199 @@
+// The server, beside a plain model that's written from NOTES.md and shares none of its logic. The
+// store's rules would let a server refuse everything, or save the wrong amount. This wouldn't.
+import calls { Edit, Seen }
+import random
+import server/scenarios
+import ../share/money { Amount, Usd }
+import ../share/plan { Request, Stage, Step }
+import ./customer
+import ./event { Event }
+import ./history
+import ./job { Status }
+import ./main { play }
+import ./scenes { Repair, check_in, new_repair }
+import ./shop
+
+type Action =
+  | add(cost: Amount)
+  | start(position: Int)
+  | finish(position: Int)
+  | withdraw(position: Int)
+  | set_cost(position: Int, cost: Amount)
+  | set_ceiling(ceiling: Amount)
+  | approve(error: Usd)  // `error` is how far off the amount on their screen was.
+  | stop(error: Usd)
+  | mark_ready
+  | reopen
+  | hand_back(error: Usd)
+
+data PlainJob { ceiling: Amount, status: Status = :open, steps: List<Step> = [], log: List<Event> }
+
+fn PlainJob.total(self, stages: [Stage]) -> Usd {
+  @steps.filter(step => stages.has(step.stage)).sum(step => Usd(step.cost))
+}
+
+fn PlainJob.bill(self) -> Usd { @total([:started, :finished]) }
+
+fn PlainJob.needed(self) -> Usd { @total([:started, :finished, :cleared, :waiting]) }
+
+fn PlainJob.is_at(self, position: Int, stages: [Stage]) -> Bool {
+  @steps.get(position) is some(step) and stages.has(step.stage)
+}
+
+fn PlainJob.allows(self, action: Action) -> Bool {
+  if @status is :collected { return false }
+  is_open = @status is :open
+  match action {
+    :add(_) => is_open
+    :start(at) => @is_at(at, [:cleared])
+    :finish(at) => @is_at(at, [:started])
+    :withdraw(at) => @is_at(at, [:waiting, :cleared])
+    :set_cost(at, cost) =>
+      @is_at(at, [:waiting, :cleared, :started, :finished]) and cost <= @steps[at].cost
+    :set_ceiling(ceiling) => is_open and ceiling >= @bill()
+    :approve(error) => error == 0 and @steps.any(step => step.stage is :waiting)
+    :stop(error) => error == 0 and is_open
+    :mark_ready => is_open and @steps.all(step => step.stage is :finished | :withdrawn)
+    :reopen => @status is :ready
+    :hand_back(error) => error == 0 and not is_open
+  }
+}
+
+fn PlainJob.apply(edit self, action: Action) {
+  match action {
+    :add(cost) => {
+      title = @next_title()
+      @steps.push(Step { title, reason: "", quoted: cost, cost, stage: :waiting })
+      @log.push(:added_step(title, cost))
+    }
+    :start(at) => @move_step(at, :started, :started_step(@steps[at].title))
+    :finish(at) => @move_step(at, :finished, :finished_step(@steps[at].title))
+    :withdraw(at) => @move_step(at, :withdrawn, :withdrew_step(@steps[at].title))
+    :set_cost(at, cost) => if cost != @steps[at].cost {
+      @log.push(:lowered_cost(@steps[at].title, @steps[at].cost, cost))
+      @steps[at].cost = cost
+    }
+    :set_ceiling(ceiling) => @move_ceiling(ceiling)
+    :approve(_) => @move_ceiling(@needed())
+    :stop(_) => @move_to(:stopped, :stopped(@bill()))
+    :mark_ready => @move_to(:ready, :marked_ready)
+    :reopen => @move_to(:open, :reopened)
+    :hand_back(_) => @move_to(:collected, :handed_back(@bill()))
+  }
+
+  var so_far = @bill()
+  for edit step in @steps {
+    if step.stage is not :waiting | :cleared { continue }
+    so_far += step.cost
+    step.stage = if @status is :stopped {
+      :dropped
+    } else if so_far <= @ceiling {
+      :cleared
+    } else {
+      :waiting
+    }
+  }
+}
+
+fn PlainJob.next_title(self) -> Text { "Step {@steps.size + 1}" }
+
+fn PlainJob.move_step(edit self, position: Int, stage: Stage, take happened: Event) {
+  @steps[position].stage = stage
+  @log.push(happened)
+}
+
+fn PlainJob.move_ceiling(edit self, ceiling: Amount) {
+  if ceiling != @ceiling { @log.push(:moved_ceiling(@ceiling, ceiling)) }
+  @ceiling = ceiling
+}
+
+fn PlainJob.move_to(edit self, status: Status, take happened: Event) {
+  @status = status
+  @log.push(happened)
+}
+
+// Sends an action to the server, from a screen that shows `job`.
+fn send(repair: Repair, job: PlainJob, action: Action) {
+  (id, ann, tom) = (repair.id, repair.customer, repair.technician)
+  match action {
+    :add(cost) => repair.add(job.next_title(), cost)
+    :start(at) => repair.start(at)
+    :finish(at) => tom.send(Server.shop.finish_step(id, at))
+    :withdraw(at) => repair.withdraw(at)
+    :set_cost(at, cost) => {
+      change = Edit<Amount>.of(job.steps.get(at)?.cost else 0, cost)
+      _ = tom.send(Server.shop.lower_cost(id, at, change))
+    }
+    :set_ceiling(ceiling) => repair.set_ceiling(ceiling)
+    :approve(error) => {
+      waiting = job.steps.filter(step => step.stage is :waiting)
+      ann.send(Server.customer.approve(id, Seen.of(Request {
+        waiting,
+        ceiling: job.needed() + error,
+      })))
+    }
+    :stop(error) => repair.stop(job.bill() + error)
+    :mark_ready => repair.mark_ready()
+    :reopen => tom.send(Server.shop.reopen(id))
+    :hand_back(error) => repair.hand_back(job.bill() + error)
+  }
+}
+
+// Amounts are a few cents, so that a step often fits exactly, misses by one, or is free.
+fn draw_action(edit rng: random.Rng, job: PlainJob) -> Action {
+  at = rng.below(job.steps.size + 1)
+  (cost, error) = (Usd.units(rng.below(5)), Usd.units(rng.below(3) - 1))
+  match rng.below(24) {
+    0..=3 => :add(cost)
+    4..=7 => :start(at)
+    8..=10 => :finish(at)
+    11 => :withdraw(at)
+    12..=13 => :set_cost(at, cost)
+    14..=16 => :set_ceiling(Usd.units(rng.below(9)))
+    17..=18 => :approve(error)
+    19..=20 => :stop(error)
+    21 => :mark_ready
+    22 => :reopen
+    else => :hand_back(error)
+  }
+}
+
+fn try_on_both(repair: Repair, edit job: PlainJob, action: Action) {
+  if job.allows(action) {
+    send(repair, job, action)
+    job.apply(action)
+  } else {
+    // A change that only the store's rules stopped would fail in another way.
+    expect send(repair, job, action) fails e and e.kind is :invalid | :not_found
+  }
+
+  shown = repair.shown()
+  expect (shown.status, shown.plan.ceiling, shown.plan.steps)
+    == (job.status, job.ceiling, job.steps)
+  lines = repair.customer.send(Server.history.list(repair.id)).reversed()
+  expect lines.map(line => (line.author, line.event)) == job.log.map(it => (author_of(it), it))
+}
+
+fn author_of(happened: Event) -> Text {
+  if happened is :checked_in(_) | :moved_ceiling(_, _) | :stopped(_) { "ann" } else { "tom" }
+}
+
+test "the server accepts, saves and records just what a plain model does" (seed: u32)
+    with scenarios {
+  set_time_limit(3m)
+  play(() => {
+    var rng = random.new(seed)
+    bystander = new_repair(100)
+    untouched = bystander.shown()
+    for _ in 0..3 {
+      repair = check_in(bystander.customer, bystander.technician, "iMac", 0.04)
+      var job = PlainJob { ceiling: 0.04, log: [:checked_in(0.04)] }
+      for _ in 0..40 {
+        action = draw_action(edit rng, job)
+        try_on_both(repair, edit job, action)
+      }
+    }
+
+    expect bystander.shown() == untouched
+  })
+}
