@@ -1,16 +1,18 @@
 // Joining, signing in, and a user's own account.
 import calls
 import server/backend { Password, Session, User }
+import server/store
 import ../share/joining { anyone_may_join }
 import ./account_mail
 import ./roles { Role }
 import ./state { database, State }
 
 pub type UserName = state.UserName
+pub type Names = store.Table<Text, UserName>
 
-pub fn name_of(db: State, user_id: Str) -> Text { db.names.get(user_id) else "" }
+pub fn name_of(names: Names, user_id: Str) -> Text { names.get(user_id) else "" }
 
-export query my_name(user: User, db: State) -> Text { name_of(db, user.id) }
+export query my_name(user: User, db: State) -> Text { name_of(db.names, user.id) }
 
 export query is_staff(user: User) -> Bool { user.role >= Role.technician.rank() }
 export query is_manager(user: User) -> Bool { user.role >= Role.manager.rank() }

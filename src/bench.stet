@@ -66,7 +66,7 @@ fn listed(db: State, staff: Staff, row: JobRow) -> BenchJob {
     ticket: job.ticket,
     kind: job.computer.kind,
     model: job.computer.model,
-    customer: account.name_of(db, row.customer_id),
+    customer: account.name_of(db.names, row.customer_id),
     phase: job.phase(),
     next_step: steps.first_where(step => is_in_shop and step.stage is :started | :cleared)?.title,
     is_unanswered: is_in_shop and customer_wrote_last(db, staff, row),

@@ -1,8 +1,8 @@
 // A job's history, which has the messages between its customer and the shop too.
 import server/backend { Tx, User }
 import ./access
-import ./account
-import ./event { Event, Message }
+import ./account { Names }
+import ./event { Entry, Event, Message }
 import ./job_mail
 import ./state { State }
 
@@ -10,12 +10,17 @@ pub data ShownEntry { key number: Int, at: Moment, author: Text, is_mine: Bool, 
 
 // Newest first.
 export query list(user: User, db: State, id: Text) -> List<ShownEntry> {
+  newest_first(access.history(db, user, id), db.names, user)
+}
+
+// This isn't given the jobs, so privacy.stet's proof needn't look inside it.
+fn newest_first(entries: [Entry], names: Names, user: User) -> List<ShownEntry> {
   var shown = List<ShownEntry>()
-  for number, entry in reverse access.history(db, user, id) {
+  for number, entry in reverse entries {
     shown.push(ShownEntry {
       number,
       at: entry.at,
-      author: account.name_of(db, entry.author_id),
+      author: account.name_of(names, entry.author_id),
       is_mine: entry.author_id == user.id,
       event: entry.event,
     })

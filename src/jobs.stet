@@ -28,13 +28,17 @@ fn shown(db: State, user: User, row: JobRow) -> ShownJob {
     plan,
     status,
     phase: row.job.phase(),
-    customer_name: account.name_of(db, row.customer_id),
+    customer_name: account.name_of(db.names, row.customer_id),
     my_side: access.side(user, row),
   }
 }
 
 // The user's own jobs, newest first.
 export query mine(user: User, db: State) -> List<ShownJob> {
+  claim if succeeds {
+    every listed in result { db.jobs.row(listed.id)?.owner == user.id }
+  }
+
   access.own_jobs(db, user).map(row => shown(db, user, row))
 }
 
