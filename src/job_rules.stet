@@ -84,22 +84,23 @@ pub fn enforce(before: State, after: State, edit tx: Tx) {
   kept_by_a_stop = tx.keeps_rule("only stopping the job drops a step", by_a_stop)
   proved require kept_by_a_stop
 
+  agrees = each_change(before, after, tx, change => change.keeps_status_in_step())
+  kept_agrees = tx.keeps_rule("a job's status agrees with its steps", agrees)
+  proved require kept_agrees
+
   is_final = each_change(before, after, tx, change => change.leaves_a_collected_job_alone())
   kept_is_final = tx.keeps_rule("a job doesn't change once it's collected", is_final)
   proved require kept_is_final
 }
 
-// A proof starts from any rows at all, so this lets off a job that was already wrong. There's no
-// such job, since a new release also runs this on all that's saved, as if each row were new.
+// A new release also runs this on every saved job, and won't start if one fails.
 pub fn check_statuses(before: State, after: State, edit checks: Checks) {
-  all_agree = after.jobs.all_changes(before.jobs, (_, old_row, new_row) => {
-    now = new_row else return true
-    status_suits_steps(contents(now))
-      or (old_row is some(was) and not status_suits_steps(contents(was)))
+  all_agree = after.jobs.all_changes(before.jobs, (_, _, new_row) => {
+    stored = new_row else return true
+    status_suits_steps(contents(stored))
   })
 
-  kept_all_agree = checks.keeps_rule("a job's status agrees with its steps", all_agree)
-  proved require kept_all_agree
+  checks.guard_rule("every saved job's status agrees with its steps", all_agree)
 }
 
 fn status_suits_steps(job: Job) -> Bool {
@@ -231,6 +232,12 @@ fn Change.adds_only_while_open(self) -> Bool {
 fn Change.drops_only_by_stopping(self) -> Bool {
   is_a_stop = @was.status is :open and @now.status is :stopped
   is_a_stop or @each_step((was, now) => now.stage is not :dropped or was.stage is :dropped)
+}
+
+// A proof starts from any rows at all, so this lets off a job that was already wrong.
+// `check_statuses` sees to it that there's none.
+fn Change.keeps_status_in_step(self) -> Bool {
+  not status_suits_steps(@was) or status_suits_steps(@now)
 }
 
 fn Change.leaves_a_collected_job_alone(self) -> Bool {

@@ -230,6 +230,12 @@ test "a ready job has no work left" {
   }
 }
 
+test "a job that was saved with the wrong status isn't let off" {
+  wrong = job_at(each(:ready, :stopped), [:cleared, :cleared])
+  expect broken_between("tom", wrong, job_at(wrong.status, [:withdrawn, :cleared]))
+    == "every saved job's status agrees with its steps"
+}
+
 test "a job doesn't change once it's collected" {
   expect broken_between("tom", job_at(:stopped, [:started]), job_at(:stopped, [:finished])) is none
   expect broken_between("tom", job_at(:collected, [:started]), job_at(:collected, [:finished]))
