@@ -1,0 +1,45 @@
+// Proves that a decision is saved at the amount that the person was shown. Nothing calls this.
+// These claims aren't on the mutations themselves, where they'd get in the way of the rules' proof.
+import calls { Seen }
+import server/backend { Staff, Tx, User }
+import ../share/money { Usd }
+import ../share/plan { Request, cents_started, nothing_waits }
+import ./customer
+import ./job { Job, Status }
+import ./job_rules { contents }
+import ./shop
+import ./state { State }
+
+spec fn saved_job(db: State, id: Str) -> Job? { db.jobs.row(id).map(stored => contents(stored)) }
+
+spec fn stands_at(db: State, id: Str, status: Status, bill: Usd) -> Bool {
+  saved_job(db, id) is some(job)
+    and job.status == status
+    and cents_started(job.plan.steps) == bill.units
+}
+
+pub fn stopping(user: User, edit db: State, edit tx: Tx, id: Text, bill: Seen<Usd>) {
+  claim if succeeds { stands_at(db, id, :stopped, bill.value) }
+
+  // A customer can always walk away from their open job, unless its bill has just changed.
+  claim succeeds
+    == ((old db).jobs.row(id)?.owner == user.id and stands_at(old db, id, :open, bill.value))
+
+  customer.stop(user, edit db, edit tx, id, bill)
+}
+
+pub fn approving(user: User, edit db: State, edit tx: Tx, id: Text, request: Seen<Request>) {
+  claim if succeeds {
+    saved_job(db, id) is some(job)
+      and job.plan.ceiling == request.value.ceiling
+      and nothing_waits(job.plan.steps)
+  }
+
+  customer.approve(user, edit db, edit tx, id, request)
+}
+
+pub fn handing_back(staff: Staff, edit db: State, edit tx: Tx, id: Text, bill: Seen<Usd>) {
+  claim if succeeds { stands_at(db, id, :collected, bill.value) }
+
+  shop.hand_back(staff, edit db, edit tx, id, bill)
+}
