@@ -34,6 +34,10 @@ pub fn enforce(before: State, after: State, edit tx: Tx) {
   kept_no_strangers = tx.keeps_rule("only its customer or the shop can change a job", no_strangers)
   proved require kept_no_strangers
 
+  covered = each_change(before, after, tx, change => change.covers_started_work())
+  kept_covered = tx.keeps_rule("the ceiling covers the work already started", covered)
+  proved require kept_covered
+
   shop_works = each_change(before, after, tx, change => change.leaves_work_to_the_shop())
   kept_shop_works = tx.keeps_rule("only the shop adds, prices and works on steps", shop_works)
   proved require kept_shop_works
@@ -62,10 +66,6 @@ pub fn enforce(before: State, after: State, edit tx: Tx) {
   own_ceiling = each_change(before, after, tx, change => change.leaves_ceiling_to_the_customer())
   kept_own_ceiling = tx.keeps_rule("only the customer can change the ceiling", own_ceiling)
   proved require kept_own_ceiling
-
-  covered = each_change(before, after, tx, change => change.covers_started_work())
-  kept_covered = tx.keeps_rule("the ceiling covers the work already started", covered)
-  proved require kept_covered
 
   right_side = each_change(before, after, tx, change => change.moves_status_fairly())
   kept_right_side =

@@ -142,6 +142,8 @@ test "a step is never moved, reworded or made dearer" {
   expect broken_by_steps("tom", steps => { steps[0].cost = 49.99 }) is none
   expect broken_by_steps("tom", steps => { steps[0].cost = 50.01 }) == rule
   expect broken_by_steps("tom", steps => { steps[1].title = "Something else" }) == rule
+  expect broken_by_steps("tom", steps => { steps[1].reason = "Just because" }) == rule
+  expect broken_by_steps("tom", steps => { steps[1].quoted = 900 }) == rule
   expect broken_by_steps("tom", steps => steps.swap(1, 2)) == rule
   expect broken_by_steps("tom", steps => steps.truncate(2)) == rule
 }
@@ -180,17 +182,29 @@ test "only the customer can change the ceiling" {
     == "only the customer can change the ceiling"
 }
 
+// No plan can be made with too low a ceiling, so this also sends the started step back to wait.
+test "the ceiling covers the work already started" {
+  lowered = Job { ..anns_job(), plan: plan_for(49.99, [step(50), step(100), step(80)]) }
+  expect broken_by_saving("ann", none, lowered) == "the ceiling covers the work already started"
+}
+
 fn broken_by_moving(user_id: Str, from: job.Status, to: job.Status) -> Text? {
   broken_between(user_id, job_at(from, [:finished]), job_at(to, [:finished]))
 }
 
 test "only the customer stops a job, and only the shop closes one" {
   rule = "only the customer stops a job, and only the shop closes one"
-  expect broken_by_moving("ann", :open, :stopped) is none
-  expect broken_by_moving("tom", :stopped, :collected) is none
-  expect broken_by_moving("tom", :open, each(:stopped, :collected)) == rule
-  expect broken_by_moving("ann", :stopped, :collected) == rule
-  expect broken_by_moving(each("ann", "tom"), :stopped, :open) == rule
+  fair: List<(Text, job.Status, job.Status)> = [
+    ("ann", :open, :stopped), ("tom", :open, :ready), ("tom", :ready, :open),
+    ("tom", :ready, :collected), ("tom", :stopped, :collected),
+  ]
+
+  (user_id, from, to) = (each("ann", "tom"), each(job.Status.all), each(job.Status.all))
+  if from == to or fair.has((user_id, from, to)) {
+    expect broken_by_moving(user_id, from, to) is none
+  } else {
+    expect broken_by_moving(user_id, from, to) == rule
+  }
 }
 
 test "no work is started on a job that isn't open, or as it's closed" {
