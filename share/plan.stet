@@ -175,9 +175,13 @@ spec fn cents_needed(steps: [Step], position: Int) -> Int {
   cents_started(steps) + cents_in_line(steps[..position + 1])
 }
 
-spec fn is_same_but_for_clearing(was: Step, now: Step) -> Bool {
+pub spec fn is_same_but_for_clearing(was: Step, now: Step) -> Bool {
   now == Step { ..was, stage: now.stage }
-    and if was.stage.is_in_line() { now.stage.is_in_line() } else { now.stage == was.stage }
+    and if was.stage is :waiting | :cleared {
+      now.stage is :waiting | :cleared
+    } else {
+      now.stage == was.stage
+    }
 }
 
 // What the customer is being asked: the steps that wait, and the ceiling that would clear them all.

@@ -1,7 +1,9 @@
 // What the shop can do to a job's steps. A step is known by its position, which never changes.
 import calls
 import ../share/money { Amount, dollars }
-import ../share/plan { Reason, Step, StepTitle, cents_owed, cents_started, plan_for }
+import ../share/plan {
+  Reason, Step, StepTitle, cents_owed, cents_started, is_same_but_for_clearing, plan_for,
+}
 import ./job { Job }
 
 // A job's steps are saved and sent together, so there has to be some limit.
@@ -59,6 +61,24 @@ fn replace_step(edit job: Job, position: Int, step: Step) {
   proved require bill_with(job.plan.steps, position, step) <= job.plan.ceiling.units
   claim if succeeds {
     cents_started(job.plan.steps) == bill_with(old job.plan.steps, position, step)
+  }
+
+  // Saying all that this does keeps the proof of the store's rules short.
+  spec was = old job
+  claim if succeeds {
+    identical(job, Job { ..was, plan: job.plan })
+      and job.plan.ceiling == was.plan.ceiling
+      and job.plan.steps.size == was.plan.steps.size
+      and was.status is not :collected
+  }
+
+  claim if succeeds {
+    every i in 0..was.plan.steps.size {
+      is_same_but_for_clearing(
+        if i == position { step } else { was.plan.steps[i] },
+        job.plan.steps[i],
+      )
+    }
   }
 
   if job.status is :collected { fail job.wrong_status() }
