@@ -31,11 +31,12 @@ Money:
 12. Every change to a job is in its history, which is never rewritten. Only I and the shop can add to it, and each line says who really did that, and when.
 
 ## Other rules
-- Amounts are in US dollars, from $0 to $100,000, and a job has at most 200 steps.
+- Amounts are in US dollars, from $0 to $100,000, and a job has at most 200 steps. If the steps come to more than $100,000, "Raise to $X" is refused, and says why.
 - A job can be marked ready only when every step is finished or withdrawn. The shop can reopen a ready job, and the customer can't stop one.
 - A stopped job's computer can be handed back at once. Until then, the shop may finish the steps that it had started.
-- The shop can lower any step's cost, even to nothing, until the computer is handed back. That's also how it makes good a step that was started by mistake.
+- The shop can lower the cost of any step that isn't withdrawn or dropped, even to nothing, until the computer is handed back. That's also how it makes good a step that was started by mistake.
 - The bill is paid at the counter. The app takes no payments.
+- Either side can print the bill once the job isn't open. It has the problem and every step, and not the messages or the history.
 - Messages about a job close when the computer is handed back.
 - The bench's "To do" has every job that the shop can act on, including one that's waiting but has cleared steps, and one whose customer wrote last.
 - A customer is emailed when a new step makes their job wait, when the shop writes, and when the computer is ready. Further steps on a job that's already waiting send nothing.

@@ -6,35 +6,51 @@ A repair shop's portal. A customer checks in a computer and names a ceiling, the
 
 Open http://127.0.0.1:8081. Those two settings add a manager, who can work on jobs and invite technicians at /people. To be a customer, create another account in a private window. `stet run` prints each email, with the code to join, and needs Node 22.15 or later. Managers can demote or disable each other.
 
-NOTES.md has the rules, and the questions that the brief left open. In the code, start at share/plan.stet, which decides what's cleared. Then read src/job_rules.stet, which every change to a job has to pass, and src/access.stet, which says who may see and do what. The page is in site/.
+NOTES.md has the rules, and the questions that the brief left open. In the code, start at share/plan.stet, which decides what's cleared. Then read src/job_rules.stet and src/history_rules.stet, which every change to a job has to pass, and src/access.stet, which says who may see and do what. The page is in site/.
 
 ## What's proved
-`stet prove` shows these, trusting Stet's store to make changes one at a time.
+`stet prove` shows these, trusting Stet's store to make changes one at a time and its server to say who is calling. They say nothing of a call that panics, which saves nothing.
 
-Of the function that clears steps, for any steps and any ceiling that covers those already started:
+Of any job's steps and ceiling (share/plan.stet):
 - What's cleared, started or finished never comes to more than the ceiling.
 - No step is left cleared to start while an earlier one waits, and the first one that waits really doesn't fit.
+- The amount spent, the bill for walking away, the amount cleared and the room that's left each count just the right steps. What's spent is never more than the bill.
+- The amount in "Raise to $X" is above the ceiling, clears every waiting step, and is the least that does. The ceiling that one waiting step is said to need is the least that clears it.
 
-Those two are also checked whenever a job's plan is made, so a mutation that skipped that function couldn't save one that breaks them.
+Those proofs end at the amounts. Showing each one under the right label is only tested.
 
-Of every mutation, including any that's added later:
+Of every mutation, including any that's added later, since none may skip the proof (src/job_rules.stet, src/history_rules.stet and src/state.stet):
 - Only a job's customer changes its ceiling or stops it, and the ceiling is never less than the work already started.
-- Only staff add, reprice, start, finish or withdraw steps, and never on their own computer's job.
-- Only a cleared step is started, and it then stays on the bill. No step is removed, moved, reworded or made dearer.
-- A stopped job is never reopened, and its bill never goes up. A job doesn't change once it's collected.
-- No job is deleted or given to someone else, and no line of its history is rewritten.
+- Only staff add, reprice, start, finish or withdraw steps, or mark a job ready, reopen it or hand it back, and never on their own computer's job.
+- A new step joins the back of the line at its quoted cost. No step is removed, moved, reworded or made dearer.
+- Only a cleared step is started, and it then stays on the bill. A step that's finished, withdrawn or dropped stays so.
+- A stop drops every step in line, and nothing else drops any. A stopped job is never reopened, and a ready job has no work left.
+- Only an open job gains steps or has its bill go up. A job and its history don't change once it's collected.
+- A job begins open and empty, with the next ticket and the real time, and belongs to whoever checked it in. It's never deleted or given away, and its ticket, computer, problem and check-in time never change.
+- Every change to a job adds a line at the end of its history, and no line is rewritten. Only its customer or staff add one. Each belongs to that customer, and has its real author and time. What a line says was done is only tested.
 
-Apart from the rules and the store's indexes, only one function can look inside a saved job or its history, and it does so only for the customer or for staff. What's done with its answer is only tested.
+Of a person's decisions (src/decisions.stet):
+- A stop or a handing back only goes through at the bill that was sent with it. An approval sets just the ceiling that was sent, and leaves nothing waiting. That the page sends the amount that it showed is only tested.
+- A customer's stop is never refused, if their job is open and the bill is right.
+
+Of who sees what (src/main.stet, src/access.stet, src/jobs.stet and src/privacy.stet):
+- Apart from the rules and the store's indexes, only one function can look inside a saved job or its history, and it does so only for the customer or for staff.
+- When a customer asks for a job or its history, neither the reply nor a refusal depends on what someone else's job holds, or on whether it exists. Their own list has nobody else's jobs. This doesn't cover other replies, or what's written in another job's history, which are only tested.
+
+## What's checked as it runs
+- The rules for every mutation are checked again on each change, and the first two about steps whenever a plan is made.
+- That only staff set prices or someone else's name is checked on each change, and isn't proved.
+- The proof that a job's status agrees with its steps takes it that they agreed before the change. A new release checks that of every saved job, and won't start otherwise. The other rules for mutations aren't checked on what an earlier release saved.
 
 ## What's only tested
-- That a fair request is accepted, that it saves what was asked for, and that a refusal says why.
-- That a stop, an approval or a handing back is refused if its amount has changed since it was shown.
+- That any other fair request is accepted, and saves and records what was asked for. src/model.tests compares the server with a plain model for that, on random actions.
+- That a refusal says why.
 - Two people acting at once, lost and late requests, crashes and restarts.
-- That no reply gives one customer another's job. Ticket numbers and ids do show roughly how busy the shop is.
-- That every change to a job adds to its history, which is also checked on every change.
-- The amount spent, the ceiling that a waiting step needs, the bench, the emails, the accounts, and the page's figures, lists and buttons. Printing a bill isn't tested.
+- That no other reply gives one customer another's job or messages. Ticket numbers and ids do show roughly how busy the shop is.
+- The bench, the emails, the accounts, and the page's figures, lists and buttons.
+- What's on a printed bill. Opening the print dialog and breaking a long bill into pages aren't tested.
 
-Run them with `stet test`. `.ci/run` runs the proofs and the tests in full.
+Run them with `stet test`, which needs Chromium for the printed bill. `.ci/run` runs the proofs and the tests in full.
 
 ## Stet's parts
 The page uses the look, data_table, tabs, dialog, menus, toasts, combobox, relative_time, avatar and icons. A job's steps are a plain list and not a data_table, since their order is the rule and mustn't be sorted away. The meter is drawn by hand, as there's no part for charts.
