@@ -32,6 +32,24 @@ test "a press is stopped once if the amount has just changed under it" {
   })
 }
 
+test "a raise that's held up doesn't undo a lower ceiling that was set in another tab" {
+  play(() => {
+    repair = busy_repair()
+    (slow_tab, other_tab) = (repair.customers_tab(), repair.customers_tab())
+    slow_tab.set_network(:late_request(10s))
+    slow_tab.click("Raise to $265.50")
+    other_tab.click("Change ceiling")
+    other_tab.type("Fix it up to", "150")
+    other_tab.click("Set ceiling")
+    wait(15s)
+    expect repair.shown().plan.ceiling == 150
+    expect slow_tab.screen().contains("hasn't been raised")
+
+    other_tab.click("Raise to $265.50")
+    expect repair.shown().plan.ceiling == 265.50
+  })
+}
+
 test "a customer sees what a ceiling would do before they set it" {
   play(() => {
     tab = busy_repair().customers_tab()
