@@ -1,9 +1,9 @@
 // Proves that a decision is saved at the amount that the person was shown. Nothing calls this.
 // These claims aren't on the mutations themselves, where they'd get in the way of the rules' proof.
-import calls { Seen }
+import calls { Edit, Seen }
 import server/backend { Staff, Tx, User }
-import ../share/money { Usd }
-import ../share/plan { Request, cents_started, nothing_waits }
+import ../share/money { Amount, Usd }
+import ../share/plan { Plan, Request, cents_started, nothing_waits }
 import ./customer
 import ./job { Job, Status }
 import ./job_rules { contents }
@@ -36,6 +36,21 @@ pub fn approving(user: User, edit db: State, edit tx: Tx, id: Text, request: See
   }
 
   customer.approve(user, edit db, edit tx, id, request)
+}
+
+// `shown` is the plan on the customer's screen, however old that is. Neither way of choosing a
+// ceiling replaces one that they weren't looking at.
+pub fn approving_from(user: User, edit db: State, edit tx: Tx, id: Text, shown: Plan) {
+  claim if succeeds { saved_job(old db, id)?.plan.ceiling == shown.ceiling }
+
+  request = shown.request() else fail calls.invalid("The screen has no such button.")
+  customer.approve(user, edit db, edit tx, id, Seen.of(request))
+}
+
+pub fn setting_from(user: User, edit db: State, edit tx: Tx, id: Text, shown: Plan, typed: Amount) {
+  claim if succeeds { saved_job(old db, id)?.plan.ceiling == shown.ceiling }
+
+  _ = customer.set_ceiling(user, edit db, edit tx, id, Edit.of(shown.ceiling, typed))
 }
 
 pub fn handing_back(staff: Staff, edit db: State, edit tx: Tx, id: Text, bill: Seen<Usd>) {
