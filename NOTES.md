@@ -26,7 +26,7 @@ Money:
 7. Only the shop adds steps, prices them and works on them.
 8. A step keeps its place and its wording, and its cost never goes up.
 9. Once I've stopped a job, it stays stopped, with no step left in line, and nothing else drops a step. A ready job has no work left. Only an open job gains steps, or has its bill go up.
-10. If the bill changes before my stop arrives, the job isn't stopped until I've seen the new one.
+10. If the bill changes before my stop arrives, the job isn't stopped until I've seen the new one. A raise or a new ceiling is refused in the same way if my ceiling isn't the one that was on my screen.
 11. A job is never deleted or given to someone else, and doesn't change once I've collected the computer. Its ticket is its own, and that, its computer, its problem and its check-in time never change.
 12. Every change to a job is in its history, which is never rewritten. Only I and the shop can add to it, and each line says who really did that, and when.
 

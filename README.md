@@ -31,6 +31,7 @@ Of every mutation, including any that's added later, since none may skip the pro
 
 Of a person's decisions (src/decisions.stet):
 - A stop or a handing back only goes through at the bill that was sent with it. An approval sets just the ceiling that was sent, and leaves nothing waiting. That the page sends the amount that it showed is only tested.
+- An approval or a new ceiling only goes through if the saved ceiling is the one that was on the customer's screen.
 - A customer's stop is never refused, if their job is open and the bill is right.
 
 Of who sees what (src/main.stet, src/access.stet, src/jobs.stet and src/privacy.stet):

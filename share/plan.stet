@@ -185,7 +185,8 @@ pub spec fn is_same_but_for_clearing(was: Step, now: Step) -> Bool {
 }
 
 // What the customer is being asked: the steps that wait, and the ceiling that would clear them all.
-pub data Request { waiting: List<Step>, ceiling: Usd }
+// It has the one that it `replaces`, so that a late answer can't undo a newer choice.
+pub data Request { waiting: List<Step>, ceiling: Usd, replaces: Amount }
 
 pub fn Plan.request(self) -> Request? {
   claim (result is none) == nothing_waits(@steps)
@@ -194,7 +195,11 @@ pub fn Plan.request(self) -> Request? {
   }
 
   waiting = @steps.filter(step => step.stage is :waiting)
-  if waiting.is_empty() { none } else { Request { waiting, ceiling: planned(@steps) } }
+  if waiting.is_empty() {
+    none
+  } else {
+    Request { waiting, ceiling: planned(@steps), replaces: @ceiling }
+  }
 }
 
 // How much of the ceiling no step has been cleared for.

@@ -63,7 +63,8 @@ test "the ceiling that a step is said to need clears it, and a cent less doesn't
 
 test "a request counts work that was started out of turn, and not what's withdrawn" {
   steps = [step(60), step(500, :withdrawn), step(50, :started), step(0)]
-  expect plan_for(100, steps).request() == Request { waiting: [step(60), step(0)], ceiling: 110 }
+  expect plan_for(100, steps).request()
+    == Request { waiting: [step(60), step(0)], ceiling: 110, replaces: 100 }
   expect plan_for(110, steps).request() is none
   expect plan_for(0, []).request() is none
 }

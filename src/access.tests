@@ -62,6 +62,7 @@ fn guess_at_ceiling(outsider: TestClient, repair: Repair) {
   _ = outsider.post_call(Server.customer.approve(repair.id, Seen.of(Request {
     waiting: [],
     ceiling: 0,
+    replaces: 150,
   })))
 }
 

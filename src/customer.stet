@@ -41,10 +41,13 @@ export mutation approve(user: User, edit db: State, edit tx: Tx, id: Text, seen:
   row = access.job_to_decide_on(db, user, id)
   request = row.job.plan.request()
     else fail calls.invalid("Nothing is waiting any more, so your ceiling hasn't been changed.")
-  seen.check_unchanged(
-    request,
-    message: "The steps have changed, so your ceiling hasn't been raised. Have another look.",
-  )
+  reason = if seen.value.replaces == request.replaces {
+    "The steps have changed, so your ceiling hasn't been raised."
+  } else {
+    "Your ceiling has just been changed, so it hasn't been raised."
+  }
+
+  seen.check_unchanged(request, message: "{reason} Have another look.")
   ceiling = Amount.of(request.ceiling) else fail calls.invalid("A ceiling can't be over $100,000.")
   proof plan.a_request_is_a_raise(row.job.plan)
   proof plan.a_request_is_just_enough(row.job.plan, ceiling)

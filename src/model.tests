@@ -130,6 +130,7 @@ fn send(repair: Repair, job: PlainJob, action: Action) {
       ann.send(Server.customer.approve(id, Seen.of(Request {
         waiting,
         ceiling: job.needed() + error,
+        replaces: job.ceiling,
       })))
     }
     :stop(error) => repair.stop(job.bill() + error)
