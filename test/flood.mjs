@@ -1,0 +1,99 @@
+#!/usr/bin/env node
+// Customers send the built server all that it will take, at the largest size. The shop then has to
+// be able to open its screens, each within a request's limits on memory and time.
+import assert from "node:assert/strict";
+import { spawn } from "node:child_process";
+import { mkdtempSync, rmSync } from "node:fs";
+import { once } from "node:events";
+import { request } from "node:http";
+import { createInterface } from "node:readline";
+import { text } from "node:stream/consumers";
+import { setTimeout as sleep } from "node:timers/promises";
+
+const { PROGRAM, URL: site } = process.env;
+const password = "a-long-password";
+const longest = "💻".repeat(2000);
+const checkIn = { computer: { kind: "laptop", model: "💻".repeat(80), problem: longest }, ceiling: 5 };
+
+const data = mkdtempSync("data-");
+const server = spawn(PROGRAM, {
+  env: { ...process.env, DATA: data, SMTP: "log", ADMIN_EMAIL: "admin@example.com", ADMIN_PASSWORD: password },
+  stdio: ["ignore", "ignore", "pipe"],
+  timeout: 300_000,
+});
+const stopped = once(server, "exit");
+
+// The server logs its mail, which has the codes to join.
+const codes = [];
+createInterface(server.stderr).on("line", line => {
+  const found = line.match(/mail: +(\w{4}-\w{4}-\w{4})$/);
+  if (found) codes.push(found[1]);
+});
+
+async function waitFor(what, ask) {
+  for (let tries = 0; tries < 3000; tries++) {
+    const answer = await ask();
+    if (answer) return answer;
+    await sleep(10);
+  }
+  assert.fail(`gave up waiting for ${what}`);
+}
+
+// A person is their cookie.
+async function call(cookie, name, args = {}) {
+  const headers = { cookie, "content-type": "application/json", "idempotency-key": crypto.randomUUID() };
+  const sent = request(new URL(`/_calls/${name}`, site), { method: "POST", headers });
+  const [reply] = await once(sent.end(JSON.stringify(args)), "response");
+  const cookies = (reply.headers["set-cookie"] ?? []).map(line => line.split(";")[0]);
+  return { status: reply.statusCode, text: await text(reply), cookie: cookies.join("; ") };
+}
+
+async function mustCall(person, name, args) {
+  const reply = await call(person, name, args);
+  if (reply.status !== 200) assert.fail(`${name} got ${reply.status} ${reply.text}`);
+  return reply;
+}
+
+async function join(name) {
+  const form = { name, email: `${name}@example.com`, password };
+  await mustCall("", "account/join", { ...form, code: null });
+  const code = await waitFor("a code", () => codes.pop());
+  return (await mustCall("", "account/join", { ...form, code })).cookie;
+}
+
+// Repeats a call, eight at a time, until it's been made `times` times or is over a limit.
+async function flood(person, name, args, times) {
+  await Promise.all(Array.from({ length: 8 }, async () => {
+    while (times-- > 0) {
+      const reply = await call(person, name, args);
+      if (reply.status === 409) return;
+      assert.equal(reply.status, 200, reply.text);
+    }
+  }));
+}
+
+async function openBench(manager) {
+  await mustCall(manager, "bench/counts");
+  const query = { search: "", filter: "", sort: "", page: 1, page_size: 25 };
+  for (const shelf of ["to_do", "waiting", "pickup", "every_job"]) {
+    await mustCall(manager, "bench/list", { shelf, query });
+  }
+}
+
+async function oneCustomerWrites(manager) {
+  const mal = await join("mal");
+  const id = JSON.parse((await mustCall(mal, "customer/check_in", checkIn)).text);
+  await flood(mal, "history/send_message", { id, message: longest }, 20_000);
+  await openBench(manager);
+  await mustCall(manager, "history/list", { id });
+}
+
+try {
+  await waitFor("the server", () => fetch(new URL("/healthz", site)).then(reply => reply.ok, () => false));
+  const manager = (await mustCall("", "account/sign_in", { email: "admin@example.com", password })).cookie;
+  await oneCustomerWrites(manager);
+} finally {
+  server.kill();
+  await stopped;
+  rmSync(data, { recursive: true });
+}
