@@ -88,9 +88,25 @@ async function oneCustomerWrites(manager) {
   await mustCall(manager, "history/list", { id });
 }
 
+// Each keeps to a customer's daily limit, and together they leave 40,000 jobs on the bench.
+async function aCrowdChecksIn(manager) {
+  const crowd = [];
+  while (crowd.length < 80) crowd.push(await join(`visitor-${crowd.length}`));
+  const toDo = async () => JSON.parse((await mustCall(manager, "bench/counts")).text).to_do;
+  const before = await toDo();
+  for (let at = 0; at < crowd.length; at += 8) {
+    await Promise.all(crowd.slice(at, at + 8).map(person => flood(person, "customer/check_in", checkIn, 500)));
+  }
+  assert.equal(await toDo(), before + 40_000);
+  await openBench(manager);
+  await mustCall(manager, "people/list");
+  await mustCall(crowd[0], "jobs/mine");
+}
+
 try {
   await waitFor("the server", () => fetch(new URL("/healthz", site)).then(reply => reply.ok, () => false));
   const manager = (await mustCall("", "account/sign_in", { email: "admin@example.com", password })).cookie;
+  await aCrowdChecksIn(manager);
   await oneCustomerWrites(manager);
 } finally {
   server.kill();
