@@ -53,22 +53,27 @@ pub fn own_jobs(db: State, user: User) -> List<JobRow> {
   ids.map(id => job_to_read(db, user, id))
 }
 
-// The jobs whose computers haven't been collected.
-pub fn jobs_in_shop(db: State, staff: Staff) -> List<JobRow> {
-  db.jobs
-    .all_by(it => it.ticket_in_shop)
-    .keys()
-    .map(id => job_to_read(db, User.of_staff(staff), id))
+// The jobs whose computers haven't been collected. There may be more than fit in a request's
+// memory, so this and `every_id` leave the caller to read one at a time.
+pub fn ids_in_shop(db: State, _: Staff) -> List<Text> {
+  db.jobs.all_by(it => it.ticket_in_shop).keys()
 }
 
-pub fn every_job(db: State, staff: Staff) -> List<JobRow> {
-  db.jobs.all().keys().map(id => job_to_read(db, User.of_staff(staff), id))
-}
+pub fn every_id(db: State, _: Staff) -> List<Text> { db.jobs.all().keys() }
 
 // Oldest first.
 pub fn history(db: State, user: User, id: Str) -> List<Entry> {
   _ = job_to_read(db, user, id)
   db.history.all().under(id).values().filter_map(stored => copy open(user, stored))
+}
+
+pub fn last_message(db: State, user: User, id: Str) -> Entry? {
+  for row in db.history.all().under(id).reversed() {
+    stored = row.value()
+    if open(user, stored) is some(entry) and entry.event is :wrote(_) { return entry }
+  }
+
+  none
 }
 
 pub type Side = customer | shop

@@ -7,7 +7,7 @@ import ../share/money { Usd }
 import ../share/plan { billed, cleared }
 import ./access
 import ./account
-import ./job { JobRow, Kind, Phase }
+import ./job { Kind, Phase }
 import ./state { State }
 
 // A job can be on several shelves. One that's waiting may still have cleared steps to do.
@@ -33,7 +33,7 @@ pub BenchJob is fields.Fields
 pub data Counts { to_do: Int, waiting: Int, pickup: Int }
 
 export query counts(staff: Staff, db: State) -> Counts {
-  jobs = access.jobs_in_shop(db, staff).map(row => listed(db, staff, row))
+  jobs = access.ids_in_shop(db, staff).map(id => listed(db, User.of_staff(staff), id))
   Counts {
     to_do: jobs.count(job => job.is_on(:to_do)),
     waiting: jobs.count(job => job.is_on(:waiting)),
@@ -42,14 +42,10 @@ export query counts(staff: Staff, db: State) -> Counts {
 }
 
 export query list(staff: Staff, db: State, shelf: Shelf, query: Query) -> ServerPage<BenchJob> {
-  rows = if shelf is :every_job {
-    access.every_job(db, staff)
-  } else {
-    access.jobs_in_shop(db, staff)
-  }
+  ids = if shelf is :every_job { access.every_id(db, staff) } else { access.ids_in_shop(db, staff) }
 
   words = query.search_words()
-  var jobs = rows.map(row => listed(db, staff, row))
+  var jobs = ids.map(id => listed(db, User.of_staff(staff), id))
   jobs.retain(job => job.is_on(shelf) and job.has_words(words))
 
   order = query.order("ticket")
@@ -58,28 +54,24 @@ export query list(staff: Staff, db: State, shelf: Shelf, query: Query) -> Server
   query.page_of(jobs)
 }
 
-fn listed(db: State, staff: Staff, row: JobRow) -> BenchJob {
+fn listed(db: State, user: User, id: Str) -> BenchJob {
+  row = access.job_to_read(db, user, id)
   (job, steps) = (row.job, row.job.plan.steps)
   is_in_shop = job.status is not :collected
   BenchJob {
-    id: row.id,
+    id,
     ticket: job.ticket,
     kind: job.computer.kind,
     model: job.computer.model,
     customer: account.name_of(db.names, row.customer_id),
     phase: job.phase(),
     next_step: steps.first_where(step => is_in_shop and step.stage is :started | :cleared)?.title,
-    is_unanswered: is_in_shop and customer_wrote_last(db, staff, row),
+    is_unanswered: is_in_shop and access.last_message(db, user, id)?.author_id == row.customer_id,
     bill: billed(steps),
     cleared: cleared(steps),
     ceiling: job.plan.ceiling,
     checked_in_at: job.checked_in_at,
   }
-}
-
-fn customer_wrote_last(db: State, staff: Staff, row: JobRow) -> Bool {
-  entries = access.history(db, User.of_staff(staff), row.id)
-  entries.last_where(entry => entry.event is :wrote(_))?.author_id == row.customer_id
 }
 
 fn BenchJob.is_on(self, shelf: Shelf) -> Bool {

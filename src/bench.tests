@@ -1,10 +1,14 @@
+import tasks
 import test_tabs { BrowserTab, css }
+import server/backend { fake_user }
+import server/private_rows { Private }
 import server/scenarios
 import ./account { joined }
 import ./history
 import ./main { play }
 import ./people { invited }
 import ./scenes { Repair, busy_repair, check_in }
+import ./state { anns_job, line_by }
 
 with scenarios, test_tabs
 
@@ -66,6 +70,7 @@ test "a customer's message is something to do until it's answered" {
   play(() => {
     stuck = fill_shop()
     stuck.customer.send(Server.history.send_message(stuck.id, "Is it worth it?"))
+    stuck.add("Fan", 30)  // That isn't an answer.
     tab = stuck.technician.open_tab("/bench")
     expect computers(tab) == ["ThinkPad", "iMac", "Zenbook"] and tab.count(css(".unanswered")) == 1
     stuck.technician.send(Server.history.send_message(stuck.id, "It is."))
@@ -81,4 +86,13 @@ test "a new shop's bench is empty, and a customer can't see it" {
     expect ann.send(Server.bench.counts()) fails e and e.kind is :forbidden
     expect ann.send(Server.bench.list(:every_job, Query {})) fails e and e.kind is :forbidden
   })
+}
+
+test "a job's row takes little memory, however much has been written about it" {
+  var db = State {}
+  db.jobs.insert("1", Private("ann", anns_job()))
+  for number in 0..20_000 { db.history.insert(("1", number), line_by("ann")) }
+  ann = fake_user("ann")
+  row = tasks.isolated(limits: tasks.Limits { memory: 1 << 20 }, () => listed(db, ann, "1"))
+  expect row.is_unanswered
 }

@@ -3,7 +3,7 @@
 import ../share/plan { Stage, Step, plan_for, step }
 
 // Ann's job has a step that's started, one that's cleared and one that's waiting.
-fn anns_job() -> Job {
+pub fn anns_job() -> Job {
   computer = job.Computer { kind: :laptop, model: "ThinkPad", problem: "It won't start." }
   steps = [step(50, :started), step(100), step(80)]
   Job { ticket: 1001, computer, checked_in_at: Moment.epoch(), plan: plan_for(200, steps) }
@@ -11,7 +11,7 @@ fn anns_job() -> Job {
 
 fn second_job() -> Job { Job { ..anns_job(), ticket: 1002, plan: plan_for(9, []) } }
 
-fn line_by(author_id: Str, owner: Str = "ann", at: Moment = Moment.epoch()) -> Private<Entry> {
+pub fn line_by(author_id: Str, owner: Str = "ann", at: Moment = Moment.epoch()) -> Private<Entry> {
   Private(owner, Entry { at, author_id, event: :wrote("Hello") })
 }
 
