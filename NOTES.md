@@ -32,6 +32,7 @@ Money:
 
 ## Other rules
 - Amounts are in US dollars, from $0 to $100,000, and a job has at most 200 steps. If the steps come to more than $100,000, "Raise to $X" is refused, and says why.
+- In any 24 hours, a customer can make 500 check-ins, messages and changes of ceiling in all. A stop isn't counted or refused, and the shop has no limit.
 - A job can be marked ready only when every step is finished or withdrawn. The shop can reopen a ready job, and the customer can't stop one.
 - A stopped job's computer can be handed back at once. Until then, the shop may finish the steps that it had started.
 - The shop can lower the cost of any step that isn't withdrawn or dropped, even to nothing, until the computer is handed back. That's also how it makes good a step that was started by mistake.

@@ -13,6 +13,7 @@ import server/http
 import server/private_rows
 import server/saved_state
 import ./access
+import ./daily_limit
 import ./decisions
 import ./people
 import ./privacy
@@ -27,7 +28,10 @@ claim never uses private_rows.read_as except [
 ]
 
 // An index has its own way in.
-claim never uses private_rows.Private.read_for_index except [state.JobIndexes.add_keys]
+claim never uses private_rows.Private.read_for_index except [
+  state.JobIndexes.add_keys,
+  daily_limit.HistoryIndexes.add_keys,
+]
 
 fn main() {
   system.private_file_modes()  // so that this machine's other users can't read what it saves

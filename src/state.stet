@@ -6,6 +6,7 @@ import server/saved_state
 import server/store
 import ../share/money { Amount }
 import ../share/plan { StepTitle }
+import ./daily_limit { HistoryIndexes }
 import ./event { Entry, Event }
 import ./history_rules
 import ./job { Job, JobRow }
@@ -35,7 +36,8 @@ pub type State {
   pub jobs: store.Table<Text, Private<Job>, store.InMemory, JobIndexes> = store.Table(),  // by id
 
   // By job, and then counting from 0.
-  pub history: store.Table<(Text, Int), Private<Entry>> = store.Table(),
+  pub history: store.Table<(Text, Int), Private<Entry>, store.InMemory, HistoryIndexes> =
+    store.Table(),
   pub prices: store.Table<Text, Price> = store.Table(),  // by title, whatever its capitals
 }
 
@@ -81,6 +83,7 @@ pub State is saved_state.Stored {
 
     job_rules.enforce(before, after, edit tx)
     history_rules.enforce(before, after, edit tx)
+    daily_limit.enforce(before, after, edit tx)
   }
 
   fn invariants(before: State, after: State, edit checks: saved_state.Checks) {
