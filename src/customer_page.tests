@@ -3,7 +3,7 @@ import test_tabs { css }
 import server/scenarios { becomes_true, wait }
 import ./jobs { figures }
 import ./main { play }
-import ./scenes { busy_repair }
+import ./scenes { busy_repair, new_repair }
 
 with scenarios, test_tabs
 
@@ -47,6 +47,19 @@ test "a raise that's held up doesn't undo a lower ceiling that was set in anothe
 
     other_tab.click("Raise to $265.50")
     expect repair.shown().plan.ceiling == 265.50
+  })
+}
+
+test "a customer isn't offered a raise to more than a ceiling can be, and is told why" {
+  play(() => {
+    repair = new_repair(10)
+    repair.add("Mainframe", 100_000)
+    expect repair.customers_tab().is_visible("Raise to $100,000.00")
+
+    repair.add("Screw", 0.01)
+    tab = repair.customers_tab()
+    expect tab.texts(css(".prompt button")) == ["Change ceiling", "Stop the job"]
+    expect tab.has_text(css(".prompt p"), "A ceiling can't be over $100,000")
   })
 }
 
