@@ -2,8 +2,9 @@
 // store's rules would let a server refuse everything, or save the wrong amount. This wouldn't.
 import calls { Edit, Seen }
 import random
+import test_tabs { css }
 import server/scenarios
-import ../share/money { Amount, Usd }
+import ../share/money { Amount, Usd, dollars }
 import ../share/plan { Request, Stage, Step }
 import ./customer
 import ./event { Event }
@@ -51,7 +52,8 @@ fn PlainJob.allows(self, action: Action) -> Bool {
     :set_cost(at, cost) =>
       @is_at(at, [:waiting, :cleared, :started, :finished]) and cost <= @steps[at].cost
     :set_ceiling(ceiling) => is_open and ceiling >= @bill()
-    :approve(error) => error == 0 and @steps.any(step => step.stage is :waiting)
+    :approve(error) =>
+      error == 0 and @steps.any(step => step.stage is :waiting) and @needed() <= 100_000
     :stop(error) => error == 0 and is_open
     :mark_ready => is_open and @steps.all(step => step.stage is :finished | :withdrawn)
     :reopen => @status is :ready
@@ -140,17 +142,17 @@ fn send(repair: Repair, job: PlainJob, action: Action) {
   }
 }
 
-// Amounts are a few cents, so that a step often fits exactly, misses by one, or is free.
-fn draw_action(edit rng: random.Rng, job: PlainJob) -> Action {
+// Amounts are a few units, so that a step often fits exactly, misses by one, or is free.
+fn draw_action(edit rng: random.Rng, job: PlainJob, unit: Usd = 0.01) -> Action {
   at = rng.below(job.steps.size + 1)
-  (cost, error) = (Usd.units(rng.below(5)), Usd.units(rng.below(3) - 1))
+  (cost, error) = (unit * rng.below(5), Usd.units(rng.below(3) - 1))
   match rng.below(24) {
     0..=3 => :add(cost)
     4..=7 => :start(at)
     8..=10 => :finish(at)
     11 => :withdraw(at)
     12..=13 => :set_cost(at, cost)
-    14..=16 => :set_ceiling(Usd.units(rng.below(9)))
+    14..=16 => :set_ceiling(unit * rng.below(9))
     17..=18 => :approve(error)
     19..=20 => :stop(error)
     21 => :mark_ready
@@ -196,5 +198,59 @@ test "the server accepts, saves and records just what a plain model does" (seed:
     }
 
     expect bystander.shown() == untouched
+  })
+}
+
+// The buttons that the customer or the technician should have, each with an action that it sends.
+fn PlainJob.buttons(self) -> List<Text> {
+  var buttons: List<(Text, Action)> = [
+    ("Raise to {dollars(@needed())}", :approve(0)),
+    ("Change ceiling", :set_ceiling(@ceiling)),
+    ("Stop the job", :stop(0)),
+    ("Add a step", :add(0)),
+    ("Mark as ready", :mark_ready),
+    ("Hand it back", :hand_back(0)),
+    ("Reopen", :reopen),
+  ]
+
+  for at, step in @steps {
+    buttons.push(("Start {step.title}", :start(at)))
+    buttons.push(("Finish {step.title}", :finish(at)))
+    buttons.push(("More for {step.title}", :set_cost(at, 0)))
+  }
+
+  buttons.filter(button => @allows(button.1)).map(button => button.0)
+}
+
+fn shown_buttons(repair: Repair) -> List<Text> {
+  var labels = List<Text>()
+  for tab in [repair.customers_tab(), repair.technicians_tab()] {
+    labels.append(tab.texts(css(".prompt button")).filter(label => label != "Print the bill"))
+    for title in tab.texts(css(".step strong")) {
+      for verb in ["Start", "Finish", "More for"] {
+        if tab.is_visible("{verb} {title}") { labels.push("{verb} {title}") }
+      }
+    }
+
+    tab.close()
+  }
+
+  labels
+}
+
+// With this unit, the steps often come to more than the highest ceiling.
+test "the page offers just the buttons that the server would accept" (seed: u32)
+    with scenarios, test_tabs {
+  set_time_limit(3m)
+  play(() => {
+    var rng = random.new(seed)
+    repair = new_repair(50_000)
+    var job = PlainJob { ceiling: 50_000, log: [:checked_in(50_000)] }
+    for _ in 0..40 {
+      action = draw_action(edit rng, job, unit: 12_500)
+      is_allowed = job.allows(action)
+      try_on_both(repair, edit job, action)
+      if is_allowed { expect shown_buttons(repair) == job.buttons() }
+    }
   })
 }
