@@ -31,7 +31,7 @@ Money:
 12. Every change to a job is in its history, which is never rewritten. Only I and the shop can add to it, and each line says who really did that, and when.
 
 ## Other rules
-- Amounts are in US dollars, from $0 to $100,000, and a job has at most 200 steps. If the steps come to more than $100,000, "Raise to $X" is refused, and says why.
+- Amounts are in US dollars, from $0 to $100,000, and a job has at most 200 steps. If the steps come to more than $100,000, the customer isn't offered "Raise to $X", and is told why.
 - In any 24 hours, a customer can make 500 check-ins, messages and changes of ceiling in all. A stop isn't counted or refused, and the shop has no limit.
 - A job can be marked ready only when every step is finished or withdrawn. The shop can reopen a ready job, and the customer can't stop one.
 - A stopped job's computer can be handed back at once. Until then, the shop may finish the steps that it had started.

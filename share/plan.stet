@@ -188,6 +188,9 @@ pub spec fn is_same_but_for_clearing(was: Step, now: Step) -> Bool {
 // It has the one that it `replaces`, so that a late answer can't undo a newer choice.
 pub data Request { waiting: List<Step>, ceiling: Usd, replaces: Amount }
 
+// The steps may come to more than any ceiling can be.
+pub fn Request.can_be_met(self) -> Bool { Amount.of(@ceiling) is not none }
+
 pub fn Plan.request(self) -> Request? {
   claim (result is none) == nothing_waits(@steps)
   claim if result is some(request) {

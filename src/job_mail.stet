@@ -25,10 +25,16 @@ Letters is jobs.Queue {
 
 pub fn ask_about_step(edit tx: Tx, row: JobRow, title: Str) {
   (ceiling, steps) = (row.job.plan.ceiling, row.job.plan.steps)
+  choices = if row.job.plan.request() is some(request) and request.can_be_met() {
+    "You can raise the ceiling, or stop the job."
+  } else {
+    "A ceiling can't be that high. You can write to us, or stop the job."
+  }
+
   text = """
     “{title}” would bring the work on your {row.job.computer.model} to {dollars(planned(steps))}.
     That's over your ceiling of {dollars(ceiling)}, so we haven't started it.
-    You can raise the ceiling, or stop the job.
+    {choices}
     """
 
   queue(edit tx, row, "Job #{row.job.ticket} is waiting for you", text)

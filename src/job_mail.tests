@@ -22,7 +22,17 @@ test "a customer is mailed when their job begins to wait, and not about every st
     lines = mail_from(() => repair.add("Screen", 120)) else panic("no mail came")
     expect lines[0] == "“Screen” would bring the work on your ThinkPad to $160.00."
     expect lines[1].contains("$100.00") and lines.has("https://app.example/jobs/{repair.id}")
+    expect lines[2] == "You can raise the ceiling, or stop the job."
     expect mail_from(() => repair.add("Fan", 30)) is none
+  })
+}
+
+test "an email doesn't suggest a raise to more than a ceiling can be" {
+  play(() => {
+    repair = new_repair(100)
+    repair.add("Diagnosis", 40)
+    lines = mail_from(() => repair.add("Mainframe", 100_000)) else panic("no mail came")
+    expect lines[2] == "A ceiling can't be that high. You can write to us, or stop the job."
   })
 }
 

@@ -16,7 +16,9 @@ pub view CustomerPrompt(job: ShownJob) {
 
   <Prompt phase={job.phase} headline={@news.0} detail={@news.1}>
     if job.status is :open {
-      if job.plan.request() is some(request) { <ApproveButton id={job.id} request={request}/> }
+      if job.plan.request() is some(request) and request.can_be_met() {
+        <ApproveButton id={job.id} request={request}/>
+      }
       <button on.click={@is_changing_ceiling = true}>"Change ceiling"</button>
       <button on.click={await stop(job)}>"Stop the job"</button>
     }
@@ -30,9 +32,15 @@ pub view CustomerPrompt(job: ShownJob) {
 fn news_of(job: ShownJob) -> (Text, Text) {
   if job.plan.request() is some(request) {
     over = dollars(request.ceiling - job.plan.ceiling)
+    caveat = if request.can_be_met() {
+      ""
+    } else {
+      " A ceiling can't be over $100,000, so write to the shop."
+    }
+
     return (
       "{request.waiting.size.with_noun("step is", "steps are")} waiting for you",
-      "{name_steps(request.waiting)} would take the job {over} over your ceiling.",
+      "{name_steps(request.waiting)} would take the job {over} over your ceiling.{caveat}",
     )
   }
 
