@@ -75,6 +75,20 @@ test "a step is added once, whatever the network does" {
   })
 }
 
+test "a step can be withdrawn while another's withdrawal is on its way" {
+  play(() => {
+    repair = busy_repair()
+    tab = repair.technicians_tab()
+    tab.set_network(:late_request(5s))
+    for title in ["Screen", "Fan"] {
+      for button in ["More for {title}", "Withdraw", "Withdraw it"] { tab.click(button) }
+    }
+
+    wait(15s)
+    expect repair.stages() == [:finished, :started, :withdrawn, :withdrawn, :cleared]
+  })
+}
+
 test "a double click on Start doesn't also finish the step" {
   play(() => {
     repair = busy_repair()
