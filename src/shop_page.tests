@@ -1,6 +1,7 @@
 // A technician's work, done through the page.
 import test_tabs { BrowserTab, css }
 import server/scenarios { becomes_true, wait }
+import ../share/plan { Stage }
 import ./jobs { figures }
 import ./main { play }
 import ./scenes { Repair, busy_repair, new_repair }
@@ -86,6 +87,40 @@ test "a step can be withdrawn while another's withdrawal is on its way" {
 
     wait(15s)
     expect repair.stages() == [:finished, :started, :withdrawn, :withdrawn, :cleared]
+  })
+}
+
+// `begins` is the stage that a step needs for this, and `ends` is where that leaves it.
+table Work | begins: Stage | ends: Stage {
+  start    | :cleared      | :started
+  finish   | :started      | :finished
+  withdraw | :cleared      | :withdrawn
+}
+
+fn Work.buttons(self, title: Str) -> List<Text> {
+  match self {
+    :start => ["Start {title}"]
+    :finish => ["Finish {title}"]
+    :withdraw => ["More for {title}", "Withdraw", "Withdraw it"]
+  }
+}
+
+test "work on one step isn't lost while any work on another is on its way" {
+  play(() => {
+    (repair, pair) = (new_repair(100), [each(Work.all), each(Work.all)])
+    for position, work in pair {
+      repair.add("Step {position}", 10)
+      if work.begins is :started { repair.start(position) }
+    }
+
+    tab = repair.technicians_tab()
+    tab.set_network(:late_request(5s))
+    for position, work in pair {
+      for button in work.buttons("Step {position}") { tab.click(button) }
+    }
+
+    wait(15s)
+    expect repair.stages() == pair.map(work => work.ends)
   })
 }
 
