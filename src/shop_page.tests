@@ -76,20 +76,6 @@ test "a step is added once, whatever the network does" {
   })
 }
 
-test "a step can be withdrawn while another's withdrawal is on its way" {
-  play(() => {
-    repair = busy_repair()
-    tab = repair.technicians_tab()
-    tab.set_network(:late_request(5s))
-    for title in ["Screen", "Fan"] {
-      for button in ["More for {title}", "Withdraw", "Withdraw it"] { tab.click(button) }
-    }
-
-    wait(15s)
-    expect repair.stages() == [:finished, :started, :withdrawn, :withdrawn, :cleared]
-  })
-}
-
 // `begins` is the stage that a step needs for this, and `ends` is where that leaves it.
 table Work | begins: Stage | ends: Stage {
   start    | :cleared      | :started

@@ -45,7 +45,7 @@ pub view StepButtons(id: Str, position: Int, step: Step) {
 }
 
 action withdraw(id: Text, position: Int, title: Text) {
-  skip if running
+  overlap if running  // Every step shares this action.
 
   is_sure = await dialog.confirm(
     "Withdraw “{title}”?",
