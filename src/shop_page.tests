@@ -52,6 +52,22 @@ test "a technician takes a job from its first step to the counter" {
   })
 }
 
+test "a cost that's typed with a comma gets its forecast" {
+  play(() => {
+    repair = new_repair(1_500)
+    tab = repair.technicians_tab()
+    expect add_by_form(tab, "Board", "1,250") == "It fits, with $250.00 to spare."
+    expect add_by_form(tab, "Screen", "1,000.50")
+      == "It's $750.50 over the ceiling, so it will wait."
+    for refused in ["", "12,50", "-1", "1.999", "100000.01"] {
+      tab.type("Cost", "5")
+      expect add_by_form(tab, "Fan", refused) == "" and tab.count(css(".field-error")) == 1
+    }
+
+    expect repair.shown().plan.steps.map(step => "{step.cost}") == ["1250.00", "1000.50"]
+  })
+}
+
 test "a start that the customer's lower ceiling overtakes is refused, with the reason" {
   play(() => {
     repair = busy_repair()
