@@ -2,7 +2,7 @@
 import text_search
 import unicode
 import server/backend { Staff }
-import ../share/money { Usd }
+import ../share/money { Amount }
 import ./state { Price, State }
 
 const max_suggestions = 6
@@ -11,7 +11,7 @@ pub fn remember(edit db: State, price: Price) {
   db.prices.put(unicode.name_key(price.title), price)
 }
 
-pub data Suggestion { title: Text, cost: Usd }
+pub data Suggestion { title: Text, cost: Amount }
 
 export query suggest(_: Staff, db: State, typed: Text) -> List<Suggestion> {
   var found =

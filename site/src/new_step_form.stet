@@ -1,7 +1,7 @@
 // Where a technician adds a step, and is told beforehand whether it will be cleared.
 import icons { Icon }
 import widgets/combobox
-import ../../share/money { Amount, Usd, dollars }
+import ../../share/money { Amount, dollars }
 import ../../share/plan { Plan }
 import ../../src/prices
 import ../../src/shop
@@ -9,7 +9,7 @@ import ./layout { Field, MoneyField }
 
 pub view NewStepForm(id: Str, plan: Plan) {
   var title = ""
-  var typed_cost = ""
+  var cost: Amount? = none
   live suggested = Server.prices.suggest(@title)
 
   <form
@@ -18,7 +18,7 @@ pub view NewStepForm(id: Str, plan: Plan) {
       // allow(unchecked-edit): the form adds a step, and an earlier one is only a suggestion.
       await Server.shop.add_step(id, form)
       form.reset()
-      (@title, @typed_cost) = ("", "")
+      (@title, @cost) = ("", none)
     }
   >
     <div class="title-and-cost">
@@ -33,14 +33,14 @@ pub view NewStepForm(id: Str, plan: Plan) {
           options={@suggested else []}
           no_options=""
           on.input={@title = value}
-          on.pick={(@title, @typed_cost) = (value.title, "{value.cost}")}
+          on.pick={(@title, @cost) = (value.title, value.cost)}
         >
           view row(price) {
             <span class="suggestion">{price.title} <b>{dollars(price.cost)}</b></span>
           }
         </combobox.Combobox>
       </div>
-      <MoneyField label="Cost" name="cost" value={edit @typed_cost}/>
+      <MoneyField label="Cost" name="cost" value={edit @cost}/>
     </div>
     <Field
       label="Why it's needed (optional)"
@@ -50,13 +50,12 @@ pub view NewStepForm(id: Str, plan: Plan) {
     />
     <div class="row">
       <button><Icon name={icons.plus}/>"Add step"</button>
-      <span class="muted forecast" role="status">{forecast(plan, @typed_cost) else ""}</span>
+      <span class="muted forecast" role="status">if @cost is some(cost) { {forecast(plan, cost)} }</span>
     </div>
   </form>
 }
 
-fn forecast(plan: Plan, typed_cost: Str) -> Text? {
-  cost = try Amount.of(try Usd.read(typed_cost.trim()))
+fn forecast(plan: Plan, cost: Amount) -> Text {
   if plan.request() is not none { return "It will wait behind the steps that are waiting." }
   if cost > plan.room() {
     return "It's {dollars(cost - plan.room())} over the ceiling, so it will wait."
