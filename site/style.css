@@ -22,7 +22,7 @@ fieldset[name=code] { display: contents }
 
 /* Text that someone typed keeps its line breaks, and a long word can't widen the page. */
 .typed { white-space: pre-line; overflow-wrap: anywhere }
-h1 { overflow-wrap: anywhere }
+h1, hgroup { overflow-wrap: anywhere }
 
 /* This has to win over a view's own `display`. */
 @media print { .no-print { display: none !important } }

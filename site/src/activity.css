@@ -1,4 +1,4 @@
-form { display: grid; grid-template-columns: 1fr auto; gap: .5rem; align-items: start }
+form { display: grid; grid-template-columns: minmax(0, 1fr) auto; gap: .5rem; align-items: start }
 textarea { min-height: 0 }
 form button { margin: 0 }
 

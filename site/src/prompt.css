@@ -12,7 +12,7 @@
 
 .waiting { --tone: var(--waiting) }
 .ready { --tone: #1f9d55 }
-.words { flex: 1 1 20rem }
+.words { flex: 1 1 20rem; overflow-wrap: anywhere }
 h2 { margin: 0 0 .15rem; font-size: 1.05rem }
 p { margin: 0 }
 .prompt :global(button:not(.primary, :hover)) { background: var(--card); box-shadow: inset 0 0 0 1px var(--border) }
