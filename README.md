@@ -32,7 +32,10 @@ Of every mutation, including any that's added later, since none may skip the pro
 Of a person's decisions (src/decisions.stet):
 - A stop or a handing back only goes through at the bill that was sent with it. An approval sets just the ceiling that was sent, and leaves nothing waiting. That the page sends the amount that it showed is only tested.
 - An approval or a new ceiling only goes through if the saved ceiling is the one that was on the customer's screen.
-- A customer's stop is never refused, if their job is open and the bill is right.
+- A check-in or a new ceiling saves just the amount that was sent.
+- A customer's stop is never refused, if their job is open and the bill is right. They have to be signed in, which a disabled customer can't be.
+- On their open job, from an up-to-date screen, a customer can set any ceiling that covers the started work, and take any raise that's offered. This leaves out the daily limit, which can refuse either.
+- The shop can always hand back someone else's computer at the right bill, once its job is ready or stopped.
 
 Of who sees what (src/main.stet, src/access.stet, src/jobs.stet and src/privacy.stet):
 - Apart from the rules and the store's indexes, only one function can look inside a saved job or its history, and it does so only for the customer or for staff.

@@ -5,7 +5,7 @@ import server/backend { Staff, Tx, User }
 import ../share/money { Amount, Usd }
 import ../share/plan { Plan, Request, cents_started, nothing_waits }
 import ./customer
-import ./job { Job, Status }
+import ./job { Computer, Job, Status }
 import ./job_rules { contents }
 import ./shop
 import ./state { State }
@@ -16,6 +16,18 @@ spec fn stands_at(db: State, id: Str, status: Status, bill: Usd) -> Bool {
   saved_job(db, id) is some(job)
     and job.status == status
     and cents_started(job.plan.steps) == bill.units
+}
+
+pub fn checking_in(
+  user: User,
+  edit db: State,
+  edit tx: Tx,
+  computer: Computer,
+  named: Amount,
+) -> Text {
+  claim if succeeds { saved_job(db, result)?.plan.ceiling == named }
+
+  customer.check_in(user, edit db, edit tx, computer, named)
 }
 
 pub fn stopping(user: User, edit db: State, edit tx: Tx, id: Text, bill: Seen<Usd>) {
@@ -43,18 +55,42 @@ pub fn approving(user: User, edit db: State, edit tx: Tx, id: Text, request: See
 pub fn approving_from(user: User, edit db: State, edit tx: Tx, id: Text, shown: Plan) {
   claim if succeeds { saved_job(old db, id)?.plan.ceiling == shown.ceiling }
 
+  // The button works whenever the customer's screen is up to date.
+  claim if saved_job(old db, id) is some(job) and identical(job.plan, shown) {
+    succeeds
+      == ((old db).jobs.row(id)?.owner == user.id
+        and job.status is :open
+        and shown.request() is some(offer)
+        and offer.can_be_met())
+  }
+
   request = shown.request() else fail calls.invalid("The screen has no such button.")
   customer.approve(user, edit db, edit tx, id, Seen.of(request))
 }
 
 pub fn setting_from(user: User, edit db: State, edit tx: Tx, id: Text, shown: Plan, typed: Amount) {
   claim if succeeds { saved_job(old db, id)?.plan.ceiling == shown.ceiling }
+  claim if succeeds { saved_job(db, id)?.plan.ceiling == typed }
+
+  // A customer can always have any ceiling that covers the work already started.
+  claim if saved_job(old db, id) is some(job) and job.plan.ceiling == shown.ceiling {
+    succeeds
+      == ((old db).jobs.row(id)?.owner == user.id
+        and job.status is :open
+        and cents_started(job.plan.steps) <= typed.units)
+  }
 
   _ = customer.set_ceiling(user, edit db, edit tx, id, Edit.of(shown.ceiling, typed))
 }
 
 pub fn handing_back(staff: Staff, edit db: State, edit tx: Tx, id: Text, bill: Seen<Usd>) {
   claim if succeeds { stands_at(db, id, :collected, bill.value) }
+
+  // Once a job has ended, the shop can always hand back someone else's computer at the right bill.
+  claim if staff.role >= 1 and (old db).jobs.row(id)?.owner != old tx.user_id {
+    succeeds
+      == (stands_at(old db, id, :ready, bill.value) or stands_at(old db, id, :stopped, bill.value))
+  }
 
   shop.hand_back(staff, edit db, edit tx, id, bill)
 }

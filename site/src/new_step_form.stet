@@ -50,7 +50,9 @@ pub view NewStepForm(id: Str, plan: Plan) {
     />
     <div class="row">
       <button><Icon name={icons.plus}/>"Add step"</button>
-      <span class="muted forecast" role="status">if @cost is some(cost) { {forecast(plan, cost)} }</span>
+      <span class="muted forecast" role="status">
+        if @cost is some(cost) { {forecast(plan, cost)} }
+      </span>
     </div>
   </form>
 }
