@@ -28,6 +28,7 @@ Of every mutation, including any that's added later, since none may skip the pro
 - Only an open job gains steps or has its bill go up. A job and its history don't change once it's collected.
 - A job begins open and empty, with the next ticket and the real time, and belongs to whoever checked it in. It's never deleted or given away, and its ticket, computer, problem and check-in time never change.
 - Every change to a job adds a line at the end of its history, and no line is rewritten. Only its customer or staff add one. Each belongs to that customer, and has its real author and time. What a line says was done is only tested.
+- Only staff set the suggested prices, or someone else's name.
 
 Of a person's decisions (src/decisions.stet):
 - A stop or a handing back only goes through at the bill that was sent with it. An approval sets just the ceiling that was sent, and leaves nothing waiting. That the page sends the amount that it showed is only tested.
@@ -43,7 +44,6 @@ Of who sees what (src/main.stet, src/access.stet, src/jobs.stet and src/privacy.
 
 ## What's checked as it runs
 - The rules for every mutation are checked again on each change, and the first two about steps whenever a plan is made.
-- That only staff set prices or someone else's name is checked on each change, and isn't proved.
 - The proof that a job's status agrees with its steps takes it that they agreed before the change. A new release checks that of every saved job, and won't start otherwise. The other rules for mutations aren't checked on what an earlier release saved.
 
 ## What's only tested

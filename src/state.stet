@@ -69,10 +69,12 @@ pub State is saved_state.Stored {
     is_staff = tx.role >= Role.technician.rank()
 
     only_own_name = names.all_changes(before.names, (member_id, _, _) => member_id == tx.user_id)
-    tx.guard_rule("only staff can set someone else's name", only_own_name or is_staff)
+    kept_names = tx.keeps_rule("only staff can set someone else's name", only_own_name or is_staff)
+    proved require kept_names
 
     same_prices = prices.all_changes(before.prices, (_, _, _) => false)
-    tx.guard_rule("only staff set prices", same_prices or is_staff)
+    kept_prices = tx.keeps_rule("only staff set prices", same_prices or is_staff)
+    proved require kept_prices
 
     stays_mine = jobs.all_changes(before.jobs, (_, was, now) => {
       now is some(job) and job.owner == (was?.owner else tx.user_id)
