@@ -24,5 +24,8 @@ fieldset[name=code] { display: contents }
 .typed { white-space: pre-line; overflow-wrap: anywhere }
 h1, hgroup { overflow-wrap: anywhere }
 
+/* These are drawn with backgrounds, which a browser leaves off paper unless it's told. */
+.meter, .legend, .step .mark { print-color-adjust: exact }
+
 /* This has to win over a view's own `display`. */
 @media print { .no-print { display: none !important } }

@@ -8,6 +8,7 @@
   margin: 0;
   padding: .8rem .6rem;
   border-bottom: 1px solid var(--border);
+  break-inside: avoid;
 }
 
 .mark {
