@@ -35,8 +35,10 @@ Of a person's decisions (src/decisions.stet):
 - An approval or a new ceiling only goes through if the saved ceiling is the one that was on the customer's screen.
 - A check-in or a new ceiling saves just the amount that was sent.
 - A customer's stop is never refused, if their job is open and the bill is right. They have to be signed in, which a disabled customer can't be.
-- On their open job, from an up-to-date screen, a customer can set any ceiling that covers the started work, and take any raise that's offered. This leaves out the daily limit, which can refuse either.
+- On their open job, from an up-to-date screen, a customer can set any ceiling that covers the started work, and take any raise that's offered.
 - The shop can always hand back someone else's computer at the right bill, once its job is ready or stopped.
+
+Those proofs leave out a customer's daily limit, which can refuse a raise or a new ceiling. That it never refuses a stop, or the shop, is only tested.
 
 Of who sees what (src/main.stet, src/access.stet, src/jobs.stet and src/privacy.stet):
 - Apart from the rules and the store's indexes, only one function can look inside a saved job or its history, and it does so only for the customer or for staff.
@@ -44,17 +46,20 @@ Of who sees what (src/main.stet, src/access.stet, src/jobs.stet and src/privacy.
 
 ## What's checked as it runs
 - The rules for every mutation are checked again on each change, and the first two about steps whenever a plan is made.
+- A customer's daily limit (src/daily_limit.stet) is checked on each change.
 - The proof that a job's status agrees with its steps takes it that they agreed before the change. A new release checks that of every saved job, and won't start otherwise. The other rules for mutations aren't checked on what an earlier release saved.
 
 ## What's only tested
 - That any other fair request is accepted, and saves and records what was asked for. src/model.tests compares the server with a plain model for that, on random actions.
+- That the page offers just the buttons that would work, which is compared with the same model.
 - That a refusal says why.
 - Two people acting at once, lost and late requests, crashes and restarts.
 - That no other reply gives one customer another's job or messages. Ticket numbers and ids do show roughly how busy the shop is.
 - The bench, the emails, the accounts, and the page's figures, lists and buttons.
+- That the bench still opens with 40,000 jobs of the longest descriptions on it (test/flood.mjs).
 - What's on a printed bill. Opening the print dialog and breaking a long bill into pages aren't tested.
 
-Run them with `stet test`, which needs Chromium for the printed bill. `.ci/run` runs the proofs and the tests in full.
+Run them with `stet test`, which needs Chromium for the printed bill and a phone's layout. `.ci/run` runs the proofs and the tests in full.
 
 ## Stet's parts
 The page uses the look, data_table, tabs, dialog, menus, toasts, combobox, relative_time, avatar and icons. A job's steps are a plain list and not a data_table, since their order is the rule and mustn't be sorted away. The meter is drawn by hand, as there's no part for charts.
