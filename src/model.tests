@@ -238,12 +238,12 @@ fn shown_buttons(repair: Repair) -> List<Text> {
   labels
 }
 
-// With this unit, the steps often come to more than the highest ceiling.
-test "the page offers just the buttons that the server would accept" (seed: u32)
-    with scenarios, test_tabs {
+// With this unit, the steps often come to more than the highest ceiling. Opening tabs is slow, so
+// there are only a few seeds.
+test "the page offers just the buttons that the server would accept" with scenarios, test_tabs {
   set_time_limit(3m)
   play(() => {
-    var rng = random.new(seed)
+    var rng = random.new(u32(each(0..12)))
     repair = new_repair(50_000)
     var job = PlainJob { ceiling: 50_000, log: [:checked_in(50_000)] }
     for _ in 0..40 {
