@@ -3,13 +3,8 @@
 ## Open questions
 The brief leaves these open. Each says what the app does today.
 - **May the shop go on spending once it has disabled a customer?** It may, up to their ceiling, though they can't sign in to lower that or stop the job, and get no email. Any technician can disable them. The alternative is to start no step while its customer is disabled.
-- **How do "spent", "cleared" and "the bill for walking away" differ?** Spent is the finished steps. The bill for walking away adds the steps that have been started, each in full, even if the shop never finishes it. Cleared adds the steps that may be started, so it includes the other two. There is no fee for stopping, and no tax: a diagnosis is a step like any other.
-- **May a cheap step pass a dear one that's waiting?** No, not even a free one, since steps are cleared in order. The shop can withdraw the dear one.
-- **Do cleared steps have to be started in order?** No. So a lower ceiling can send an early step back to wait while a later one, which was already started, goes on.
-- **Can the customer turn down one step?** No. They raise the ceiling or stop the job, or write to ask the shop to withdraw the step.
 - **Should reopening a job email its customer?** It doesn't, so their last email can say that it's ready, with a lower bill. An email that the relay holds up is still sent as it was written.
 - **Should a manager's invitations end when they're disabled or demoted?** They don't. So one who had invited a second address of their own can come back by it within a week, unless that's withdrawn at /people.
-- **Should anyone be able to join, and is 500 things a day the right limit?** Anyone can, and the limit is for each account. So someone with many addresses can still bury the bench in false jobs, and in time fill the server. share/joining.stet can require invitations.
 
 ## Rules that always hold
 Who may see and do what:
@@ -34,8 +29,12 @@ Money:
 12. Every change to a job is in its history, which is never rewritten. Only I and the shop can add to it, and each line says who really did that, and when.
 
 ## Other rules
+- Spent is the finished steps. The bill for walking away adds the steps that have been started, each in full, even if the shop never finishes it. Cleared adds the steps that may be started. There is no fee for stopping, and no tax: a diagnosis is a step like any other.
+- A cheap step never passes one that's waiting, even if it's free. The shop can withdraw the dear one.
+- Cleared steps may be started in any order. So a lower ceiling can send an early step back to wait while a later one, which was already started, goes on.
+- The customer can't turn down a single step. They raise the ceiling or stop the job, or write to ask the shop to withdraw it.
 - Amounts are in US dollars, from $0 to $100,000, and a job has at most 200 steps. If the steps come to more than $100,000, the customer isn't offered "Raise to $X", and is told why.
-- In any 24 hours, a customer can make 500 check-ins, messages and changes of ceiling in all. A stop isn't counted or refused, and the shop has no limit.
+- Anyone may join. In any 24 hours, a customer can make 500 check-ins, messages and changes of ceiling in all. A stop isn't counted or refused, and the shop has no limit.
 - A late request is judged by the job as it stands. So it still goes through if a ceiling or a status was changed and then changed back meanwhile.
 - A job can be marked ready only when every step is finished or withdrawn. The shop can reopen a ready job, and the customer can't stop one.
 - A stopped job's computer can be handed back at once. Until then, the shop may finish the steps that it had started.
