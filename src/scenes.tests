@@ -8,7 +8,7 @@ import ./account { joined }
 import ./customer
 import ./job { Computer, Model }
 import ./jobs { ShownJob }
-import ./people { invited }
+import ./people { id_of, invited }
 import ./shop
 
 // A job, and the two people who deal with it.
@@ -73,6 +73,11 @@ pub fn Repair.mark_ready(self) { @technician.send(Server.shop.mark_ready(@id)) }
 
 pub fn Repair.hand_back(self, bill: Usd) {
   @technician.send(Server.shop.hand_back(@id, Seen.of(bill)))
+}
+
+// The technician disables Ann, or enables her.
+pub fn Repair.set_disabled(self, is_disabled: Bool) {
+  @technician.send(Server.people.set_disabled(id_of(@technician, "ann"), is_disabled))
 }
 
 pub fn Repair.request(self) -> Seen<Request> {
