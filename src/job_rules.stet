@@ -80,6 +80,14 @@ pub fn enforce(before: State, after: State, edit tx: Tx) {
   kept_none_added = tx.keeps_rule("only an open job gains steps", none_added)
   proved require kept_none_added
 
+  is_spared = each_change(before, after, tx, change => change.bills_nothing_while_disabled())
+  kept_is_spared = tx.keeps_rule("a disabled customer's bill never goes up", is_spared)
+  proved require kept_is_spared
+
+  is_paused = each_change(before, after, tx, change => change.begins_nothing_while_disabled())
+  kept_is_paused = tx.keeps_rule("no step is added or started for a disabled customer", is_paused)
+  proved require kept_is_paused
+
   by_a_stop = each_change(before, after, tx, change => change.drops_only_by_stopping())
   kept_by_a_stop = tx.keeps_rule("only stopping the job drops a step", by_a_stop)
   proved require kept_by_a_stop
@@ -132,6 +140,7 @@ fn each_change(before: State, after: State, tx: Tx, holds: fn(Change) -> Bool) -
       now: contents(now),
       is_by_customer: was.owner == tx.user_id,
       rank: tx.role,
+      is_customer_disabled: tx.members.get(was.owner)?.disabled == true,
     })
   })
 }
@@ -142,7 +151,7 @@ pub fn contents<T: Copy>(stored: Private<T>) -> T {
 }
 
 // One job, before and after a change, and who made that.
-data Change { was: Job, now: Job, is_by_customer: Bool, rank: Int }
+data Change { was: Job, now: Job, is_by_customer: Bool, rank: Int, is_customer_disabled: Bool }
 
 fn Change.is_by_shop(self) -> Bool { not @is_by_customer and @rank >= Role.technician.rank() }
 
@@ -227,6 +236,17 @@ fn Change.bills_only_while_open(self) -> Bool {
 
 fn Change.adds_only_while_open(self) -> Bool {
   @stays_open() or @now.plan.steps.size == @was.plan.steps.size
+}
+
+fn Change.bills_nothing_while_disabled(self) -> Bool {
+  not @is_customer_disabled or billed(@now.plan.steps) <= billed(@was.plan.steps)
+}
+
+fn Change.begins_nothing_while_disabled(self) -> Bool {
+  if not @is_customer_disabled { return true }
+  @now.plan.steps.size == @was.plan.steps.size and @each_step(
+    (was, now) => now.stage is not :started | :finished or was.stage is :started | :finished
+  )
 }
 
 fn Change.drops_only_by_stopping(self) -> Bool {

@@ -2,14 +2,16 @@
 // store's rules would let a server refuse everything, or save the wrong amount. This wouldn't.
 import calls { Edit, Seen }
 import random
-import test_tabs { css }
+import test_tabs { BrowserTab, css }
 import server/scenarios
 import ../share/money { Amount, Usd, dollars }
 import ../share/plan { Request, Stage, Step }
+import ./account { signed_in }
 import ./customer
 import ./event { Event }
 import ./history
 import ./job { Status }
+import ./jobs
 import ./main { play }
 import ./scenes { Repair, check_in, new_repair }
 import ./shop
@@ -26,8 +28,15 @@ type Action =
   | mark_ready
   | reopen
   | hand_back(error: Usd)
+  | set_disabled(is_disabled: Bool)
 
-data PlainJob { ceiling: Amount, status: Status = :open, steps: List<Step> = [], log: List<Event> }
+data PlainJob {
+  ceiling: Amount,
+  status: Status = :open,
+  steps: List<Step> = [],
+  log: List<Event>,
+  is_customer_disabled: Bool = false,
+}
 
 fn PlainJob.total(self, stages: [Stage]) -> Usd {
   @steps.filter(step => stages.has(step.stage)).sum(step => Usd(step.cost))
@@ -41,12 +50,17 @@ fn PlainJob.is_at(self, position: Int, stages: [Stage]) -> Bool {
   @steps.get(position) is some(step) and stages.has(step.stage)
 }
 
+fn PlainJob.is_shut_out(self, action: Action) -> Bool {
+  @is_customer_disabled and action is :set_ceiling(_) | :approve(_) | :stop(_)
+}
+
 fn PlainJob.allows(self, action: Action) -> Bool {
-  if @status is :collected { return false }
+  if @status is :collected { return action is :set_disabled(_) }
+  if @is_shut_out(action) { return false }
   is_open = @status is :open
   match action {
-    :add(_) => is_open
-    :start(at) => @is_at(at, [:cleared])
+    :add(_) => is_open and not @is_customer_disabled
+    :start(at) => @is_at(at, [:cleared]) and not @is_customer_disabled
     :finish(at) => @is_at(at, [:started])
     :withdraw(at) => @is_at(at, [:waiting, :cleared])
     :set_cost(at, cost) =>
@@ -58,6 +72,7 @@ fn PlainJob.allows(self, action: Action) -> Bool {
     :mark_ready => is_open and @steps.all(step => step.stage is :finished | :withdrawn)
     :reopen => @status is :ready
     :hand_back(error) => error == 0 and not is_open
+    :set_disabled(_) => true
   }
 }
 
@@ -81,6 +96,7 @@ fn PlainJob.apply(edit self, action: Action) {
     :mark_ready => @move_to(:ready, :marked_ready)
     :reopen => @move_to(:open, :reopened)
     :hand_back(_) => @move_to(:collected, :handed_back(@bill()))
+    :set_disabled(is_disabled) => @is_customer_disabled = is_disabled
   }
 
   var so_far = @bill()
@@ -139,11 +155,17 @@ fn send(repair: Repair, job: PlainJob, action: Action) {
     :mark_ready => repair.mark_ready()
     :reopen => tom.send(Server.shop.reopen(id))
     :hand_back(error) => repair.hand_back(job.bill() + error)
+    :set_disabled(is_disabled) => repair.set_disabled(is_disabled)
   }
 }
 
 // Amounts are a few units, so that a step often fits exactly, misses by one, or is free.
 fn draw_action(edit rng: random.Rng, job: PlainJob, unit: Usd = 0.01) -> Action {
+  // Little can happen while the customer is disabled, so they're soon enabled again.
+  if rng.below(if job.is_customer_disabled { 4 } else { 20 }) == 0 {
+    return :set_disabled(not job.is_customer_disabled)
+  }
+
   at = rng.below(job.steps.size + 1)
   (cost, error) = (unit * rng.below(5), Usd.units(rng.below(3) - 1))
   match rng.below(24) {
@@ -161,19 +183,23 @@ fn draw_action(edit rng: random.Rng, job: PlainJob, unit: Usd = 0.01) -> Action 
   }
 }
 
-fn try_on_both(repair: Repair, edit job: PlainJob, action: Action) {
+fn try_on_both(edit repair: Repair, edit job: PlainJob, action: Action) {
   if job.allows(action) {
     send(repair, job, action)
     job.apply(action)
+    if action is :set_disabled(false) { repair.customer = signed_in("ann") }
+  } else if job.is_shut_out(action) {
+    expect send(repair, job, action) fails e and e.kind is :signed_out
   } else {
     // A change that only the store's rules stopped would fail in another way.
     expect send(repair, job, action) fails e and e.kind is :invalid | :not_found
   }
 
-  shown = repair.shown()
+  reader = if job.is_customer_disabled { repair.technician } else { repair.customer }
+  shown = reader.send(Server.jobs.one(repair.id))
   expect (shown.status, shown.plan.ceiling, shown.plan.steps)
     == (job.status, job.ceiling, job.steps)
-  lines = repair.customer.send(Server.history.list(repair.id)).reversed()
+  lines = reader.send(Server.history.list(repair.id)).reversed()
   expect lines.map(line => (line.author, line.event)) == job.log.map(it => (author_of(it), it))
 }
 
@@ -186,15 +212,18 @@ test "the server accepts, saves and records just what a plain model does" (seed:
   set_time_limit(3m)
   play(() => {
     var rng = random.new(seed)
-    bystander = new_repair(100)
+    var bystander = new_repair(100)
     untouched = bystander.shown()
     for _ in 0..3 {
-      repair = check_in(bystander.customer, bystander.technician, "iMac", 0.04)
+      var repair = check_in(bystander.customer, bystander.technician, "iMac", 0.04)
       var job = PlainJob { ceiling: 0.04, log: [:checked_in(0.04)] }
-      for _ in 0..40 {
+      for _ in 0..50 {
         action = draw_action(edit rng, job)
-        try_on_both(repair, edit job, action)
+        try_on_both(edit repair, edit job, action)
       }
+
+      try_on_both(edit repair, edit job, :set_disabled(false))
+      bystander.customer = repair.customer
     }
 
     expect bystander.shown() == untouched
@@ -222,9 +251,12 @@ fn PlainJob.buttons(self) -> List<Text> {
   buttons.filter(button => @allows(button.1)).map(button => button.0)
 }
 
-fn shown_buttons(repair: Repair) -> List<Text> {
+fn shown_buttons(repair: Repair, job: PlainJob) -> List<Text> {
+  var tabs: List<BrowserTab> = [repair.technicians_tab()]
+  if not job.is_customer_disabled { tabs.insert(0, repair.customers_tab()) }
+
   var labels = List<Text>()
-  for tab in [repair.customers_tab(), repair.technicians_tab()] {
+  for tab in tabs {
     labels.append(tab.texts(css(".prompt button")).filter(label => label != "Print the bill"))
     for title in tab.texts(css(".step strong")) {
       for verb in ["Start", "Finish", "More for"] {
@@ -244,13 +276,13 @@ test "the page offers just the buttons that the server would accept" with scenar
   set_time_limit(3m)
   play(() => {
     var rng = random.new(u32(each(0..12)))
-    repair = new_repair(50_000)
+    var repair = new_repair(50_000)
     var job = PlainJob { ceiling: 50_000, log: [:checked_in(50_000)] }
-    for _ in 0..40 {
+    for _ in 0..50 {
       action = draw_action(edit rng, job, unit: 12_500)
       is_allowed = job.allows(action)
-      try_on_both(repair, edit job, action)
-      if is_allowed { expect shown_buttons(repair) == job.buttons() }
+      try_on_both(edit repair, edit job, action)
+      if is_allowed { expect shown_buttons(repair, job) == job.buttons() }
     }
   })
 }

@@ -4,7 +4,9 @@ import tasks
 import server/scenarios { kill, start }
 import ../share/money { Amount, Usd }
 import ./customer
+import ./jobs
 import ./main { play }
+import ./people { id_of }
 import ./scenes { busy_repair, new_repair }
 import ./shop
 
@@ -58,6 +60,37 @@ test "if a job is stopped just as a step is started, exactly one of them happens
         expect outcome == (:stopped, :dropped)
       } else {
         expect outcome == (:open, :started)
+      }
+    })
+  })
+}
+
+test "a step that's started just as its customer is disabled isn't billed after that" {
+  play(() => {
+    repair = busy_repair()
+    (tom, reading) = (repair.technician, Server.jobs.one(repair.id))
+    disabling = Server.people.set_disabled(id_of(tom, "ann"), true)
+    starting = Server.shop.start_step(repair.id, 2)
+    disablers_turn = each(0, 1)
+    simulate(only: [], () => {
+      // Each has a reply, and the step's stage just after it.
+      outcomes = tasks.map_index(2, turn => {
+        reply = if turn == disablers_turn {
+          tom.post_call(disabling)
+        } else {
+          tom.post_call(starting)
+        }
+
+        (reply, tom.send(reading).plan.steps[2].stage)
+      })
+
+      ((to_disabling, once_disabled), (to_starting, _)) =
+        (outcomes[disablers_turn], outcomes[1 - disablers_turn])
+      expect to_disabling.status() == 200 and tom.send(reading).plan.steps[2].stage == once_disabled
+      if to_starting.status() == 200 {
+        expect once_disabled is :started
+      } else {
+        expect once_disabled is :cleared and to_starting.contains("This customer is disabled")
       }
     })
   })

@@ -220,6 +220,33 @@ test "only an open job gains steps" {
     == "only an open job gains steps"
 }
 
+// The rule that a manager breaks by moving the steps of a disabled customer's job.
+fn broken_while_disabled(was: [Step], now: [Step]) -> Text? {
+  var tx = saved_state.fake_tx("meg", Moment.epoch(), Role.manager.rank())
+  ann = members.add_account(edit tx, "ann", members.no_password(), database)
+  members.disable(edit tx, ann.id, members.allowed_by_app(), database)
+
+  var before = State {}, after = State {}
+  before.jobs.insert("1", Private(ann.id, Job { ..anns_job(), plan: plan_for(200, was) }))
+  after.jobs.insert("1", Private(ann.id, Job { ..anns_job(), plan: plan_for(200, now) }))
+  after.history.insert(("1", 0), line_by("meg", owner: ann.id))
+  saved_state.run_rules(before, after, edit tx)
+  tx.broken_rule.map(rule => "{rule.text()}")
+}
+
+test "a disabled customer's bill never goes up, and not even a free step is added or started" {
+  expect broken_while_disabled([step(10, :started)], [step(10, :finished)]) is none
+  expect broken_while_disabled([step(10)], [step(10, :withdrawn)]) is none
+
+  begun: Stage = each(:started, :finished)
+  expect broken_while_disabled([step(10)], [step(10, begun)])
+    == "a disabled customer's bill never goes up"
+
+  rule = "no step is added or started for a disabled customer"
+  expect broken_while_disabled([step(0)], [step(0, begun)]) == rule
+  expect broken_while_disabled([], [step(0)]) == rule
+}
+
 test "a stop drops every step in line, and nothing else drops any" {
   busy = job_at(:open, [:started, :cleared, :cleared])
   expect broken_between("ann", busy, job_at(:stopped, [:started, :dropped, :dropped])) is none
