@@ -2,7 +2,6 @@
 
 ## Open questions
 The brief leaves these open. Each says what the app does today.
-- **May the shop go on spending once it has disabled a customer?** It may, up to their ceiling, though they can't sign in to lower that or stop the job, and get no email. Any technician can disable them. The alternative is to start no step while its customer is disabled.
 - **Should reopening a job email its customer?** It doesn't, so their last email can say that it's ready, with a lower bill. An email that the relay holds up is still sent as it was written.
 - **Should a manager's invitations end when they're disabled or demoted?** They don't. So one who had invited a second address of their own can come back by it within a week, unless that's withdrawn at /people.
 
@@ -27,6 +26,7 @@ Money:
 10. If the bill changes before my stop arrives, the job isn't stopped until I've seen the new one. A raise or a new ceiling is refused in the same way if my ceiling isn't the one that was on my screen.
 11. A job is never deleted or given to someone else, and doesn't change once I've collected the computer. Its ticket is its own, and that, its computer, its problem and its check-in time never change.
 12. Every change to a job is in its history, which is never rewritten. Only I and the shop can add to it, and each line says who really did that, and when.
+13. While I'm disabled, none of my bills goes up, even if a step is started just as I'm disabled. Nobody can add or start a step on any job of mine, even a free one.
 
 ## Other rules
 - Spent is the finished steps. The bill for walking away adds the steps that have been started, each in full, even if the shop never finishes it. Cleared adds the steps that may be started. There is no fee for stopping, and no tax: a diagnosis is a step like any other.
@@ -39,6 +39,7 @@ Money:
 - A job can be marked ready only when every step is finished or withdrawn. The shop can reopen a ready job, and the customer can't stop one.
 - A stopped job's computer can be handed back at once. Until then, the shop may finish the steps that it had started.
 - The shop can lower the cost of any step that isn't withdrawn or dropped, even to nothing, until the computer is handed back. That's also how it makes good a step that was started by mistake.
+- Disabling a customer changes no job, so cleared steps can be started once they're enabled. Meanwhile the shop can finish, withdraw, lower a cost, write, mark ready, reopen and hand back. The job's page says that they're disabled and get no email. The bench marks the job, and keeps it on the same shelves.
 - The bill is paid at the counter. The app takes no payments.
 - Either side can print the bill once the job isn't open. It has the problem and every step, and not the messages or the history.
 - Messages about a job close when the computer is handed back.

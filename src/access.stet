@@ -47,6 +47,16 @@ pub fn job_to_work_on(db: State, staff: Staff, tx: Tx, id: Str) -> JobRow {
   row
 }
 
+// A disabled customer can't sign in to stop their job, so the shop begins nothing on it.
+pub fn job_to_spend_on(db: State, staff: Staff, tx: Tx, id: Str) -> JobRow {
+  row = job_to_work_on(db, staff, tx, id)
+  if tx.members.get(row.customer_id)?.disabled == true {
+    fail calls.invalid("This customer is disabled, so no step can be added or started.")
+  }
+
+  row
+}
+
 // The jobs for the user's own computers, newest first.
 pub fn own_jobs(db: State, user: User) -> List<JobRow> {
   ids = db.jobs.all_with_key(it => it.customer, user.id).reversed().keys()

@@ -19,6 +19,7 @@ pub data BenchJob {
   kind: Kind,
   model: Text,
   customer: Text,
+  customer_id: Text,
   phase: Phase,
   next_step: Text?,
   is_unanswered: Bool,
@@ -64,6 +65,7 @@ fn listed(db: State, user: User, id: Str) -> BenchJob {
     kind: job.computer.kind,
     model: job.computer.model,
     customer: account.name_of(db.names, row.customer_id),
+    customer_id: row.customer_id,
     phase: job.phase(),
     next_step: steps.first_where(step => is_in_shop and step.stage is :started | :cleared)?.title,
     is_unanswered: is_in_shop and access.last_message(db, user, id)?.author_id == row.customer_id,

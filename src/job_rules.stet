@@ -244,9 +244,10 @@ fn Change.bills_nothing_while_disabled(self) -> Bool {
 
 fn Change.begins_nothing_while_disabled(self) -> Bool {
   if not @is_customer_disabled { return true }
-  @now.plan.steps.size == @was.plan.steps.size and @each_step(
-    (was, now) => now.stage is not :started | :finished or was.stage is :started | :finished
-  )
+  @now.plan.steps.size == @was.plan.steps.size
+    and @each_step(
+      (was, now) => now.stage is not :started | :finished or was.stage is :started | :finished
+    )
 }
 
 fn Change.drops_only_by_stopping(self) -> Bool {

@@ -1,10 +1,10 @@
 // Jobs, as the page shows them.
-import server/backend { User }
+import server/backend { Request, User }
 import ../share/plan { Plan }
 import ./access { Side }
 import ./account
 import ./job { Computer, Job, JobRow, Phase, Status }
-import ./state { State }
+import ./state { database, State }
 
 pub data ShownJob {
   key id: Text,
@@ -44,4 +44,10 @@ export query mine(user: User, db: State) -> List<ShownJob> {
 
 export query one(user: User, db: State, id: Text) -> ShownJob {
   shown(db, user, access.job_to_read(db, user, id))
+}
+
+// This isn't part of `one`, since a query that takes `db` can't read the accounts.
+export query is_customer_disabled(user: User, request: Request, id: Text) -> Bool {
+  customer_id = database.read(request, db => access.job_to_read(db, user, id).customer_id)
+  database.members().get(customer_id)?.disabled == true
 }

@@ -18,7 +18,7 @@ export mutation add_step(
   cost: Amount,
   reason: Reason,
 ) {
-  var row = access.job_to_work_on(db, staff, tx, id)
+  var row = access.job_to_spend_on(db, staff, tx, id)
   was_waiting = row.job.phase() is :waiting
   steps.add(edit row.job, title, reason, cost)
   db.save(edit tx, row, :added_step(title, cost))
@@ -29,7 +29,7 @@ export mutation add_step(
 }
 
 export mutation start_step(staff: Staff, edit db: State, edit tx: Tx, id: Text, position: Int) {
-  var row = access.job_to_work_on(db, staff, tx, id)
+  var row = access.job_to_spend_on(db, staff, tx, id)
   steps.start(edit row.job, position)
   db.save(edit tx, row, :started_step(steps.find(row.job, position).title))
 }

@@ -5,6 +5,7 @@ import widgets/relative_time { RelativeTime }
 import widgets/tabs
 import ../../share/money { dollars }
 import ../../src/bench { BenchJob, Counts, Shelf }
+import ../../src/people
 import ./computers { KindIcon }
 import ./layout { Shell }
 import ./phases { PhaseBadge }
@@ -17,6 +18,7 @@ view BenchScreen(
   edit page_size: Int = 25,
 ) at "/bench" in Shell {
   live counts = await Server.bench.counts()
+  live disabled_ids = await Server.people.disabled_ids()
   live found = await Server.bench.list(@shelf, Query {
     search: @search,
     sort: @sort,
@@ -51,7 +53,9 @@ view BenchScreen(
     </tabs.Tabs>
     <tabs.Panel id="shelves">
       <DataTable table={@table} label="Jobs" empty={when_empty(@shelf)}>
-        view cell(job, field) { <Cell job={job} field={field}/> }
+        view cell(job, field) {
+          <Cell job={job} field={field} disabled_ids={@disabled_ids}/>
+        }
       </DataTable>
     </tabs.Panel>
   </main>
@@ -86,11 +90,14 @@ table when_empty(shelf: Shelf) -> Str {
   :every_job => "Jobs appear here as customers check their computers in."
 }
 
-view Cell(job: BenchJob, field: Str) {
+view Cell(job: BenchJob, field: Str, disabled_ids: List<Text>) {
   match field {
     "model" => <ComputerCell job={job}/>
     "ticket" => <span class="muted">"#{job.ticket}"</span>
-    "customer" => <span class="typed">{job.customer}</span>
+    "customer" => {
+      <span class="typed">"{job.customer} "</span>
+      if disabled_ids.has(job.customer_id) { <span class="badge danger">"Disabled"</span> }
+    }
     "phase" => <PhaseBadge phase={job.phase} side={:shop}/>
     "bill" => "{dollars(job.bill)}"
     "cleared" => "{dollars(job.cleared)}"

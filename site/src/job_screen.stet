@@ -15,6 +15,7 @@ import ./step_list { StepList }
 view JobScreen(id: Text) at "/jobs/{id}" in Shell {
   live job = await Server.jobs.one(id)
   live entries = await Server.history.list(id)
+  live is_customer_disabled = await Server.jobs.is_customer_disabled(id)
   live computer = @job.computer
 
   <title>"#{@job.ticket} {@computer.model}"</title>
@@ -29,15 +30,24 @@ view JobScreen(id: Text) at "/jobs/{id}" in Shell {
       </hgroup>
       <PhaseBadge phase={@job.phase} side={@job.my_side}/>
     </header>
-    if @job.my_side is :customer { <CustomerPrompt job={@job}/> } else { <ShopPrompt job={@job}/> }
+    if @is_customer_disabled {
+      <div class="alert danger typed no-print">
+        "{@job.customer_name} is disabled, and gets no email."
+      </div>
+    }
+    if @job.my_side is :customer {
+      <CustomerPrompt job={@job}/>
+    } else {
+      <ShopPrompt job={@job} is_customer_disabled={@is_customer_disabled}/>
+    }
     <Figures job={@job}/>
     <div class="job-columns">
       <section>
         <h2>"What's wrong"</h2>
         <p class="typed problem">{@computer.problem}</p>
         <h2>"Steps"</h2>
-        <StepList job={@job}/>
-        if @job.my_side is :shop and @job.status is :open {
+        <StepList job={@job} may_start={not @is_customer_disabled}/>
+        if @job.my_side is :shop and @job.status is :open and not @is_customer_disabled {
           <NewStepForm id={id} plan={@job.plan}/>
         }
       </section>

@@ -7,11 +7,11 @@ import ../../src/jobs { ShownJob }
 import ../../src/shop
 import ./prompt { Prompt }
 
-pub view ShopPrompt(job: ShownJob) {
-  live news = news_of(job)
+pub view ShopPrompt(job: ShownJob, is_customer_disabled: Bool) {
+  live news = news_of(job, is_customer_disabled)
 
   <Prompt phase={job.phase} headline={@news.0} detail={@news.1}>
-    if job.status is :open {
+    if job.status is :open and not is_customer_disabled {
       <button class.primary={job.phase is :checked_in} on.click={Window.focus("step-title")}>
         "Add a step"
       </button>
@@ -34,10 +34,12 @@ pub view ShopPrompt(job: ShownJob) {
 }
 
 // Returns a headline, and a sentence to go under it.
-fn news_of(job: ShownJob) -> (Text, Text) {
+fn news_of(job: ShownJob, is_customer_disabled: Bool) -> (Text, Text) {
   (name, room, bill) =
     (job.customer_name, dollars(job.plan.room()), dollars(billed(job.plan.steps)))
   match job.phase {
+    :checked_in | :in_progress | :waiting if is_customer_disabled =>
+      ("No step can be added or started", "That has to wait until {name} is enabled.")
     :checked_in =>
       ("This one needs a diagnosis", "{name} will pay up to {room} without being asked.")
     :in_progress if job.plan.has_work_left() =>

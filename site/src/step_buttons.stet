@@ -7,11 +7,11 @@ import ../../share/plan { Step }
 import ../../src/shop
 import ./layout { MoneyField }
 
-pub view StepButtons(id: Str, position: Int, step: Step) {
+pub view StepButtons(id: Str, position: Int, step: Step, may_start: Bool) {
   var is_repricing = false
 
   <div class="step-buttons no-print">
-    if step.stage is :cleared {
+    if step.stage is :cleared and may_start {
       <button
         class="small"
         aria-label="Start {step.title}"

@@ -5,7 +5,7 @@ import ../../share/plan { Plan, Step }
 import ../../src/jobs { ShownJob }
 import ./step_buttons { StepButtons }
 
-pub view StepList(job: ShownJob) {
+pub view StepList(job: ShownJob, may_start: Bool) {
   if job.plan.steps.is_empty() {
     <p class="empty">
       if job.status is :open {
@@ -17,13 +17,13 @@ pub view StepList(job: ShownJob) {
   } else {
     <ol class="steps">
       for position, step in job.plan.steps key position {
-        <StepRow job={job} position={position} step={step}/>
+        <StepRow job={job} position={position} step={step} may_start={may_start}/>
       }
     </ol>
   }
 }
 
-view StepRow(job: ShownJob, position: Int, step: Step) {
+view StepRow(job: ShownJob, position: Int, step: Step, may_start: Bool) {
   <li class="step {step.stage.name}" tabindex="-1">
     <span class="mark" aria-hidden="true">
       if step.stage is :finished { <Icon name={icons.check}/> } else { "{position + 1}" }
@@ -38,7 +38,7 @@ view StepRow(job: ShownJob, position: Int, step: Step) {
       if step.cost != step.quoted { <small>"was {dollars(step.quoted)}"</small> }
     </div>
     if job.my_side is :shop and job.status is not :collected {
-      <StepButtons id={job.id} position={position} step={step}/>
+      <StepButtons id={job.id} position={position} step={step} may_start={may_start}/>
     }
   </li>
 }
