@@ -3,7 +3,6 @@
 ## Open questions
 The brief leaves these open. Each says what the app does today.
 - **Should reopening a job email its customer?** It doesn't, so their last email can say that it's ready, with a lower bill. An email that the relay holds up is still sent as it was written.
-- **Should a manager's invitations end when they're disabled or demoted?** They don't. So one who had invited a second address of their own can come back by it within a week, unless that's withdrawn at /people.
 
 ## Rules that always hold
 Who may see and do what:
@@ -28,6 +27,9 @@ Money:
 12. Every change to a job is in its history, which is never rewritten. Only I and the shop can add to it, and each line says who really did that, and when.
 13. While I'm disabled, none of my bills goes up, even if a step is started just as I'm disabled. Nobody can add or start a step on any job of mine, even a free one.
 
+Accounts and email:
+14. Once a manager who has joined is disabled or demoted, no earlier staff invitation works.
+
 ## Other rules
 - Spent is the finished steps. The bill for walking away adds the steps that have been started, each in full, even if the shop never finishes it. Cleared adds the steps that may be started. There is no fee for stopping, and no tax: a diagnosis is a step like any other.
 - A cheap step never passes one that's waiting, even if it's free. The shop can withdraw the dear one.
@@ -40,6 +42,7 @@ Money:
 - A stopped job's computer can be handed back at once. Until then, the shop may finish the steps that it had started.
 - The shop can lower the cost of any step that isn't withdrawn or dropped, even to nothing, until the computer is handed back. That's also how it makes good a step that was started by mistake.
 - Disabling a customer changes no job, so cleared steps can be started once they're enabled. Meanwhile the shop can finish, withdraw, lower a cost, write, mark ready, reopen and hand back. The job's page says that they're disabled and get no email. The bench marks the job, and keeps it on the same shelves.
+- Disabling or demoting a manager who has joined withdraws every unaccepted invitation for someone who is now a technician or a manager, whoever sent it. Whoever made the change is shown those addresses, until they dismiss that notice or reload. No other change to an account withdraws any, and nor does disabling a manager who already is.
 - The bill is paid at the counter. The app takes no payments.
 - Either side can print the bill once the job isn't open. It has the problem and every step, and not the messages or the history.
 - Messages about a job close when the computer is handed back.

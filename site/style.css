@@ -24,6 +24,10 @@ fieldset[name=code] { display: contents }
 .typed { white-space: pre-line; overflow-wrap: anywhere }
 h1, hgroup { overflow-wrap: anywhere }
 
+/* A toast may list many addresses, or long ones. On a phone, it has to leave room for a dialog. */
+.toast { align-items: baseline; max-height: 25dvh; overflow-y: auto; overflow-wrap: anywhere }
+@media (max-width: 40rem) { .toast { max-height: 7rem } }
+
 /* These are drawn with backgrounds, which a browser leaves off paper unless it's told. */
 .meter, .legend, .step .mark { print-color-adjust: exact }
 

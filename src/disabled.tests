@@ -59,7 +59,7 @@ test "a disabled technician's own computer is spared too" {
     ((tom, tom_id), admin) = (invited("tom", :technician), signed_in("admin"))
     repair = check_in(tom, admin, "MacBook", 100)
     repair.add("Fan", 30)
-    admin.send(Server.people.set_disabled(tom_id, true))
+    _ = admin.send(Server.people.set_disabled(tom_id, true))
     expect repair.start(0) fails e and e.message == refusal
     expect repair.add("Dusting", 0) fails e and e.message == refusal
   })

@@ -9,7 +9,7 @@ import server/backend { After, Staff, Tx }
 import server/members
 import server/password_reset
 import ./account
-import ./account { UserName }
+import ./account { Names, UserName }
 import ./account_mail
 import ./roles
 import ./roles { Role }
@@ -77,28 +77,56 @@ Invitation is backend.Change {
   }
 }
 
-// Removes someone who hasn't accepted, which ends their link and frees their address.
 export mutation withdraw(staff: Staff, edit db: State, edit tx: Tx, id: Text) {
-  members.withdraw_invitation(edit tx, id, members.as_staff(staff), database)
-  db.names.remove(id)
+  remove_invitee(staff, edit db.names, edit tx, id)
 }
 
-export mutation set_role(staff: Staff, edit _db: State, edit tx: Tx, id: Text, role: Role) {
+// Removes someone who hasn't accepted, which ends their link and frees their address.
+fn remove_invitee(staff: Staff, edit names: Names, edit tx: Tx, id: Str) {
+  members.withdraw_invitation(edit tx, id, members.as_staff(staff), database)
+  names.remove(id)
+}
+
+// This and `set_disabled` return the addresses whose invitations they withdrew.
+export mutation set_role(
+  staff: Staff,
+  edit db: State,
+  edit tx: Tx,
+  id: Text,
+  role: Role,
+) -> List<Text> {
   roles.check_at_least(staff.role, :manager)
+  is_dismissal = role is not :manager and tx.members.get(id) is some(was) and is_joined_manager(was)
   members.set_role(edit tx, id, role.rank(), members.as_staff(staff), database)
+  if is_dismissal { withdraw_staff_invitations(staff, edit db.names, edit tx) } else { [] }
 }
 
 // For someone who has left. They're signed out and can't sign in, and their rows stay.
 export mutation set_disabled(
   staff: Staff,
-  edit _db: State,
+  edit db: State,
   edit tx: Tx,
   id: Text,
   is_disabled: Bool,
-) {
-  if is_disabled {
-    members.disable(edit tx, id, members.as_staff(staff), database)
-  } else {
+) -> List<Text> {
+  if not is_disabled {
     members.enable(edit tx, id, members.as_staff(staff), database)
+    return []
   }
+
+  is_dismissal = tx.members.get(id) is some(was) and is_joined_manager(was) and not was.disabled
+  members.disable(edit tx, id, members.as_staff(staff), database)
+  if is_dismissal { withdraw_staff_invitations(staff, edit db.names, edit tx) } else { [] }
+}
+
+fn is_joined_manager(member: members.Member) -> Bool {
+  member.role >= Role.manager.rank() and not member.invited
+}
+
+// Any of these may be a dismissed manager's own, since they could give a role to an invitee whom
+// someone else had invited.
+fn withdraw_staff_invitations(staff: Staff, edit names: Names, edit tx: Tx) -> List<Text> {
+  invitees = tx.members.list().items.filter(it => it.invited and roles.is_staff(it.role))
+  for invitee in invitees { remove_invitee(staff, edit names, edit tx, invitee.id) }
+  invitees.map(invitee => invitee.name)
 }

@@ -77,7 +77,7 @@ pub fn Repair.hand_back(self, bill: Usd) {
 
 // The technician disables Ann, or enables her.
 pub fn Repair.set_disabled(self, is_disabled: Bool) {
-  @technician.send(Server.people.set_disabled(id_of(@technician, "ann"), is_disabled))
+  _ = @technician.send(Server.people.set_disabled(id_of(@technician, "ann"), is_disabled))
 }
 
 pub fn Repair.request(self) -> Seen<Request> {

@@ -56,11 +56,9 @@ view PersonMenu(person: Person, is_manager: Bool) {
   <menus.Menu class="ghost icon small" aria-label="Change {person.email}">
     view label() { <Icon name={icons.ellipsis}/> }
     for role in Role.all.filter(it => is_manager and it != person.role) key role {
-      <menus.MenuItem on.click={Server.people.set_role(person.id, role)}>
-        "Make a {role.name}"
-      </menus.MenuItem>
+      <menus.MenuItem on.click={set_role(person.id, role)}>"Make a {role.name}"</menus.MenuItem>
     }
-    <menus.MenuItem on.click={Server.people.set_disabled(person.id, not person.is_disabled)}>
+    <menus.MenuItem on.click={set_disabled(person.id, not person.is_disabled)}>
       if person.is_disabled { "Enable" } else { "Disable" }
     </menus.MenuItem>
     if person.is_invited {
@@ -69,6 +67,28 @@ view PersonMenu(person: Person, is_manager: Bool) {
       </menus.MenuItem>
     }
   </menus.Menu>
+}
+
+action set_role(id: Text, role: Role) {
+  overlap if running  // Every row shares these actions.
+
+  show_withdrawn(await Server.people.set_role(id, role))
+}
+
+action set_disabled(id: Text, is_disabled: Bool) {
+  overlap if running
+
+  show_withdrawn(await Server.people.set_disabled(id, is_disabled))
+}
+
+// This stays until it's dismissed, and can be read while the dialog for inviting is open.
+fn show_withdrawn(addresses: [Text]) {
+  if addresses.is_empty() { return }
+  toasts.show(
+    "These staff invitations were withdrawn, so invite the right ones again: {addresses.join(", ")}",
+    kind: :warning,
+    duration: 0s,
+  )
 }
 
 view InviteDialog(is_manager: Bool, on.close) {
