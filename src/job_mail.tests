@@ -1,7 +1,7 @@
-import server/scenarios { checkpoint, last_as_reply, wait }
+import server/scenarios { Checkpoint, checkpoint, last_as_reply, set_peer, wait }
 import ./history
 import ./main { play }
-import ./scenes { new_repair }
+import ./scenes { Repair, new_repair }
 
 with scenarios
 
@@ -47,5 +47,95 @@ test "a customer is mailed the shop's messages, and when the computer is ready" 
     repair.complete(0)
     expect mail_from(() => repair.mark_ready())?.first()
       == "Your ThinkPad is ready to pick up. There's $40.00 to pay."
+  })
+}
+
+// Each email that Ann has been sent, as its subject and then its text up to the link. They can go
+// in any order, so they're sorted.
+pub fn inbox(since: Checkpoint) -> List<Text> {
+  since.outgoing_calls("MAIL ann@example.com")
+    .map(sent => {
+      text = sent.body.cut_text("https://").0.trim().lines().join(" ")
+      Text("{sent.header("subject")}: {text}")
+    })
+    .sorted()
+}
+
+// What Ann gets once mail is back, if it was down while `act` ran.
+fn mail_after_outage<E>(act: fn() fails E) -> List<Text> {
+  since = checkpoint()
+  set_peer("smtp", :down)
+  act()
+  wait(1h)
+  set_peer("smtp", :ok)
+  wait(1h)
+  inbox(since)
+}
+
+fn diagnosed() -> Repair {
+  repair = new_repair(200)
+  repair.add("Diagnosis", 40)
+  repair.complete(0)
+  repair
+}
+
+pub fn not_ready(bill: Str, ceiling: Str) -> Text {
+  "Job #1001 isn't ready after all: We've reopened the job, so your ThinkPad isn't ready to pick up."
+    + " The bill so far is {bill}, and your ceiling is {ceiling}."
+    + " Work under the ceiling may go on. You can change the ceiling, or stop the job."
+}
+
+pub fn ready(bill: Str) -> Text {
+  "Job #1001 is ready for pickup: Your ThinkPad is ready to pick up. There's {bill} to pay."
+}
+
+pub fn waiting(title: Str, total: Str, ceiling: Str) -> Text {
+  "Job #1001 is waiting for you: “{title}” would bring the work on your ThinkPad to {total}."
+    + " That's over your ceiling of {ceiling}, so we haven't started it."
+    + " You can raise the ceiling, or stop the job."
+}
+
+test "a customer is told that a reopened job isn't ready after all" {
+  play(() => {
+    (repair, since) = (diagnosed(), checkpoint())
+    repair.mark_ready()
+    wait(5s)
+    expect inbox(since) == [ready("$40.00")]
+    repair.reopen()
+    wait(5s)
+    expect inbox(since) == [ready("$40.00"), not_ready("$40.00", "$200.00")]
+  })
+}
+
+test "after an outage, a customer gets the shop's message and how the job then stands" {
+  play(() => {
+    (repair, is_ready_again) = (diagnosed(), each(false, true))
+    sent = mail_after_outage(() => {
+      repair.mark_ready()
+      repair.reopen()
+      repair.add("Fan", 30)
+      if is_ready_again { repair.complete(1) } else { repair.start(1) }
+      repair.technician.send(Server.history.send_message(repair.id, "The fan rattles"))
+      if is_ready_again { repair.mark_ready() }
+    })
+
+    news = if is_ready_again { ready("$70.00") } else { not_ready("$70.00", "$200.00") }
+    expect sent == ["A message about job #1001: The fan rattles", news]
+  })
+}
+
+test "after an outage, a customer is asked about the step that's waiting then, if any is" {
+  play(() => {
+    (repair, meanwhile) = (new_repair(100), each("raise", "discount", "nothing"))
+    sent = mail_after_outage(() => {
+      repair.add("Screen", 120)
+      repair.add("Cleaning", 10)
+      if meanwhile == "raise" { repair.set_ceiling(130) }
+      if meanwhile == "discount" { repair.set_cost(0, 95) }
+    })
+
+    if meanwhile == "raise" { expect sent == [] }
+    if meanwhile == "discount" { expect sent == [waiting("Cleaning", "$105.00", "$100.00")] }
+    if meanwhile == "nothing" { expect sent == [waiting("Screen", "$120.00", "$100.00")] }
   })
 }

@@ -71,6 +71,8 @@ pub fn Repair.stop(self, bill: Usd) { @customer.send(Server.customer.stop(@id, S
 
 pub fn Repair.mark_ready(self) { @technician.send(Server.shop.mark_ready(@id)) }
 
+pub fn Repair.reopen(self) { @technician.send(Server.shop.reopen(@id)) }
+
 pub fn Repair.hand_back(self, bill: Usd) {
   @technician.send(Server.shop.hand_back(@id, Seen.of(bill)))
 }
