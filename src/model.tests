@@ -3,7 +3,7 @@
 import calls { Edit, Seen }
 import random
 import test_tabs { BrowserTab, css }
-import server/scenarios
+import server/scenarios { checkpoint, set_peer, wait }
 import ../share/money { Amount, Usd, dollars }
 import ../share/plan { Request, Stage, Step }
 import ./account { signed_in }
@@ -11,6 +11,7 @@ import ./customer
 import ./event { Event }
 import ./history
 import ./job { Status }
+import ./job_mail
 import ./jobs
 import ./main { play }
 import ./scenes { Repair, check_in, new_repair }
@@ -283,6 +284,71 @@ test "the page offers just the buttons that the server would accept" with scenar
       is_allowed = job.allows(action)
       try_on_both(edit repair, edit job, action)
       if is_allowed { expect shown_buttons(repair, job) == job.buttons() }
+    }
+  })
+}
+
+type Untold = waiting | ready | reopened
+
+fn PlainJob.first_waiting(self) -> Step? { @steps.first_where(step => step.stage is :waiting) }
+
+// The email that would be true now, if any.
+fn PlainJob.email(self, untold: Untold) -> Text? {
+  if @is_customer_disabled { return none }
+  match untold {
+    :waiting => {
+      step = try @first_waiting()
+      total = @total([:finished, :started, :cleared]) + step.cost
+      job_mail.waiting(step.title, dollars(total), dollars(@ceiling))
+    }
+    :ready if @status is :ready => job_mail.ready(dollars(@bill()))
+    :reopened if @status is :open => job_mail.not_ready(dollars(@bill()), dollars(@ceiling))
+    else => none
+  }
+}
+
+// An action that's allowed. It's seldom one that ends the job, and often one that sends an email.
+fn draw_news(edit rng: random.Rng, job: PlainJob) -> Action {
+  loop {
+    action: Action = match rng.below(8) {
+      0 => :mark_ready
+      1 => :reopen
+      2 => :withdraw(rng.below(job.steps.size + 1))
+      else => draw_action(edit rng, job)
+    }
+
+    if job.allows(action) and (action is not :stop(_) | :hand_back(_) or rng.below(4) == 0) {
+      return action
+    }
+  }
+}
+
+test "whatever happens in an outage, the customer is then told just what's true, once"
+    with scenarios {
+  set_time_limit(3m)
+  play(() => {
+    var rng = random.new(u32(each(0..40))), repair = new_repair(0.02), untold = Set<Untold>()
+    var job = PlainJob { ceiling: 0.02, log: [:checked_in(0.02)] }
+    for _ in 0..8 {
+      since = checkpoint()
+      set_peer("smtp", :down, optional: true)
+      for _ in 0..=rng.below(6) {
+        (action, was_waiting) = (draw_news(edit rng, job), job.first_waiting() is not none)
+        try_on_both(edit repair, edit job, action)
+        if action is :mark_ready { untold.add(:ready) }
+        if action is :reopen { untold.add(:reopened) }
+        if action is :add(_) and not was_waiting and job.first_waiting() is not none {
+          untold.add(:waiting)
+        }
+
+        wait(10s)
+      }
+
+      set_peer("smtp", :ok)
+      wait(30m)
+      due = Untold.all.filter(it => untold.has(it) and job.email(it) is not none)
+      expect job_mail.inbox(since) == due.filter_map(it => job.email(it)).sorted()
+      for told in due { untold.swap_remove(told) }
     }
   })
 }
