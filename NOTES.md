@@ -2,7 +2,6 @@
 
 ## Open questions
 The brief leaves these open. Each says what the app does today.
-- **Should reopening a job email its customer?** It doesn't, so their last email can say that it's ready, with a lower bill. An email that the relay holds up is still sent as it was written.
 
 ## Rules that always hold
 Who may see and do what:
@@ -29,6 +28,7 @@ Money:
 
 Accounts and email:
 14. Once a manager who has joined is disabled or demoted, no earlier staff invitation works.
+15. What an email says of my job's state and money is true when it's sent.
 
 ## Other rules
 - Spent is the finished steps. The bill for walking away adds the steps that have been started, each in full, even if the shop never finishes it. Cleared adds the steps that may be started. There is no fee for stopping, and no tax: a diagnosis is a step like any other.
@@ -47,5 +47,7 @@ Accounts and email:
 - Either side can print the bill once the job isn't open. It has the problem and every step, and not the messages or the history.
 - Messages about a job close when the computer is handed back.
 - The bench's "To do" has every job that the shop can act on, including one that's waiting but has cleared steps, and one whose customer wrote last.
-- A customer is emailed when a new step makes their job wait, when the shop writes, and when the computer is ready. Further steps on a job that's already waiting send nothing.
+- A customer is emailed when a new step makes their job wait, when the shop writes, when the computer is ready, and when the job is reopened. Further steps on a job that's already waiting send nothing.
+- An email is judged when it's sent. "Ready" goes only if the job is ready then, and "isn't ready after all" only if it's open. "Waiting for you" goes only if a step is waiting, and names the first such step, with the total that it would bring the work to. The shop's messages go as written.
+- One of those three that can't go yet, because it isn't true or the customer is disabled, is kept until the computer is picked up. It goes within ten minutes of when it can, and only once, however often it was called for meanwhile. A message to a disabled customer is never emailed, and stays on the job's page.
 - As a technician types a step, they're offered earlier ones, each at the price that it was last added for.

@@ -1,20 +1,41 @@
 // Email to a customer, for the few times that their job needs them. Each is queued in the change
-// that causes it, so a crash can't lose it.
+// that causes it, so a crash can't lose it, and is only worded when it's sent.
 import error
 import json { Json }
 import smtp
 import server/backend { Tx }
 import server/jobs
 import server/mail
-import ../share/money { dollars }
-import ../share/plan { billed, planned }
-import ./job { JobRow }
+import server/private_rows
+import ../share/money { Amount, dollars }
+import ./job { Job, JobRow }
 import ./mail_settings { Mailer }
+import ./notices { News, Notice }
 import ./state { database }
 
-data Letter { job_id: Text, customer_id: Text, subject: Text, text: Text }
+pub type Topic = notice(Notice) | message(Text)
 
-Letter is Json { is_saved = true }
+data Letter { job_id: Text, customer_id: Text, topic: Topic }
+
+Letter is Json {
+  is_saved = true
+  version = 2
+  fn upgrade(take old: LetterV1) -> Letter {
+    topic: Topic = if old.subject.ends_with("is waiting for you") {
+      :notice(:waiting)
+    } else if old.subject.ends_with("is ready for pickup") {
+      :notice(:ready)
+    } else {
+      :message(old.text)
+    }
+
+    Letter { job_id: old.job_id, customer_id: old.customer_id, topic }
+  }
+}
+
+data LetterV1 { job_id: Text, customer_id: Text, subject: Text, text: Text }
+
+LetterV1 is Json
 
 data Letters {}
 
@@ -23,35 +44,16 @@ Letters is jobs.Queue {
   Value = Letter
 }
 
-pub fn ask_about_step(edit tx: Tx, row: JobRow, title: Str) {
-  (ceiling, steps) = (row.job.plan.ceiling, row.job.plan.steps)
-  choices = if row.job.plan.request() is some(request) and request.can_be_met() {
-    "You can raise the ceiling, or stop the job."
-  } else {
-    "A ceiling can't be that high. You can write to us, or stop the job."
-  }
-
-  text = """
-    “{title}” would bring the work on your {row.job.computer.model} to {dollars(planned(steps))}.
-    That's over your ceiling of {dollars(ceiling)}, so we haven't started it.
-    {choices}
-    """
-
-  queue(edit tx, row, "Job #{row.job.ticket} is waiting for you", text)
-}
-
-pub fn say_ready(edit tx: Tx, row: JobRow) {
-  bill = dollars(billed(row.job.plan.steps))
-  text = "Your {row.job.computer.model} is ready to pick up. There's {bill} to pay."
-  queue(edit tx, row, "Job #{row.job.ticket} is ready for pickup", text)
+// This takes the place of the same notice, if that hasn't gone yet.
+pub fn notify(edit tx: Tx, row: JobRow, notice: Notice) {
+  owner: Text = "{row.id} {notice.name}"
+  letter = Letter { job_id: row.id, customer_id: row.customer_id, topic: :notice(notice) }
+  Letters {}.remove_for(edit tx, owner)
+  Letters {}.add(edit tx, owner, letter)
 }
 
 pub fn pass_on_message(edit tx: Tx, row: JobRow, message: Str) {
-  queue(edit tx, row, "A message about job #{row.job.ticket}", message)
-}
-
-fn queue(edit tx: Tx, row: JobRow, subject: Str, text: Str) {
-  letter = Letter { job_id: row.id, customer_id: row.customer_id, subject, text }
+  letter = Letter { job_id: row.id, customer_id: row.customer_id, topic: :message(message) }
   Letters {}.add(edit tx, row.customer_id, letter)
 }
 
@@ -64,18 +66,83 @@ pub fn send_queued() {
 // If this fails, it's called again later.
 fn send(mailer: Mailer, site_url: Href, queued: jobs.Job<Letter>) {
   letter = queued.value
-  customer = database.members().get(letter.customer_id) else return
-  if customer.disabled { return }
+  draft = draft_now(letter) else {
+    // The customer may yet be enabled, or lower their ceiling so that the step waits again.
+    if letter.topic is :notice(_) and job_now(letter).status is not :collected {
+      fail jobs.again_in(10m)
+    }
 
-  address = smtp.Address.parse_international(customer.name)
+    return
+  }
+
+  address = smtp.Address.parse_international(draft.to)
     else fail jobs.give_up(error.other("a customer's address can't be mailed"))
   link: Href = "{site_url}/jobs/{letter.job_id}"
   email = smtp.Mail {
     sender: smtp.Mailbox { name: "Fix It Up To", address: mailer.sender },
     to: [smtp.Mailbox { name: "", address }],
-    subject: letter.subject,
-    text: "{letter.text}\n\n{link}\n",
+    subject: draft.subject,
+    text: "{draft.text}\n\n{link}\n",
   }
 
-  jobs.require_sent(mail.try_send_smtp(mailer.relay, queued.idempotency_key, email))
+  // A mailbox hides a second email that has the same key, so a try with other words needs another.
+  key: Text = "{queued.idempotency_key} {draft.text}"
+  jobs.require_sent(mail.try_send_smtp(mailer.relay, key, email))
+}
+
+data Draft { to: Text, subject: Text, text: Text }
+
+// Returns none if the letter mustn't go as things stand.
+fn draft_now(letter: Letter) -> Draft? {
+  customer = try database.members().get(letter.customer_id)
+  if customer.disabled { return none }
+
+  job = job_now(letter)
+  (subject, text): (Text, Text) = match letter.topic {
+    :notice(notice) => wording(try notices.news_for(notice, job), job)
+    :message(message) => ("A message about job #{job.ticket}", message)
+  }
+
+  Draft { to: customer.name, subject, text }
+}
+
+// This reads as whoever gets the letter, so it can't tell them of someone else's job.
+fn job_now(letter: Letter) -> Job {
+  stored = database.state().jobs.get(letter.job_id) else panic("a job is never deleted")
+  stored.read(private_rows.read_as(letter.customer_id)) else panic("a job is never given away")
+}
+
+// Returns a subject and a text.
+fn wording(news: News, job: Job) -> (Text, Text) {
+  (ticket, model) = (job.ticket, job.computer.model)
+  match news {
+    :waiting(title, total, ceiling) => {
+      choices = if Amount.of(total) is not none {
+        "You can raise the ceiling, or stop the job."
+      } else {
+        "A ceiling can't be that high. You can write to us, or stop the job."
+      }
+
+      text = """
+        “{title}” would bring the work on your {model} to {dollars(total)}.
+        That's over your ceiling of {dollars(ceiling)}, so we haven't started it.
+        {choices}
+        """
+
+      ("Job #{ticket} is waiting for you", text)
+    }
+    :ready(bill) => (
+      "Job #{ticket} is ready for pickup",
+      "Your {model} is ready to pick up. There's {dollars(bill)} to pay.",
+    )
+    :reopened(bill, ceiling) => {
+      text = """
+        We've reopened the job, so your {model} isn't ready to pick up.
+        The bill so far is {dollars(bill)}, and your ceiling is {dollars(ceiling)}.
+        Work under the ceiling may go on. You can change the ceiling, or stop the job.
+        """
+
+      ("Job #{ticket} isn't ready after all", text)
+    }
+  }
 }

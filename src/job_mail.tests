@@ -139,3 +139,44 @@ test "after an outage, a customer is asked about the step that's waiting then, i
     if meanwhile == "nothing" { expect sent == [waiting("Screen", "$120.00", "$100.00")] }
   })
 }
+
+test "a step that waits again before its email has gone is still asked about" {
+  play(() => {
+    repair = new_repair(100)
+    sent = mail_after_outage(() => {
+      repair.add("Screen", 120)
+      repair.set_ceiling(130)
+      wait(1h)
+      repair.set_ceiling(110)
+    })
+
+    expect sent == [waiting("Screen", "$120.00", "$110.00")]
+  })
+}
+
+test "a customer who is enabled is told that their job is ready, unless they already were" {
+  play(() => {
+    (repair, since) = (diagnosed(), checkpoint())
+    repair.set_disabled(true)
+    repair.technician.send(Server.history.send_message(repair.id, "Please call us"))
+    repair.mark_ready()
+    wait(1h)
+    expect inbox(since) == []
+    for is_disabled in [false, true, false] {
+      repair.set_disabled(is_disabled)
+      wait(11m)
+      expect inbox(since) == [ready("$40.00")]
+    }
+  })
+}
+
+fn topic_of_old(subject: Str) -> Topic {
+  saved = json.fill(`{"job_id":"1","customer_id":"ann","subject":?,"text":"Hello"}`, subject)
+  json.decode_saved<Letter>(saved).topic
+}
+
+test "an email that an earlier release queued is judged like any other" {
+  expect topic_of_old("Job #1001 is waiting for you") == :notice(:waiting)
+  expect topic_of_old("Job #1001 is ready for pickup") == :notice(:ready)
+  expect topic_of_old("A message about job #1001") == :message("Hello")
+}

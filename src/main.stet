@@ -15,14 +15,17 @@ import server/saved_state
 import ./access
 import ./daily_limit
 import ./decisions
+import ./job_mail
 import ./people
 import ./privacy
 import ./routes
 import ./state { database }
 
-// Only `access.open` and the rules can look inside a job or its history. This doesn't cover a copy.
+// Only `access.open`, the rules and the task that emails customers can look inside a job or its
+// history. This doesn't cover a copy.
 claim never uses private_rows.read_as except [
   access.open,
+  job_mail.send_queued,
   state.State.rules,
   state.State.invariants,
 ]

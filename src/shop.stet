@@ -23,9 +23,7 @@ export mutation add_step(
   steps.add(edit row.job, title, reason, cost)
   db.save(edit tx, row, :added_step(title, cost))
   prices.remember(edit db, Price { title, cost })
-  if row.job.phase() is :waiting and not was_waiting {
-    job_mail.ask_about_step(edit tx, row, title)
-  }
+  if row.job.phase() is :waiting and not was_waiting { job_mail.notify(edit tx, row, :waiting) }
 }
 
 export mutation start_step(staff: Staff, edit db: State, edit tx: Tx, id: Text, position: Int) {
@@ -71,7 +69,7 @@ export mutation mark_ready(staff: Staff, edit db: State, edit tx: Tx, id: Text) 
   if row.job.plan.has_work_left() { fail calls.invalid("Finish or withdraw every step first.") }
   row.job.status = :ready
   db.save(edit tx, row, :marked_ready)
-  job_mail.say_ready(edit tx, row)
+  job_mail.notify(edit tx, row, :ready)
 }
 
 // For a fault that turns up before the computer has left. A stopped job can't be reopened.
@@ -80,6 +78,7 @@ export mutation reopen(staff: Staff, edit db: State, edit tx: Tx, id: Text) {
   if row.job.status is not :ready { fail row.job.wrong_status() }
   row.job.status = :open
   db.save(edit tx, row, :reopened)
+  job_mail.notify(edit tx, row, :reopened)
 }
 
 // `bill` is what the technician has taken at the counter.

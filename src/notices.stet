@@ -1,0 +1,52 @@
+// What an email may say about a job. Only a Notice is queued, and it has no amounts, so there's
+// nothing in it to go stale.
+import ../share/money { Usd }
+import ../share/plan { billed, cents_started, cents_to_start, cleared, nothing_waits }
+import ./job { Job }
+
+pub type Notice = waiting | ready | reopened
+
+pub type News =
+  | waiting(title: Text, total: Usd, ceiling: Usd)
+  | ready(bill: Usd)
+  | reopened(bill: Usd, ceiling: Usd)
+
+// Returns none if the notice isn't true of the job as it stands.
+pub fn news_for(notice: Notice, job: Job) -> News? {
+  claim if result is some(news) { is_true(news, job) }
+  claim match notice {
+    :waiting if not nothing_waits(job.plan.steps) => result is some(:waiting(_, _, _))
+    :ready if job.status is :ready => result is some(:ready(_))
+    :reopened if job.status is :open => result is some(:reopened(_, _))
+    else => result is none
+  }
+
+  // Nobody is told that work is over their ceiling when it isn't.
+  claim if result is some(:waiting(_, total, _)) { total > job.plan.ceiling }
+
+  (ceiling, steps) = (job.plan.ceiling, job.plan.steps)
+  match notice {
+    :waiting => {
+      step = try steps.first_where(it => it.stage is :waiting)
+      News.waiting(step.title, cleared(steps) + step.cost, ceiling)
+    }
+    :ready if job.status is :ready => News.ready(billed(steps))
+    :reopened if job.status is :open => News.reopened(billed(steps), ceiling)
+    else => none
+  }
+}
+
+spec fn is_true(news: News, job: Job) -> Bool {
+  steps = job.plan.steps
+  match news {
+    :waiting(title, total, ceiling) => ceiling == job.plan.ceiling and any i, step in steps {
+      step.stage is :waiting
+        and nothing_waits(steps[..i])
+        and step.title == title
+        and total.units == cents_started(steps) + cents_to_start(steps) + step.cost.units
+    }
+    :ready(bill) => job.status is :ready and bill.units == cents_started(steps)
+    :reopened(bill, ceiling) =>
+      job.status is :open and bill.units == cents_started(steps) and ceiling == job.plan.ceiling
+  }
+}
