@@ -180,3 +180,44 @@ test "an email that an earlier release queued is judged like any other" {
   expect topic_of_old("Job #1001 is ready for pickup") == :notice(:ready)
   expect topic_of_old("A message about job #1001") == :message("Hello")
 }
+
+// Plays a relay by hand, since the fake one can't be slow to greet. Returns the email that it's
+// given, or none if the server breaks that off before its last line.
+fn take_email() -> Text? {
+  var heard = ""
+  for line in ["220 Hello", "250 Hello", "250 Sender", "250 Recipient", "354 Go on"] {
+    heard = scenarios.write_bytes("relay", "{line}\r\n", 1m).bytes().utf8_lossy()
+  }
+
+  if not heard.ends_with("\r\n.\r\n") { return none }
+  _ = scenarios.write("relay", "250 Sent\r\n", 1s)
+  heard
+}
+
+test "an email that goes stale while a slow relay is answering is sent afresh" {
+  play(() => {
+    repair = diagnosed()
+    scenarios.start(["SMTP=127.0.0.1:2525"])
+    scenarios.listen_at("relay", 2525)
+    repair.mark_ready()
+    wait(20s)
+    repair.set_cost(0, 25)
+    expect take_email() is none
+
+    scenarios.listen_at("relay", 2525)
+    expect take_email() is some(email) and email.contains("There's $25.00 to pay.")
+  })
+}
+
+test "email still goes out after an outage of a week" {
+  play(() => {
+    repair = diagnosed()
+    sent = mail_after_outage(() => {
+      repair.technician.send(Server.history.send_message(repair.id, "It's mended"))
+      repair.mark_ready()
+      wait(168h)
+    })
+
+    expect sent == ["A message about job #1001: It's mended", ready("$40.00")]
+  })
+}
