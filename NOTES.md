@@ -48,6 +48,6 @@ Accounts and email:
 - Messages about a job close when the computer is handed back.
 - The bench's "To do" has every job that the shop can act on, including one that's waiting but has cleared steps, and one whose customer wrote last.
 - A customer is emailed when a new step makes their job wait, when the shop writes, when the computer is ready, and when the job is reopened. Further steps on a job that's already waiting send nothing.
-- An email is judged when it's sent. "Ready" goes only if the job is ready then, and "isn't ready after all" only if it's open. "Waiting for you" goes only if a step is waiting, and names the first such step, with the total that it would bring the work to. The shop's messages go as written.
+- An email is judged when it's sent. "Ready" goes only if the job is ready then, and "isn't ready after all" only if it's open. "Waiting for you" goes only if a step is waiting, and names the first such step, with the total that it would bring the work to. The shop's messages go as written, however late. An email about a job is tried until the relay takes it, even if the relay has refused it.
 - One of those three that can't go yet, because it isn't true or the customer is disabled, is kept until the computer is picked up. It goes within ten minutes of when it can, and only once, however often it was called for meanwhile. A message to a disabled customer is never emailed, and stays on the job's page.
 - As a technician types a step, they're offered earlier ones, each at the price that it was last added for.

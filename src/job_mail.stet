@@ -60,7 +60,13 @@ pub fn pass_on_message(edit tx: Tx, row: JobRow, message: Str) {
 // Sends what's queued until the server stops. If the settings are wrong, account_mail logs that.
 pub fn send_queued() {
   (mailer, site_url) = (mail_settings.mailer(), mail_settings.site_url()) catch _ { return }
-  Letters {}.run_calls(database, :one_peer, queued => send(mailer, site_url, queued))
+  options = jobs.Options { give_up: :not_ever }
+  Letters {}.run_calls(
+    database,
+    :one_peer,
+    queued => send(mailer, site_url, queued),
+    options: options,
+  )
 }
 
 // If this fails, it's called again later.
@@ -87,7 +93,10 @@ fn send(mailer: Mailer, site_url: Href, queued: jobs.Job<Letter>) {
 
   // A mailbox hides a second email that has the same key, so a try with other words needs another.
   key: Text = "{queued.idempotency_key} {draft.text}"
-  jobs.require_sent(mail.try_send_smtp(mailer.relay, key, email))
+
+  // A relay can be slow to answer, so the letter is judged again just before its last line.
+  verdict = mail.try_send_smtp_if(mailer.relay, key, email, () => draft_now(letter) == draft)
+  jobs.require_sent(verdict)
 }
 
 data Draft { to: Text, subject: Text, text: Text }
