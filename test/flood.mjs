@@ -74,6 +74,7 @@ async function flood(person, name, args, times) {
 
 async function openBench(manager) {
   await mustCall(manager, "bench/counts");
+  await mustCall(manager, "people/disabled_ids");
   const query = { search: "", filter: "", sort: "", page: 1, page_size: 25 };
   for (const shelf of ["to_do", "waiting", "pickup", "every_job"]) {
     await mustCall(manager, "bench/list", { shelf, query });
@@ -86,6 +87,7 @@ async function oneCustomerWrites(manager) {
   await flood(mal, "history/send_message", { id, message: longest }, 20_000);
   await openBench(manager);
   await mustCall(manager, "history/list", { id });
+  await mustCall(manager, "jobs/is_customer_disabled", { id });
 }
 
 // Each keeps to a customer's daily limit, and together they leave 40,000 jobs on the bench.
@@ -103,11 +105,28 @@ async function aCrowdChecksIn(manager) {
   await mustCall(crowd[0], "jobs/mine");
 }
 
+// However many invitations a manager leaves behind, they can still be dismissed.
+async function aManagerInvitesACrowd(manager) {
+  const mia = await join("mia");
+  const { id } = JSON.parse((await mustCall(manager, "people/list")).text).find(it => it.name === "mia");
+  await mustCall(manager, "people/set_role", { id, role: "manager" });
+  let sent = 0;
+  await Promise.all(Array.from({ length: 8 }, async () => {
+    while (sent < 10_000) {
+      const email = `${String(sent++).padStart(64, "m")}@example.com`;
+      await mustCall(mia, "people/invite", { name: "💻".repeat(100), email, role: "manager" });
+    }
+  }));
+  const reply = await mustCall(manager, "people/set_disabled", { id, is_disabled: true });
+  assert.equal(JSON.parse(reply.text).length, sent);
+}
+
 try {
   await waitFor("the server", () => fetch(new URL("/healthz", site)).then(reply => reply.ok, () => false));
   const manager = (await mustCall("", "account/sign_in", { email: "admin@example.com", password })).cookie;
   await aCrowdChecksIn(manager);
   await oneCustomerWrites(manager);
+  await aManagerInvitesACrowd(manager);
 } finally {
   server.kill();
   await stopped;
