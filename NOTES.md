@@ -2,6 +2,9 @@
 
 ## Open questions
 The brief leaves these open. Each says what the app does today.
+- **Should a customer who is enabled again get the emails that they missed?** They get a "ready", "waiting for you" or "isn't ready after all" that's still true, since a waiting or ready customer must be told so. They don't get the shop's messages.
+- **What about a manager who was dismissed before rule 14 was released?** Nothing was withdrawn then, and the release withdraws nothing by itself. Such a link works for up to a week, unless it's withdrawn at /people.
+- **Should a dismissal also point out staff who have joined lately?** It doesn't. People who have joined stay, so a manager who has already accepted at a second address keeps that account.
 
 ## Rules that always hold
 Who may see and do what:

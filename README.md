@@ -4,7 +4,7 @@ A repair shop's portal. A customer checks in a computer and names a ceiling, the
 
     ADMIN_EMAIL=you@example.com ADMIN_PASSWORD=a-long-password stet run --watch
 
-Open http://127.0.0.1:8081. Those two settings add a manager, who can work on jobs and invite technicians at /people. To be a customer, create another account in a private window. `stet run` prints each email, with the code to join, and needs Node 22.15 or later. Managers can demote or disable each other.
+Open http://127.0.0.1:8081. Those two settings add a manager, who can work on jobs and invite technicians at /people. To be a customer, create another account in a private window. `stet run` prints each email, with the code to join, and needs Node 22.15 or later. Managers can demote or disable each other, which also withdraws every open invitation for staff.
 
 NOTES.md has the rules, and the questions that the brief left open. In the code, start at share/plan.stet, which decides what's cleared. Then read src/job_rules.stet and src/history_rules.stet, which every change to a job has to pass, and src/access.stet, which says who may see and do what. The page is in site/.
 
@@ -26,6 +26,7 @@ Of every mutation, including any that's added later, since none may skip the pro
 - Only a cleared step is started, and it then stays on the bill. A step that's finished, withdrawn or dropped stays so.
 - A stop drops every step in line, and nothing else drops any. A stopped job is never reopened, and a ready job has no work left.
 - Only an open job gains steps or has its bill go up. A job and its history don't change once it's collected.
+- While a customer is disabled, none of their bills goes up, and no step is added or started on any of their jobs.
 - A job begins open and empty, with the next ticket and the real time, and belongs to whoever checked it in. It's never deleted or given away, and its ticket, computer, problem and check-in time never change.
 - Every change to a job adds a line at the end of its history, and no line is rewritten. Only its customer or staff add one. Each belongs to that customer, and has its real author and time. What a line says was done is only tested.
 - Only staff set the suggested prices, or someone else's name.
@@ -40,23 +41,32 @@ Of a person's decisions (src/decisions.stet):
 
 Those proofs leave out a customer's daily limit, which can refuse a raise or a new ceiling. That it never refuses a stop, or the shop, is only tested.
 
+Of what an email is to say, given a job (src/notices.stet):
+- There's a "ready" just when the job is ready, an "isn't ready after all" just when it's open, and a "waiting for you" just when a step waits.
+- Its bill and ceiling are the job's. The step that it names is the first that waits, and its total is what that step would bring the work to, which is over the ceiling.
+
+Putting that into words, queuing it, and reading the job at the moment of sending are only tested.
+
 Of who sees what (src/main.stet, src/access.stet, src/jobs.stet and src/privacy.stet):
-- Apart from the rules and the store's indexes, only one function can look inside a saved job or its history, and it does so only for the customer or for staff.
+- Apart from the rules, the store's indexes and the task that emails customers, only one function can look inside a saved job or its history, and it does so only for the customer or for staff.
 - When a customer asks for a job or its history, neither the reply nor a refusal depends on what someone else's job holds, or on whether it exists. Their own list has nobody else's jobs. This doesn't cover other replies, or what's written in another job's history, which are only tested.
 
 ## What's checked as it runs
 - The rules for every mutation are checked again on each change, and the first two about steps whenever a plan is made.
 - A customer's daily limit (src/daily_limit.stet) is checked on each change.
+- An email about a job is judged again just before its last line goes to the relay, and is broken off if it has gone stale. It can't be called back once the relay has it.
 - The proof that a job's status agrees with its steps takes it that they agreed before the change. A new release checks that of every saved job, and won't start otherwise. The other rules for mutations aren't checked on what an earlier release saved.
 
 ## What's only tested
 - That any other fair request is accepted, and saves and records what was asked for. src/model.tests compares the server with a plain model for that, on random actions.
 - That the page offers just the buttons that would work, which is compared with the same model.
 - That a refusal says why.
+- That disabling or demoting a manager ends every staff invitation, and that no other change to an account ends any (src/dismissal.tests).
+- That a customer gets just the right emails after an outage, which is compared with the plain model too.
 - Two people acting at once, lost and late requests, crashes and restarts.
 - That no other reply gives one customer another's job or messages. Ticket numbers and ids do show roughly how busy the shop is.
 - The bench, the emails, the accounts, and the page's figures, lists and buttons.
-- That the bench still opens with 40,000 jobs of the longest descriptions on it (test/flood.mjs).
+- That the bench still opens with 40,000 jobs of the longest descriptions on it, and that a manager who has left 10,000 invitations can be disabled (test/flood.mjs).
 - What's on a printed bill. Opening the print dialog and breaking a long bill into pages aren't tested.
 
 Run them with `stet test`, which needs Chromium for the printed bill and a phone's layout. `.ci/run` runs the proofs and the tests in full.
