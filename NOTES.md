@@ -1,28 +1,28 @@
 # Notes
 
 ## Open questions
-The brief leaves these open. Each says what the app does today.
-- **Should a customer who is enabled again get the emails that they missed?** They get a "ready", "waiting for you" or "isn't ready after all" that's still true, since a waiting or ready customer must be told so. They don't get the shop's messages.
-- **What about a manager who was dismissed before rule 14 was released?** Nothing was withdrawn then, and the release withdraws nothing by itself. Such a link works for up to a week, unless it's withdrawn at /people.
-- **Should a dismissal also point out staff who have joined lately?** It doesn't. People who have joined stay, so a manager who has already accepted at a second address keeps that account.
+The brief and the tickets leave these open. Each says what the app does today.
+- **Should a stop or a lower ceiling be refused if a bundle is started while it's on its way?** It isn't, so that bundle can be left half done with no warning. A stop is still refused if the bill has changed, and a ceiling if it doesn't cover the started work.
+- **Should a job that's stopped after a turn-down stay in "To do"?** It does, until the shop changes it or writes, though nothing cheaper can be offered on it.
+- **Should the "waiting for you" email mention turning down?** It doesn't. Only the prompt on the job's page does.
 
 ## Rules that always hold
 Who may see and do what:
 - **A visitor** can only join, sign in and reset a password.
-- **A customer** checks computers in. They see their own jobs and nobody else's, and on those they change the ceiling, stop the job and write to the shop.
-- **A technician** sees every job. They add, start, finish and withdraw steps, lower costs, write to the customer, mark a job ready and hand the computer back. They also invite and disable customers.
+- **A customer** checks computers in. They see their own jobs and nobody else's, and on those they change the ceiling, turn work down, stop the job and write to the shop.
+- **A technician** sees every job. They add, start, finish and withdraw steps, add and withdraw bundles, lower costs, write to the customer, mark a job ready and hand the computer back. They also invite and disable customers.
 - **A manager** is a technician who also gives out roles.
 - On a job for their own computer, a technician or a manager is just the customer.
 
 Money:
 1. The steps that are cleared, started or finished never add up to more than my ceiling.
 2. Steps are cleared in the order they were added: none is cleared while an earlier one waits.
-3. A step never waits if it's next in line and fits under my ceiling.
-4. Only I can check a computer in under my name, change its ceiling or stop its job.
+3. A bundle, or a step that's in none, never waits if it's next in line and fits under my ceiling. No step of a bundle is cleared while another of its steps waits.
+4. Only I can check a computer in under my name, change its ceiling, turn down its work or stop its job.
 5. My ceiling is never less than the work already started, even if the technician and I act at once.
-6. Only a cleared step can be started, and work that's started stays started. A step that's finished, withdrawn or dropped stays so.
+6. Only a cleared step can be started, and work that's started stays started. A step that's finished, withdrawn, dropped or turned down stays so.
 7. Only the shop adds steps, prices them and works on them.
-8. A step keeps its place and its wording, and its cost never goes up.
+8. A step keeps its place, its bundle and its wording, and its cost never goes up.
 9. Once I've stopped a job, it stays stopped, with no step left in line, and nothing else drops a step. A ready job has no work left. Only an open job gains steps, or has its bill go up.
 10. If the bill changes before my stop arrives, the job isn't stopped until I've seen the new one. A raise or a new ceiling is refused in the same way if my ceiling isn't the one that was on my screen.
 11. A job is never deleted or given to someone else, and doesn't change once I've collected the computer. Its ticket is its own, and that, its computer, its problem and its check-in time never change.
@@ -33,24 +33,34 @@ Accounts and email:
 14. Once a manager who has joined is disabled or demoted, no earlier staff invitation works.
 15. What an email says of my job's state and money is true when it's sent.
 
+Turning down:
+16. Turning down work never changes my bill or my ceiling. It's only done on an open job, to steps in line, and in a bundle to all of those at once.
+17. I never pay for a step that I turned down, even if the technician starts it at the same moment: just one of us succeeds.
+
 ## Other rules
 - Spent is the finished steps. The bill for walking away adds the steps that have been started, each in full, even if the shop never finishes it. Cleared adds the steps that may be started. There is no fee for stopping, and no tax: a diagnosis is a step like any other.
 - A cheap step never passes one that's waiting, even if it's free. The shop can withdraw the dear one.
 - Cleared steps may be started in any order. So a lower ceiling can send an early step back to wait while a later one, which was already started, goes on.
-- The customer can't turn down a single step. They raise the ceiling or stop the job, or write to ask the shop to withdraw it.
-- Amounts are in US dollars, from $0 to $100,000, and a job has at most 200 steps. If the steps come to more than $100,000, the customer isn't offered "Raise to $X", and is told why.
-- Anyone may join. In any 24 hours, a customer can make 500 check-ins, messages and changes of ceiling in all. A stop isn't counted or refused, and the shop has no limit.
+- A bundle is 2 to 20 new steps under a name, which has a step title's limits. It joins the back of the line whole, or is refused whole. Two bundles may have the same name. Each of its steps becomes a suggestion, and its name doesn't.
+- A bundle's steps in line are cleared as one step, even once others have started. They're started, finished, repriced and billed singly. The shop can withdraw one, or all that are in line when its request arrives.
+- The job's page and the printed bill show a bundle's steps under its name and its total, which leaves out steps that won't be done. A waiting bundle shows the least ceiling that clears it. The prompt names a bundle in place of its steps.
+- Before turning down a step or a bundle, the customer confirms, and is told which steps would then be cleared. It's refused, saying why, if any of its steps has been started, withdrawn or repriced since they were asked. It isn't refused because one was cleared, sent back to wait or finished, or because other work changed.
+- A step that's turned down costs nothing, and can't be started, withdrawn or repriced. The shop may offer the work again as a new step. Turning down causes no email.
+- If a stop, a turn-down or a lower ceiling would leave a started bundle's other steps dropped, turned down or newly waiting, the page first names it as left half done, with what they'd still pay for it. For a ceiling, that shows as they type.
+- Adding, withdrawing or turning down a bundle is one line of history, and so is turning down a step. Its amount is that of the steps that were added, withdrawn or turned down.
+- Amounts are in US dollars, from $0 to $100,000, and a job has at most 200 steps, counting each of a bundle's. If the steps come to more than $100,000, the customer isn't offered "Raise to $X", and is told why.
+- Anyone may join. In any 24 hours, a customer can make 500 check-ins, messages and changes of ceiling in all. A stop or a turn-down isn't counted or refused, and the shop has no limit.
 - A late request is judged by the job as it stands. So it still goes through if a ceiling or a status was changed and then changed back meanwhile.
-- A job can be marked ready only when every step is finished or withdrawn. The shop can reopen a ready job, and the customer can't stop one.
+- A job can be marked ready only when every step is finished, withdrawn or turned down. The shop can reopen a ready job, and the customer can't stop one.
 - A stopped job's computer can be handed back at once. Until then, the shop may finish the steps that it had started.
-- The shop can lower the cost of any step that isn't withdrawn or dropped, even to nothing, until the computer is handed back. That's also how it makes good a step that was started by mistake.
+- The shop can lower the cost of any step that isn't withdrawn, dropped or turned down, even to nothing, until the computer is handed back. That's also how it makes good a step that was started by mistake.
 - Disabling a customer changes no job, so cleared steps can be started once they're enabled. Meanwhile the shop can finish, withdraw, lower a cost, write, mark ready, reopen and hand back. The job's page says that they're disabled and get no email. The bench marks the job, and keeps it on the same shelves.
-- Disabling or demoting a manager who has joined withdraws every unaccepted invitation for someone who is now a technician or a manager, whoever sent it. Whoever made the change is shown those addresses, until they dismiss that notice or reload. No other change to an account withdraws any, and nor does disabling a manager who already is.
+- Disabling or demoting a manager who has joined withdraws every unaccepted invitation for someone who is now a technician or a manager, whoever sent it. Whoever made the change is shown those addresses, until they dismiss that notice or reload. No other change to an account withdraws any, and nor does disabling a manager who already is. People who have joined stay, and a dismissal doesn't point them out. An invitation from a manager who was dismissed before rule 14 was released works until it expires or is withdrawn at /people.
 - The bill is paid at the counter. The app takes no payments.
 - Either side can print the bill once the job isn't open. It has the problem and every step, and not the messages or the history.
 - Messages about a job close when the computer is handed back.
-- The bench's "To do" has every job that the shop can act on, including one that's waiting but has cleared steps, and one whose customer wrote last.
-- A customer is emailed when a new step makes their job wait, when the shop writes, when the computer is ready, and when the job is reopened. Further steps on a job that's already waiting send nothing.
-- An email is judged when it's sent. "Ready" goes only if the job is ready then, and "isn't ready after all" only if it's open. "Waiting for you" goes only if a step is waiting, and names the first such step, with the total that it would bring the work to. The shop's messages go as written, however late. An email about a job is tried until the relay takes it, even if the relay has refused it.
+- The bench's "To do" has every job that the shop can act on, including one that's waiting but has cleared steps, and one whose customer wrote last. A job on which work was turned down is marked, and stays there until the shop next changes it or writes.
+- A customer is emailed when a new step or bundle makes their job wait, when the shop writes, when the computer is ready, and when the job is reopened. Further steps on a job that's already waiting send nothing.
+- An email is judged when it's sent. "Ready" goes only if the job is ready then, and "isn't ready after all" only if it's open. "Waiting for you" goes only if a step is waiting, and names the first such step, with the total that it would bring the work to. If that step is in a bundle, it names the bundle and counts all its steps in line, and doesn't call a started bundle unstarted. The shop's messages go as written, however late. An email about a job is tried until the relay takes it, even if the relay has refused it.
 - One of those three that can't go yet, because it isn't true or the customer is disabled, is kept until the computer is picked up. It goes within ten minutes of when it can, and only once, however often it was called for meanwhile. A message to a disabled customer is never emailed, and stays on the job's page.
 - As a technician types a step, they're offered earlier ones, each at the price that it was last added for.
