@@ -5,6 +5,9 @@ import ./money { Amount, Usd }
 pub type StepTitle = Text
   where not it.is_blank() and it.char_count() <= 100, "Name the step, in up to 100 characters."
 
+pub type BundleName = Text
+  where not it.is_blank() and it.char_count() <= 100, "Name the bundle, in up to 100 characters."
+
 pub type Reason = Text where it.char_count() <= 1_000, "Keep that to 1,000 characters."
 
 // A step is `withdrawn` by the shop, and `dropped` when the customer stops the job.
@@ -13,8 +16,51 @@ pub type Stage = waiting | cleared | started | finished | withdrawn | dropped
 // A step in line hasn't been started, so the ceiling still decides whether it may be.
 pub fn Stage.is_in_line(self) -> Bool { self is :waiting | :cleared }
 
+pub const min_bundle_size = 2
+pub const max_bundle_size = 20
+
+// Its steps are those at `first..end`, which tells it from another bundle of the same name.
+pub data Bundle { name: BundleName, first: Size, end: Size }
+  where min_bundle_size <= end - first <= max_bundle_size
+
 // `quoted` is what the step cost when it was added. The shop may lower `cost` afterward.
-pub data Step { title: StepTitle, reason: Reason, quoted: Amount, cost: Amount, stage: Stage }
+pub data Step {
+  title: StepTitle,
+  reason: Reason,
+  quoted: Amount,
+  cost: Amount,
+  stage: Stage,
+  bundle: Bundle? = none,
+}
+
+// ## Items
+// An item is what's cleared as one: a bundle, or a step that's in none.
+
+// Each bundle's steps are just where it says they are.
+pub fn bundles_are_whole(steps: [Step]) -> Bool {
+  every i, step in steps {
+    match step.bundle {
+      some(bundle) => bundle.first <= i < bundle.end <= steps.size
+        and every other in bundle.first..bundle.end { steps[other].bundle == step.bundle }
+      none => true
+    }
+  }
+}
+
+pub fn item_start(steps: [Step], position: Int) -> Int {
+  steps[position].bundle?.first else position
+}
+
+pub fn item_end(steps: [Step], position: Int) -> Int {
+  steps[position].bundle?.end else (position + 1)
+}
+
+// The steps of the item that the one at `position` belongs to.
+pub fn item_at(steps: [Step], position: Int) -> [Step] {
+  steps[item_start(steps, position)..item_end(steps, position)]
+}
+
+pub fn Step.item_name(self) -> Text { @bundle?.name else @title }
 
 // ## Totals
 // Each of these includes the one before it.
@@ -48,6 +94,13 @@ pub fn planned(steps: [Step]) -> Usd {
   steps.sum(step => if step.stage is :withdrawn | :dropped { 0 } else { Usd(step.cost) })
 }
 
+// Unlike those above, this leaves out the work that's been started.
+pub fn in_line(steps: [Step]) -> Usd {
+  claim result.units == cents_in_line(steps)
+
+  steps.sum(step => if step.stage.is_in_line() { Usd(step.cost) } else { 0 })
+}
+
 // The claims have totals of their own, so that a slip in those above can't hide in a proof.
 spec fn cents_finished(steps: [Step]) -> Int {
   steps.sum(step => if step.stage is :finished { step.cost.units } else { 0 })
@@ -67,6 +120,15 @@ pub spec fn cents_in_line(steps: [Step]) -> Int {
   steps.sum(step => if step.stage is :waiting | :cleared { step.cost.units } else { 0 })
 }
 
+// The steps in line of the item at `position`. This finds a bundle's steps by what they say they
+// belong to, and not by `item_at`.
+pub spec fn cents_asked(steps: [Step], position: Int) -> Int {
+  require 0 <= position < steps.size
+
+  if steps[position].bundle is none { return cents_in_line(steps[position..position + 1]) }
+  cents_in_line(steps.filter(step => step.bundle == steps[position].bundle))
+}
+
 // ## Clearing
 
 pub data Plan { ceiling: Amount, steps: List<Step> }
@@ -74,6 +136,8 @@ pub data Plan { ceiling: Amount, steps: List<Step> }
   where cleared(steps) <= ceiling,
     billed(steps) <= ceiling,
     is_in_order(steps),
+    bundles_are_whole(steps),
+    bundles_wait_whole(steps),
     nothing_waits_needlessly(ceiling, steps)
 
 // NOTES.md's first three rules, worded apart from the `where` above so that it can't be loosened
@@ -88,7 +152,15 @@ pub proof fn every_plan_is_fair(plan: Plan) {
 
   claim every i, step in steps {
     if step.stage is :waiting and nothing_waits(steps[..i]) {
-      total + step.cost.units > plan.ceiling.units
+      total + cents_asked(steps, i) > plan.ceiling.units
+    }
+  }
+
+  claim every one in steps {
+    every other in steps {
+      if one.bundle is not none and one.bundle == other.bundle {
+        not (one.stage is :cleared and other.stage is :waiting)
+      }
     }
   }
 }
@@ -101,32 +173,39 @@ fn is_in_order(steps: [Step]) -> Bool {
   }
 }
 
-fn first_waiting(steps: [Step]) -> Int? { steps.find_where(step => step.stage is :waiting) }
+pub fn first_waiting(steps: [Step]) -> Int? { steps.find_where(step => step.stage is :waiting) }
 
-// A step waits only if it doesn't fit, or an earlier one is waiting.
+// The line is cleared in order, so only the bundle where the waiting begins could be split.
+fn bundles_wait_whole(steps: [Step]) -> Bool {
+  at = first_waiting(steps) else return true
+  every i in item_start(steps, at)..at { steps[i].stage is not :cleared }
+}
+
+// An item waits only if it doesn't fit, or an earlier one is waiting.
 fn nothing_waits_needlessly(ceiling: Usd, steps: [Step]) -> Bool {
   at = first_waiting(steps) else return true
-  steps[at].cost > ceiling - cleared(steps)
+  in_line(item_at(steps, at)) > ceiling - cleared(steps)
 }
 
 // Decides afresh which of the steps in line are cleared.
 pub fn plan_for(ceiling: Amount, steps: [Step]) -> Plan {
-  proved require cents_started(steps) <= ceiling.units
+  proved require cents_started(steps) <= ceiling.units and bundles_are_whole(steps)
 
   Plan { ceiling, steps: clear_in_order(ceiling, steps) }
 }
 
-// Work that's been started keeps its share of the ceiling. The rest goes to the steps in line, in
+// Work that's been started keeps its share of the ceiling. The rest goes to the items in line, in
 // order, until one doesn't fit. That one waits, and so do all those behind it.
 fn clear_in_order(ceiling: Amount, steps: [Step]) -> List<Step> {
-  proved require cents_started(steps) <= ceiling.units
+  proved require cents_started(steps) <= ceiling.units and bundles_are_whole(steps)
   claim cents_started(result) + cents_to_start(result) <= ceiling.units
-  claim is_in_order(result)
+  claim is_in_order(result) and bundles_are_whole(result) and bundles_wait_whole(result)
   claim if first_waiting(result) is some(first) {
-    cents_started(result) + cents_to_start(result) + result[first].cost.units > ceiling.units
+    cents_started(result) + cents_to_start(result) + cents_in_line(item_at(result, first))
+      > ceiling.units
   }
 
-  // A step in line is cleared just when it fits with all that's started or ahead of it.
+  // A step in line is cleared just when its item fits with all that's started or ahead of it.
   claim every i, step in steps {
     (result[i].stage is :cleared)
       == (step.stage is :waiting | :cleared and cents_needed(steps, i) <= ceiling.units)
@@ -137,42 +216,37 @@ fn clear_in_order(ceiling: Amount, steps: [Step]) -> List<Step> {
   claim every i in 0..steps.size { is_same_but_for_clearing(steps[i], result[i]) }
   claim cents_started(result) == cents_started(steps)
 
-  var room = ceiling - billed(steps), is_held_up = false, decided = List<Step>()
+  held_from = where_waiting_begins(ceiling, steps)
+  var decided = List<Step>()
   for at, step in steps {
-    invariant room >= 0
-    invariant room.units == ceiling.units - cents_started(steps) - cents_to_start(decided)
-    invariant cents_started(decided) == cents_started(steps[..at])
-    invariant is_in_order(decided)
-    invariant if is_held_up {
-      cents_started(steps) + cents_in_line(steps[..at]) > ceiling.units
-    } else {
-      cents_to_start(decided) == cents_in_line(steps[..at])
-    }
-
-    invariant match first_waiting(decided) {
-      some(first) => is_held_up and decided[first].cost > room
-      none => not is_held_up
-    }
-
     if not step.stage.is_in_line() {
       decided.push(step)
-    } else if is_held_up or step.cost > room {
-      is_held_up = true
-      decided.push(Step { ..step, stage: :waiting })
-    } else {
-      room -= step.cost
+    } else if at < held_from {
       decided.push(Step { ..step, stage: :cleared })
+    } else {
+      decided.push(Step { ..step, stage: :waiting })
     }
   }
 
   decided
 }
 
-// The work that's started, with the steps in line up to and including the one at `position`.
-spec fn cents_needed(steps: [Step], position: Int) -> Int {
-  require 0 <= position < steps.size
+// The start of the first item that doesn't fit, or the end of the steps if they all do.
+fn where_waiting_begins(ceiling: Amount, steps: [Step]) -> Int {
+  var room = ceiling - billed(steps)
+  for at, step in steps {
+    if step.stage.is_in_line() { room -= step.cost }
+    if room < 0 { return item_start(steps, at) }
+  }
 
-  cents_started(steps) + cents_in_line(steps[..position + 1])
+  steps.size
+}
+
+// The work that's started, with the steps in line up to the end of the item at `position`.
+spec fn cents_needed(steps: [Step], position: Int) -> Int {
+  require 0 <= position < steps.size and bundles_are_whole(steps)
+
+  cents_started(steps) + cents_in_line(steps[..steps[position].bundle?.end else (position + 1)])
 }
 
 pub spec fn is_same_but_for_clearing(was: Step, now: Step) -> Bool {
@@ -217,12 +291,13 @@ pub fn Plan.has_work_left(self) -> Bool {
   @steps.any(step => step.stage is :waiting | :cleared | :started)
 }
 
-// The lowest ceiling that clears the step in line at `position`.
+// The lowest ceiling that clears the step in line at `position`, with the rest of any bundle.
 pub fn Plan.ceiling_to_clear(self, position: Int) -> Usd {
   require 0 <= position < @steps.size
   claim result.units == cents_needed(@steps, position)
 
-  planned(@steps[..position + 1]) + billed(@steps[position + 1..])
+  end = item_end(@steps, position)
+  planned(@steps[..end]) + billed(@steps[end..])
 }
 
 // ## What a customer is asked for
