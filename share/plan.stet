@@ -258,6 +258,32 @@ pub spec fn is_same_but_for_clearing(was: Step, now: Step) -> Bool {
     }
 }
 
+// Takes the steps in line at `first..end` out of it, and clears what's left afresh.
+pub fn Plan.ending(self, first: Int, end: Int, stage: Stage) -> Plan {
+  proved require stage is :withdrawn | :dropped
+  claim result.ceiling == @ceiling and result.steps.size == @steps.size
+  claim cents_started(result.steps) == cents_started(@steps)
+  claim every i, step in @steps {
+    if first <= i < end and step.stage is :waiting | :cleared {
+      result.steps[i] == Step { ..step, stage }
+    } else {
+      is_same_but_for_clearing(step, result.steps[i])
+    }
+  }
+
+  var left = List<Step>()
+  for at, step in @steps {
+    invariant cents_started(left) == cents_started(@steps[..at])
+
+    is_ended = first <= at < end and step.stage.is_in_line()
+    left.push(if is_ended { Step { ..step, stage } } else { step })
+  }
+
+  plan_for(@ceiling, left)
+}
+
+pub fn Plan.once_stopped(self) -> Plan { @ending(0, @steps.size, :dropped) }
+
 // What the customer is being asked: the steps that wait, and the ceiling that would clear them all.
 // It has the one that it `replaces`, so that a late answer can't undo a newer choice.
 pub data Request { waiting: List<Step>, ceiling: Usd, replaces: Amount }

@@ -100,6 +100,7 @@ fn set_up_users(name: Str) -> Customer {
   repair.add("{name}'s screen", 80)
   user.send(Server.customer.approve(repair.id, repair.request()))
   repair.add("{name}'s battery", 60)
+  repair.add_bundle("{name}'s recovery", [("{name}'s disk", 90), ("{name}'s restore", 60)])
   check_in(user, clerk, "{name}'s tablet", 50).stop(0)
 
   Customer {

@@ -2,7 +2,7 @@
 import calls { Edit, Seen }
 import server/backend { Tx, User }
 import ../share/money { Amount, Usd, dollars }
-import ../share/plan { Plan, Request, Step, billed, cents_started, plan_for }
+import ../share/plan { Request, billed, plan_for }
 import ./access
 import ./job { Computer, Job, JobRow, first_ticket }
 import ./state { State }
@@ -81,25 +81,7 @@ export mutation stop(user: User, edit db: State, edit tx: Tx, id: Text, bill: Se
     message: "The bill has just changed to {dollars(owed)}, so the job hasn't been stopped.",
   )
 
-  row.job.plan = drop_unstarted(row.job.plan)
+  row.job.plan = row.job.plan.once_stopped()
   row.job.status = :stopped
   db.save(edit tx, row, :stopped(owed))
-}
-
-fn drop_unstarted(plan: Plan) -> Plan {
-  claim result.ceiling == plan.ceiling and result.steps.size == plan.steps.size
-  claim cents_started(result.steps) == cents_started(plan.steps)
-  claim every i, step in plan.steps {
-    result.steps[i]
-      == if step.stage is :waiting | :cleared { Step { ..step, stage: :dropped } } else { step }
-  }
-
-  var left = List<Step>()
-  for at, step in plan.steps {
-    invariant cents_started(left) == cents_started(plan.steps[..at])
-
-    left.push(if step.stage.is_in_line() { Step { ..step, stage: :dropped } } else { step })
-  }
-
-  plan_for(plan.ceiling, left)
 }

@@ -17,5 +17,7 @@ pub type Event =
   | reopened
   | handed_back(bill: Usd)
   | wrote(message: Message)
+  | added_bundle(name: Text, cost: Usd)
+  | withdrew_bundle(name: Text, cost: Usd)  // `cost` is of the steps that were still in line.
 
 pub data Entry { at: Moment, author_id: Text, event: Event }

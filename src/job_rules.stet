@@ -46,6 +46,10 @@ pub fn enforce(before: State, after: State, edit tx: Tx) {
   kept_as_quoted = tx.keeps_rule("a step is never moved, reworded or made dearer", as_quoted)
   proved require kept_as_quoted
 
+  same_bundle = each_change(before, after, tx, change => change.keeps_bundles())
+  kept_same_bundle = tx.keeps_rule("steps are never regrouped", same_bundle)
+  proved require kept_same_bundle
+
   cleared_first = each_change(before, after, tx, change => change.starts_only_cleared_steps())
   kept_cleared_first = tx.keeps_rule("only a cleared step can be started", cleared_first)
   proved require kept_cleared_first
@@ -177,6 +181,9 @@ fn Change.keeps_steps_as_quoted(self) -> Bool {
       and now.cost <= was.cost
   })
 }
+
+// A bundle says where it ends, so a new step can't join an old one either.
+fn Change.keeps_bundles(self) -> Bool { @each_step((was, now) => now.bundle == was.bundle) }
 
 fn Change.starts_only_cleared_steps(self) -> Bool {
   @each_step(

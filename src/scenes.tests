@@ -3,13 +3,16 @@ import calls { Edit, Seen }
 import test_tabs { BrowserTab }
 import server/scenarios { TestClient }
 import ../share/money { Amount, Usd }
-import ../share/plan { Request, Stage, StepTitle }
+import ../share/plan { BundleName, Plan, Request, Stage, StepTitle, billed, cleared }
 import ./account { joined }
 import ./customer
+import ./event { Event }
+import ./history
 import ./job { Computer, Model }
 import ./jobs { ShownJob }
 import ./people { id_of, invited }
 import ./shop
+import ./steps { NewStep }
 
 // A job, and the two people who deal with it.
 pub data Repair { id: Text, customer: TestClient, technician: TestClient }
@@ -41,6 +44,26 @@ pub fn busy_repair() -> Repair {
   repair.complete(0)
   repair.start(1)
   repair
+}
+
+// Under a ceiling of $200, this has $40 finished. A bundle of $150 and $80 waits, with a $10 step
+// behind it.
+pub fn bundled_repair() -> Repair {
+  repair = new_repair(200)
+  repair.add("Diagnosis", 40)
+  repair.complete(0)
+  repair.add_bundle("New screen", [("Order screen", 150), ("Fit screen", 80)])
+  repair.add("Cleaning", 10)
+  repair
+}
+
+pub fn Repair.add_bundle(self, name: BundleName, parts: [(StepTitle, Amount)]) {
+  added = parts.map(((title, cost)) => NewStep { title, cost, reason: "" })
+  @technician.send(Server.shop.add_bundle(@id, name, added))
+}
+
+pub fn Repair.withdraw_bundle(self, position: Int) {
+  @technician.send(Server.shop.withdraw_bundle(@id, position))
 }
 
 pub fn Repair.add(self, title: StepTitle, cost: Amount) {
@@ -89,6 +112,17 @@ pub fn Repair.request(self) -> Seen<Request> {
 pub fn Repair.shown(self) -> ShownJob { @customer.send(Server.jobs.one(@id)) }
 
 pub fn Repair.stages(self) -> List<Stage> { @shown().plan.steps.map(step => step.stage) }
+
+// The bill for walking away, what's cleared and the ceiling.
+pub fn Repair.totals(self) -> (Usd, Usd, Usd) {
+  Plan { ceiling, steps } = @shown().plan
+  (billed(steps), cleared(steps), ceiling)
+}
+
+// Newest first.
+pub fn Repair.events(self) -> List<Event> {
+  @technician.send(Server.history.list(@id)).map(line => line.event)
+}
 
 pub fn Repair.customers_tab(self) -> BrowserTab { @customer.open_tab("/jobs/{@id}") }
 

@@ -2,12 +2,12 @@
 import calls { Edit, Seen }
 import server/backend { Staff, Tx }
 import ../share/money { Amount, Usd, dollars }
-import ../share/plan { Reason, StepTitle, billed }
+import ../share/plan { BundleName, Reason, StepTitle, billed, in_line }
 import ./access
 import ./job_mail
 import ./prices
 import ./state { Price, State }
-import ./steps
+import ./steps { BundledSteps }
 
 export mutation add_step(
   staff: Staff,
@@ -23,6 +23,25 @@ export mutation add_step(
   steps.add(edit row.job, title, reason, cost)
   db.save(edit tx, row, :added_step(title, cost))
   prices.remember(edit db, Price { title, cost })
+  if row.job.phase() is :waiting and not was_waiting { job_mail.notify(edit tx, row, :waiting) }
+}
+
+export mutation add_bundle(
+  staff: Staff,
+  edit db: State,
+  edit tx: Tx,
+  id: Text,
+  name: BundleName,
+  added: BundledSteps,
+) {
+  var row = access.job_to_spend_on(db, staff, tx, id)
+  was_waiting = row.job.phase() is :waiting
+  steps.add_bundle(edit row.job, name, added)
+  db.save(edit tx, row, :added_bundle(name, added.sum(step => Usd(step.cost))))
+  for step in added {
+    prices.remember(edit db, Price { title: step.title, cost: step.cost })
+  }
+
   if row.job.phase() is :waiting and not was_waiting { job_mail.notify(edit tx, row, :waiting) }
 }
 
@@ -42,6 +61,20 @@ export mutation withdraw_step(staff: Staff, edit db: State, edit tx: Tx, id: Tex
   var row = access.job_to_work_on(db, staff, tx, id)
   steps.withdraw(edit row.job, position)
   db.save(edit tx, row, :withdrew_step(steps.find(row.job, position).title))
+}
+
+// `position` is that of any of the bundle's steps.
+export mutation withdraw_bundle(
+  staff: Staff,
+  edit db: State,
+  edit tx: Tx,
+  id: Text,
+  position: Int,
+) {
+  var row = access.job_to_work_on(db, staff, tx, id)
+  cost = in_line(steps.find_item(row.job, position))
+  steps.withdraw_bundle(edit row.job, position)
+  db.save(edit tx, row, :withdrew_bundle(steps.find(row.job, position).item_name(), cost))
 }
 
 export mutation lower_cost(

@@ -1,6 +1,6 @@
 // These tests break each rule on purpose. The mutations never do, so nothing else would notice if
 // a rule were weakened or removed.
-import ../share/plan { Stage, Step, plan_for, step }
+import ../share/plan { Stage, Step, bundled, plan_for, step }
 
 // Ann's job has a step that's started, one that's cleared and one that's waiting.
 pub fn anns_job() -> Job {
@@ -146,6 +146,17 @@ test "a step is never moved, reworded or made dearer" {
   expect broken_by_steps("tom", steps => { steps[1].quoted = 900 }) == rule
   expect broken_by_steps("tom", steps => steps.swap(1, 2)) == rule
   expect broken_by_steps("tom", steps => steps.truncate(2)) == rule
+}
+
+fn job_with(steps: [Step]) -> Job { Job { ..anns_job(), plan: plan_for(200, steps) } }
+
+test "steps are never regrouped" {
+  loose: List<Step> = [step(10), step(10), step(10)]
+  (was, rule) = (job_with(bundled(loose[..2], 0, 2)), "steps are never regrouped")
+  expect broken_between("tom", was, job_with(bundled(loose, 0, 2))) is none
+  expect broken_between("tom", was, job_with(bundled(loose, each(0, 1), 3))) == rule
+  expect broken_between("tom", was, job_with(loose)) == rule
+  expect broken_between("tom", job_with(loose[..2]), was) == rule
 }
 
 test "only a cleared step can be started, and it then stays started" {

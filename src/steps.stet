@@ -2,22 +2,42 @@
 import calls
 import ../share/money { Amount, dollars }
 import ../share/plan {
-  Reason, Step, StepTitle, cents_owed, cents_started, is_same_but_for_clearing, plan_for,
+  Bundle, BundleName, Reason, Step, StepTitle, cents_owed, cents_started, is_same_but_for_clearing, item_at, max_bundle_size, min_bundle_size, plan_for,
 }
 import ./job { Job }
 
 // A job's steps are saved and sent together, so there has to be some limit.
 const max_steps = 200
 
-pub fn add(edit job: Job, title: StepTitle, reason: Reason, cost: Amount) {
-  job.check_open()
-  if job.plan.steps.size >= max_steps {
-    fail calls.invalid("A job can't have more than {max_steps} steps.")
-  }
+pub data NewStep { title: StepTitle, cost: Amount, reason: Reason }
 
+pub type BundledSteps = List<NewStep>
+  where min_bundle_size <= it.size <= max_bundle_size, "A bundle has 2 to 20 steps."
+
+pub fn add(edit job: Job, title: StepTitle, reason: Reason, cost: Amount) {
+  check_can_add(job, 1)
   var steps = copy job.plan.steps
   steps.push(Step { title, reason, quoted: cost, cost, stage: :waiting })
   job.plan = plan_for(job.plan.ceiling, steps)
+}
+
+pub fn add_bundle(edit job: Job, name: BundleName, added: BundledSteps) {
+  check_can_add(job, added.size)
+  var steps = copy job.plan.steps
+  bundle = Bundle { name, first: steps.size, end: steps.size + added.size }
+  for new in added {
+    NewStep { title, cost, reason } = new
+    steps.push(Step { title, reason, quoted: cost, cost, stage: :waiting, bundle })
+  }
+
+  job.plan = plan_for(job.plan.ceiling, steps)
+}
+
+fn check_can_add(job: Job, count: Size) {
+  job.check_open()
+  if job.plan.steps.size + count > max_steps {
+    fail calls.invalid("A job can't have more than {max_steps} steps.")
+  }
 }
 
 pub fn start(edit job: Job, position: Int) {
@@ -37,6 +57,28 @@ pub fn withdraw(edit job: Job, position: Int) {
   step = find(job, position)
   if not step.stage.is_in_line() { fail wrong_stage(step) }
   replace_step(edit job, position, Step { ..step, stage: :withdrawn })
+}
+
+// Withdraws all the steps in line of the bundle that has the one at `position`.
+pub fn withdraw_bundle(edit job: Job, position: Int) {
+  bundle = find(job, position).bundle else fail calls.not_found("This job has no such bundle.")
+  job.check_open()
+  check_in_line(job, position)
+  job.plan = job.plan.ending(bundle.first, bundle.end, :withdrawn)
+}
+
+// Fails unless some step of the item at `position` is in line.
+pub fn check_in_line(job: Job, position: Int) {
+  step = find(job, position)
+  if item_at(job.plan.steps, position).any(it => it.stage.is_in_line()) { return }
+  bundle = step.bundle else fail wrong_stage(step)
+  fail calls.invalid("No step of “{bundle.name}” is waiting or cleared any more.")
+}
+
+// The steps of the item that has the one at `position`.
+pub fn find_item(job: Job, position: Int) -> [Step] {
+  _ = find(job, position)
+  item_at(job.plan.steps, position)
 }
 
 // A higher cost would let a step spend money that it was never cleared for.

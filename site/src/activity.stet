@@ -45,6 +45,8 @@ fn deed(happened: Event) -> Text {
     :started_step(title) => "started “{title}”"
     :finished_step(title) => "finished “{title}”"
     :withdrew_step(title) => "withdrew “{title}”"
+    :added_bundle(name, cost) => "added the bundle “{name}” for {dollars(cost)}"
+    :withdrew_bundle(name, cost) => "withdrew the bundle “{name}” at {dollars(cost)}"
     :lowered_cost(title, was, now) => "lowered “{title}” from {dollars(was)} to {dollars(now)}"
     :stopped(bill) => "stopped the job, with {dollars(bill)} to pay"
     :marked_ready => "marked it as ready for pickup"
