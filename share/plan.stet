@@ -62,6 +62,8 @@ pub fn item_at(steps: [Step], position: Int) -> [Step] {
 
 pub fn Step.item_name(self) -> Text { @bundle?.name else @title }
 
+pub fn has_begun(item: [Step]) -> Bool { item.any(step => step.stage is :started | :finished) }
+
 // ## Totals
 // Each of these includes the one before it.
 

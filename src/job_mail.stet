@@ -125,7 +125,8 @@ fn job_now(letter: Letter) -> Job {
 fn wording(news: News, job: Job) -> (Text, Text) {
   (ticket, model) = (job.ticket, job.computer.model)
   match news {
-    :waiting(title, total, ceiling) => {
+    :waiting(name, total, ceiling, is_begun) => {
+      unstarted = if is_begun { "the rest of it" } else { "it" }
       choices = if Amount.of(total) is not none {
         "You can raise the ceiling, or stop the job."
       } else {
@@ -133,8 +134,8 @@ fn wording(news: News, job: Job) -> (Text, Text) {
       }
 
       text = """
-        “{title}” would bring the work on your {model} to {dollars(total)}.
-        That's over your ceiling of {dollars(ceiling)}, so we haven't started it.
+        “{name}” would bring the work on your {model} to {dollars(total)}.
+        That's over your ceiling of {dollars(ceiling)}, so we haven't started {unstarted}.
         {choices}
         """
 

@@ -89,9 +89,9 @@ pub fn ready(bill: Str) -> Text {
   "Job #1001 is ready for pickup: Your ThinkPad is ready to pick up. There's {bill} to pay."
 }
 
-pub fn waiting(title: Str, total: Str, ceiling: Str) -> Text {
+pub fn waiting(title: Str, total: Str, ceiling: Str, unstarted: Str = "it") -> Text {
   "Job #1001 is waiting for you: “{title}” would bring the work on your ThinkPad to {total}."
-    + " That's over your ceiling of {ceiling}, so we haven't started it."
+    + " That's over your ceiling of {ceiling}, so we haven't started {unstarted}."
     + " You can raise the ceiling, or stop the job."
 }
 
@@ -137,6 +137,30 @@ test "after an outage, a customer is asked about the step that's waiting then, i
     if meanwhile == "raise" { expect sent == [] }
     if meanwhile == "discount" { expect sent == [waiting("Cleaning", "$105.00", "$100.00")] }
     if meanwhile == "nothing" { expect sent == [waiting("Screen", "$120.00", "$100.00")] }
+  })
+}
+
+test "one email names a waiting bundle, and prices all of it" {
+  play(() => {
+    (repair, since) = (diagnosed(), checkpoint())
+    repair.add_bundle("New screen", [("Order screen", 150), ("Fit screen", 80)])
+    repair.add("Cleaning", 10)
+    wait(1h)
+    expect inbox(since) == [waiting("New screen", "$270.00", "$200.00")]
+  })
+}
+
+test "an email doesn't say that a half-done bundle hasn't been started" {
+  play(() => {
+    repair = diagnosed()
+    sent = mail_after_outage(() => {
+      repair.add_bundle("Recovery", [("Image disk", 100), ("New disk", 90), ("Restore", 60)])
+      repair.set_ceiling(290)
+      repair.start(2)
+      repair.set_ceiling(250)
+    })
+
+    expect sent == [waiting("Recovery", "$290.00", "$250.00", unstarted: "the rest of it")]
   })
 }
 

@@ -5,7 +5,7 @@ import random
 import test_tabs { BrowserTab, css }
 import server/scenarios { checkpoint, set_peer, wait }
 import ../share/money { Amount, Usd, dollars }
-import ../share/plan { Request, Stage, Step }
+import ../share/plan { Bundle, Request, Stage, Step, StepTitle }
 import ./account { signed_in }
 import ./customer
 import ./event { Event }
@@ -19,9 +19,11 @@ import ./shop
 
 type Action =
   | add(cost: Amount)
+  | add_bundle(costs: List<Amount>)
   | start(position: Int)
   | finish(position: Int)
   | withdraw(position: Int)
+  | withdraw_bundle(position: Int)
   | set_cost(position: Int, cost: Amount)
   | set_ceiling(ceiling: Amount)
   | approve(error: Usd)  // `error` is how far off the amount on their screen was.
@@ -51,6 +53,23 @@ fn PlainJob.is_at(self, position: Int, stages: [Stage]) -> Bool {
   @steps.get(position) is some(step) and stages.has(step.stage)
 }
 
+// The positions of the step at `position` and the others of its bundle, that are at these stages.
+fn PlainJob.along_with(self, position: Int, stages: [Stage] = [:waiting, :cleared]) -> List<Int> {
+  var found = List<Int>()
+  for at, step in @steps {
+    is_bundled = step.bundle is not none and step.bundle == @steps.get(position)?.bundle
+    if (at == position or is_bundled) and stages.has(step.stage) { found.push(at) }
+  }
+
+  found
+}
+
+// The name of a step or its bundle, and the cost of what's in line of that.
+fn PlainJob.quote(self, position: Int) -> (Text, Usd) {
+  step = @steps[position]
+  (step.bundle?.name else step.title, @along_with(position).sum(at => Usd(@steps[at].cost)))
+}
+
 fn PlainJob.is_shut_out(self, action: Action) -> Bool {
   @is_customer_disabled and action is :set_ceiling(_) | :approve(_) | :stop(_)
 }
@@ -60,10 +79,11 @@ fn PlainJob.allows(self, action: Action) -> Bool {
   if @is_shut_out(action) { return false }
   is_open = @status is :open
   match action {
-    :add(_) => is_open and not @is_customer_disabled
+    :add(_) | :add_bundle(_) => is_open and not @is_customer_disabled
     :start(at) => @is_at(at, [:cleared]) and not @is_customer_disabled
     :finish(at) => @is_at(at, [:started])
     :withdraw(at) => @is_at(at, [:waiting, :cleared])
+    :withdraw_bundle(at) => @steps.get(at)?.bundle is not none and not @along_with(at).is_empty()
     :set_cost(at, cost) =>
       @is_at(at, [:waiting, :cleared, :started, :finished]) and cost <= @steps[at].cost
     :set_ceiling(ceiling) => is_open and ceiling >= @bill()
@@ -84,9 +104,23 @@ fn PlainJob.apply(edit self, action: Action) {
       @steps.push(Step { title, reason: "", quoted: cost, cost, stage: :waiting })
       @log.push(:added_step(title, cost))
     }
+    :add_bundle(costs) => {
+      // Every bundle has the same name.
+      bundle = Bundle { name: "Kit", first: @steps.size, end: @steps.size + costs.size }
+      for (title, cost) in @next_parts(costs) {
+        @steps.push(Step { title, reason: "", quoted: cost, cost, stage: :waiting, bundle })
+      }
+
+      @log.push(:added_bundle("Kit", costs.sum(cost => Usd(cost))))
+    }
     :start(at) => @move_step(at, :started, :started_step(@steps[at].title))
     :finish(at) => @move_step(at, :finished, :finished_step(@steps[at].title))
     :withdraw(at) => @move_step(at, :withdrawn, :withdrew_step(@steps[at].title))
+    :withdraw_bundle(at) => {
+      (name, cost) = @quote(at)
+      for part in @along_with(at) { @steps[part].stage = :withdrawn }
+      @log.push(:withdrew_bundle(name, cost))
+    }
     :set_cost(at, cost) => if cost != @steps[at].cost {
       @log.push(:lowered_cost(@steps[at].title, @steps[at].cost, cost))
       @steps[at].cost = cost
@@ -101,10 +135,10 @@ fn PlainJob.apply(edit self, action: Action) {
   }
 
   var so_far = @bill()
-  for edit step in @steps {
-    if step.stage is not :waiting | :cleared { continue }
-    so_far += step.cost
-    step.stage = if @status is :stopped {
+  for at in 0..@steps.size {
+    if not @is_at(at, [:waiting, :cleared]) { continue }
+    if @along_with(at)[0] == at { so_far += @quote(at).1 }
+    @steps[at].stage = if @status is :stopped {
       :dropped
     } else if so_far <= @ceiling {
       :cleared
@@ -115,6 +149,10 @@ fn PlainJob.apply(edit self, action: Action) {
 }
 
 fn PlainJob.next_title(self) -> Text { "Step {@steps.size + 1}" }
+
+fn PlainJob.next_parts(self, costs: [Amount]) -> List<(StepTitle, Amount)> {
+  List.filled_by(costs.size, i => (StepTitle("Step {@steps.size + i + 1}"), costs[i]))
+}
 
 fn PlainJob.move_step(edit self, position: Int, stage: Stage, take happened: Event) {
   @steps[position].stage = stage
@@ -136,9 +174,11 @@ fn send(repair: Repair, job: PlainJob, action: Action) {
   (id, ann, tom) = (repair.id, repair.customer, repair.technician)
   match action {
     :add(cost) => repair.add(job.next_title(), cost)
+    :add_bundle(costs) => repair.add_bundle("Kit", job.next_parts(costs))
     :start(at) => repair.start(at)
     :finish(at) => tom.send(Server.shop.finish_step(id, at))
     :withdraw(at) => repair.withdraw(at)
+    :withdraw_bundle(at) => repair.withdraw_bundle(at)
     :set_cost(at, cost) => {
       change = Edit<Amount>.of(job.steps.get(at)?.cost else 0, cost)
       _ = tom.send(Server.shop.lower_cost(id, at, change))
@@ -169,7 +209,7 @@ fn draw_action(edit rng: random.Rng, job: PlainJob, unit: Usd = 0.01) -> Action 
 
   at = rng.below(job.steps.size + 1)
   (cost, error) = (unit * rng.below(5), Usd.units(rng.below(3) - 1))
-  match rng.below(24) {
+  match rng.below(27) {
     0..=3 => :add(cost)
     4..=7 => :start(at)
     8..=10 => :finish(at)
@@ -180,6 +220,8 @@ fn draw_action(edit rng: random.Rng, job: PlainJob, unit: Usd = 0.01) -> Action 
     19..=20 => :stop(error)
     21 => :mark_ready
     22 => :reopen
+    23..=24 => :add_bundle(List.filled_by(2 + rng.below(2), _ => Amount(unit * rng.below(3))))
+    25 => :withdraw_bundle(at)
     else => :hand_back(error)
   }
 }
@@ -290,16 +332,23 @@ test "the page offers just the buttons that the server would accept" with scenar
 
 type Untold = waiting | ready | reopened
 
-fn PlainJob.first_waiting(self) -> Step? { @steps.first_where(step => step.stage is :waiting) }
+fn PlainJob.first_waiting(self) -> Int? { @steps.find_where(step => step.stage is :waiting) }
 
 // The email that would be true now, if any.
 fn PlainJob.email(self, untold: Untold) -> Text? {
   if @is_customer_disabled { return none }
   match untold {
     :waiting => {
-      step = try @first_waiting()
-      total = @total([:finished, :started, :cleared]) + step.cost
-      job_mail.waiting(step.title, dollars(total), dollars(@ceiling))
+      at = try @first_waiting()
+      (name, cost) = @quote(at)
+      total = @total([:finished, :started, :cleared]) + cost
+      unstarted = if @along_with(at, [:started, :finished]).is_empty() {
+        "it"
+      } else {
+        "the rest of it"
+      }
+
+      job_mail.waiting(name, dollars(total), dollars(@ceiling), unstarted: unstarted)
     }
     :ready if @status is :ready => job_mail.ready(dollars(@bill()))
     :reopened if @status is :open => job_mail.not_ready(dollars(@bill()), dollars(@ceiling))
@@ -337,7 +386,9 @@ test "whatever happens in an outage, the customer is then told just what's true,
         try_on_both(edit repair, edit job, action)
         if action is :mark_ready { untold.add(:ready) }
         if action is :reopen { untold.add(:reopened) }
-        if action is :add(_) and not was_waiting and job.first_waiting() is not none {
+        if action is :add(_) | :add_bundle(_)
+            and not was_waiting
+            and job.first_waiting() is not none {
           untold.add(:waiting)
         }
 
