@@ -10,11 +10,15 @@ pub type BundleName = Text
 
 pub type Reason = Text where it.char_count() <= 1_000, "Keep that to 1,000 characters."
 
-// A step is `withdrawn` by the shop, and `dropped` when the customer stops the job.
-pub type Stage = waiting | cleared | started | finished | withdrawn | dropped
+// A step is `withdrawn` by the shop, `dropped` when the customer stops the job, and `turned_down`
+// when they refuse just that step or its bundle.
+pub type Stage = waiting | cleared | started | finished | withdrawn | dropped | turned_down
 
 // A step in line hasn't been started, so the ceiling still decides whether it may be.
 pub fn Stage.is_in_line(self) -> Bool { self is :waiting | :cleared }
+
+// A step that's called off won't be done, and costs nothing.
+pub fn Stage.is_called_off(self) -> Bool { self is :withdrawn | :dropped | :turned_down }
 
 pub const min_bundle_size = 2
 pub const max_bundle_size = 20
@@ -93,7 +97,7 @@ pub fn cleared(steps: [Step]) -> Usd {
 pub fn planned(steps: [Step]) -> Usd {
   claim result.units == cents_started(steps) + cents_in_line(steps)
 
-  steps.sum(step => if step.stage is :withdrawn | :dropped { 0 } else { Usd(step.cost) })
+  steps.sum(step => if step.stage.is_called_off() { 0 } else { Usd(step.cost) })
 }
 
 // Unlike those above, this leaves out the work that's been started.
@@ -262,7 +266,7 @@ pub spec fn is_same_but_for_clearing(was: Step, now: Step) -> Bool {
 
 // Takes the steps in line at `first..end` out of it, and clears what's left afresh.
 pub fn Plan.ending(self, first: Int, end: Int, stage: Stage) -> Plan {
-  proved require stage is :withdrawn | :dropped
+  proved require stage.is_called_off()
   claim result.ceiling == @ceiling and result.steps.size == @steps.size
   claim cents_started(result.steps) == cents_started(@steps)
   claim every i, step in @steps {
@@ -285,6 +289,31 @@ pub fn Plan.ending(self, first: Int, end: Int, stage: Stage) -> Plan {
 }
 
 pub fn Plan.once_stopped(self) -> Plan { @ending(0, @steps.size, :dropped) }
+
+pub fn Plan.once_turned_down(self, position: Int) -> Plan {
+  @ending(item_start(@steps, position), item_end(@steps, position), :turned_down)
+}
+
+// What a customer goes by when they turn down a step. Whether it's cleared or waiting makes no
+// difference, and nor does whether work that has begun is finished.
+pub data Terms { cost: Amount, standing: Standing }
+
+pub type Standing = in_line | begun | called_off
+
+pub fn Step.terms(self) -> Terms {
+  standing: Standing = match @stage {
+    :waiting | :cleared => :in_line
+    :started | :finished => :begun
+    :withdrawn | :dropped | :turned_down => :called_off
+  }
+
+  Terms { cost: @cost, standing }
+}
+
+// The terms of each step of the item at `position`.
+pub fn Plan.terms(self, position: Int) -> List<Terms> {
+  item_at(@steps, position).map(step => step.terms())
+}
 
 // What the customer is being asked: the steps that wait, and the ceiling that would clear them all.
 // It has the one that it `replaces`, so that a late answer can't undo a newer choice.

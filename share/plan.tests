@@ -34,7 +34,7 @@ test "started work keeps its share, wherever it is in the order" {
 test "each total counts its own stages" {
   steps = [
     step(1, :finished), step(2, :started), step(4, :cleared), step(8, :waiting),
-    step(16, :withdrawn), step(32, :dropped),
+    step(16, :withdrawn), step(32, :dropped), step(64, :turned_down),
   ]
 
   expect (spent(steps), billed(steps), cleared(steps), planned(steps)) == (1, 3, 7, 15)

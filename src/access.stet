@@ -27,11 +27,13 @@ pub fn job_to_read(db: State, user: User, id: Str) -> JobRow {
   fail calls.not_found("We can't find that job under your account.")
 }
 
-// The ceiling and the choice to stop are the customer's alone. Even a manager is refused.
+// The ceiling, turning work down and stopping are the customer's alone. Even a manager is refused.
 pub fn job_to_decide_on(db: State, user: User, id: Str) -> JobRow {
   row = job_to_read(db, user, id)
   if row.customer_id != user.id {
-    fail calls.forbidden("Only the customer can change the ceiling or stop the job.")
+    fail calls.forbidden(
+      "Only the customer can change the ceiling, turn work down or stop the job."
+    )
   }
 
   row

@@ -3,7 +3,7 @@ import server/access_test { Customer }
 import server/scenarios { TestClient, anonymous }
 import server/two_worlds
 import ../share/money { Amount }
-import ../share/plan { Request }
+import ../share/plan { Request, Terms }
 import ./account { joined, signed_in }
 import ./main { play }
 import ./people { invited }
@@ -64,6 +64,8 @@ fn guess_at_ceiling(outsider: TestClient, repair: Repair) {
     ceiling: 0,
     replaces: 150,
   })))
+
+  _ = outsider.post_call(Server.customer.turn_down(repair.id, 2, Seen<List<Terms>>.of([])))
 }
 
 test "another customer can't tell what's been written about a job" with scenarios {
@@ -95,12 +97,13 @@ fn set_up_users(name: Str) -> Customer {
   ((clerk, _), (leaver, leaver_id)) =
     (invited("clerk-{name}", :technician), invited("left-{name}", :technician))
 
-  // The test can't make up an approval or a stop by itself.
+  // The test can't make up an approval, a turn-down or a stop by itself.
   repair = check_in(user, clerk, "{name}'s laptop", 50)
   repair.add("{name}'s screen", 80)
   user.send(Server.customer.approve(repair.id, repair.request()))
   repair.add("{name}'s battery", 60)
   repair.add_bundle("{name}'s recovery", [("{name}'s disk", 90), ("{name}'s restore", 60)])
+  repair.turn_down(1)
   check_in(user, clerk, "{name}'s tablet", 50).stop(0)
 
   Customer {

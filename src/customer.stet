@@ -2,10 +2,11 @@
 import calls { Edit, Seen }
 import server/backend { Tx, User }
 import ../share/money { Amount, Usd, dollars }
-import ../share/plan { Request, billed, plan_for }
+import ../share/plan { Request, Terms, billed, in_line, plan_for }
 import ./access
 import ./job { Computer, Job, JobRow, first_ticket }
 import ./state { State }
+import ./steps
 
 // Returns the new job's id.
 export mutation check_in(
@@ -69,6 +70,22 @@ fn move_ceiling(edit db: State, edit tx: Tx, take row: JobRow, ceiling: Amount) 
   if ceiling == was { return }
   row.job.plan = plan_for(ceiling, row.job.plan.steps)
   db.save(edit tx, row, :moved_ceiling(was, ceiling))
+}
+
+// `position` is that of a step, or of any step of a bundle. If a technician starts the work just as
+// it's turned down, either this sees that its terms have changed, or their start is refused.
+export mutation turn_down(
+  user: User,
+  edit db: State,
+  edit tx: Tx,
+  id: Text,
+  position: Int,
+  seen: Seen<List<Terms>>,
+) {
+  var row = access.job_to_decide_on(db, user, id)
+  cost = in_line(steps.find_item(row.job, position))
+  steps.turn_down(edit row.job, position, seen)
+  db.save(edit tx, row, :turned_down(steps.find(row.job, position).item_name(), cost))
 }
 
 // `bill` is what the customer was told that walking away would cost.

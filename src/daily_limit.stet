@@ -11,9 +11,9 @@ import ./state { State }
 // That's enough for a school to bring in 100 laptops, and to write about and approve each.
 const max_lines = 500
 
-// Nobody is kept from walking away, and a job can only be stopped once.
+// Nobody is kept from refusing work. A job can only be stopped once, and a step turned down once.
 fn is_counted(entry: Entry, customer_id: Str) -> Bool {
-  entry.author_id == customer_id and entry.event is not :stopped(_)
+  entry.author_id == customer_id and entry.event is not :stopped(_) | :turned_down(_, _)
 }
 
 pub data HistoryIndexes { counted: store.Index<(Text, Moment)> }  // by customer

@@ -65,6 +65,18 @@ test "calls made at once can't pass the limit, which stops nobody else and no st
   })
 }
 
+test "turning down is neither counted nor refused" {
+  set_time_limit(3m)
+  play(() => {
+    repair = new_repair(100)
+    for title in ["Screen", "Board"] { repair.add(title, 120) }
+    repair.turn_down(0)
+    repeat(repair, :write, times: 499)
+    expect repeat(repair, :write) fails e and e.message == refusal
+    repair.turn_down(1)
+  })
+}
+
 test "a school can have 100 laptops mended in a day, by one technician" {
   set_time_limit(3m)
   play(() => {

@@ -96,6 +96,23 @@ pub fn enforce(before: State, after: State, edit tx: Tx) {
   kept_by_a_stop = tx.keeps_rule("only stopping the job drops a step", by_a_stop)
   proved require kept_by_a_stop
 
+  own_choice = each_change(before, after, tx, change => change.leaves_refusal_to_the_customer())
+  kept_own_choice =
+    tx.keeps_rule("only the customer turns down a step, in line on an open job", own_choice)
+  proved require kept_own_choice
+
+  is_free = each_change(before, after, tx, change => change.turns_down_for_free())
+  kept_is_free = tx.keeps_rule("turning down changes neither the bill nor the ceiling", is_free)
+  proved require kept_is_free
+
+  all_at_once = each_change(before, after, tx, change => change.turns_down_whole_bundles())
+  kept_all_at_once = tx.keeps_rule("a bundle's steps in line are turned down together", all_at_once)
+  proved require kept_all_at_once
+
+  for_good = each_change(before, after, tx, change => change.keeps_turned_down_steps())
+  kept_for_good = tx.keeps_rule("a step that's turned down never changes", for_good)
+  proved require kept_for_good
+
   agrees = each_change(before, after, tx, change => change.keeps_status_in_step())
   kept_agrees = tx.keeps_rule("a job's status agrees with its steps", agrees)
   proved require kept_agrees
@@ -120,7 +137,7 @@ fn status_suits_steps(job: Job) -> Bool {
 }
 
 table may_have(status: Status, stage: Stage) -> Bool {
-  _      | :finished or :withdrawn => true
+  _      | :finished or :withdrawn or :turned_down => true
   :ready | _                       => false
   :open  | :dropped                => false
   :open  | _                       => true
@@ -209,12 +226,12 @@ fn Change.adds_steps_as_quoted(self) -> Bool {
   @each_new_step(step => step.stage is :waiting | :cleared and step.cost == step.quoted)
 }
 
-// A customer's ceiling can clear a step or send it back to wait, and their stop can drop it.
+// A customer's ceiling can clear a step or send it back to wait, and they can drop it or turn it down.
 fn Change.leaves_work_to_the_shop(self) -> Bool {
   if @is_by_shop() { return true }
   @now.plan.steps.size == @was.plan.steps.size and @each_step((was, now) => {
     is_moved_in_line =
-      was.stage is :waiting | :cleared and now.stage is :waiting | :cleared | :dropped
+      was.stage is :waiting | :cleared and now.stage is :waiting | :cleared | :dropped | :turned_down
     now.cost == was.cost and (now.stage == was.stage or is_moved_in_line)
   })
 }
@@ -260,6 +277,33 @@ fn Change.begins_nothing_while_disabled(self) -> Bool {
 fn Change.drops_only_by_stopping(self) -> Bool {
   is_a_stop = @was.status is :open and @now.status is :stopped
   is_a_stop or @each_step((was, now) => now.stage is not :dropped or was.stage is :dropped)
+}
+
+fn is_newly_turned_down(was: Step, now: Step) -> Bool {
+  now.stage is :turned_down and was.stage is not :turned_down
+}
+
+fn Change.leaves_refusal_to_the_customer(self) -> Bool {
+  @each_step((was, now) => {
+    not is_newly_turned_down(was, now)
+      or (@is_by_customer and @stays_open() and was.stage is :waiting | :cleared)
+  })
+}
+
+fn Change.turns_down_for_free(self) -> Bool {
+  @each_step((was, now) => not is_newly_turned_down(was, now))
+    or (billed(@now.plan.steps) == billed(@was.plan.steps) and @now.plan.ceiling == @was.plan.ceiling)
+}
+
+fn Change.turns_down_whole_bundles(self) -> Bool {
+  @each_step((was, now) => {
+    if now.bundle is none or not is_newly_turned_down(was, now) { return true }
+    @now.plan.steps.all(other => other.bundle != now.bundle or other.stage is not :waiting | :cleared)
+  })
+}
+
+fn Change.keeps_turned_down_steps(self) -> Bool {
+  @each_step((was, now) => was.stage is not :turned_down or now == was)
 }
 
 // A proof starts from any rows at all, so this lets off a job that was already wrong.

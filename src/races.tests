@@ -7,7 +7,7 @@ import ./customer
 import ./jobs
 import ./main { play }
 import ./people { id_of }
-import ./scenes { busy_repair, new_repair }
+import ./scenes { bundled_repair, busy_repair, new_repair }
 import ./shop
 
 with scenarios
@@ -60,6 +60,35 @@ test "if a job is stopped just as a step is started, exactly one of them happens
         expect outcome == (:stopped, :dropped)
       } else {
         expect outcome == (:open, :started)
+      }
+    })
+  })
+}
+
+test "if a bundle is turned down just as it's started, exactly one of them happens" {
+  play(() => {
+    repair = bundled_repair()
+    repair.set_ceiling(280)
+    refusing = Server.customer.turn_down(repair.id, 1, repair.terms(1))
+    starting = Server.shop.start_step(repair.id, 1)
+    customers_turn = each(0, 1)
+    simulate(only: [], () => {
+      replies = tasks.map_index(2, turn => {
+        if turn == customers_turn {
+          repair.customer.post_call(refusing)
+        } else {
+          repair.technician.post_call(starting)
+        }
+      })
+
+      (to_customer, to_technician) = (replies[customers_turn], replies[1 - customers_turn])
+      if to_customer.status() == 200 {
+        expect repair.stages() == [:finished, :turned_down, :turned_down, :cleared]
+        expect repair.totals() == (40, 50, 280) and to_technician.contains("has been turned down")
+      } else {
+        expect repair.stages() == [:finished, :started, :cleared, :cleared]
+        expect repair.totals() == (190, 280, 280) and to_technician.status() == 200
+        expect to_customer.contains("has just been started")
       }
     })
   })

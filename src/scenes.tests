@@ -3,7 +3,7 @@ import calls { Edit, Seen }
 import test_tabs { BrowserTab }
 import server/scenarios { TestClient }
 import ../share/money { Amount, Usd }
-import ../share/plan { BundleName, Plan, Request, Stage, StepTitle, billed, cleared }
+import ../share/plan { BundleName, Plan, Request, Stage, StepTitle, Terms, billed, cleared }
 import ./account { joined }
 import ./customer
 import ./event { Event }
@@ -88,6 +88,14 @@ pub fn Repair.set_cost(self, position: Int, cost: Amount) {
 
 pub fn Repair.set_ceiling(self, ceiling: Amount) {
   _ = @customer.send(Server.customer.set_ceiling(@id, Edit.of(@shown().plan.ceiling, ceiling)))
+}
+
+pub fn Repair.terms(self, position: Int) -> Seen<List<Terms>> {
+  Seen.of(@shown().plan.terms(position))
+}
+
+pub fn Repair.turn_down(self, position: Int) {
+  @customer.send(Server.customer.turn_down(@id, position, @terms(position)))
 }
 
 pub fn Repair.stop(self, bill: Usd) { @customer.send(Server.customer.stop(@id, Seen.of(bill))) }

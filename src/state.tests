@@ -267,15 +267,51 @@ test "a stop drops every step in line, and nothing else drops any" {
     == "only stopping the job drops a step"
 }
 
+test "only the customer turns down a step, in line on an open job" {
+  rule = "only the customer turns down a step, in line on an open job"
+  (offered, refused) = (job_at(:open, [:cleared]), job_at(:open, [:turned_down]))
+  expect broken_between("ann", offered, refused) is none
+  expect broken_between(each("tom", "meg"), offered, refused) == rule
+  expect broken_between("ann", offered, job_at(:stopped, [:turned_down])) == rule
+  expect broken_between("ann", job_at(:open, [each(Stage.started, Stage.withdrawn)]), refused)
+    == "only the shop adds, prices and works on steps"
+}
+
+// A customer can't change their bill at all, as another rule says.
+test "turning down doesn't change the ceiling" {
+  refused = Job { ..anns_job(), plan: plan_for(each(0, 900), [step(10, :turned_down)]) }
+  expect broken_between("ann", job_at(:open, [:cleared]), refused)
+    == "turning down changes neither the bill nor the ceiling"
+}
+
+fn bundle_at(stages: [Stage]) -> Job {
+  job_with(bundled(stages.map(stage => step(10, stage)), 0, stages.size))
+}
+
+test "a bundle's steps in line are turned down together" {
+  was = bundle_at([:started, :cleared, :cleared])
+  expect broken_between("ann", was, bundle_at([:started, :turned_down, :turned_down])) is none
+  expect broken_between("ann", was, bundle_at([:started, :cleared, :turned_down]))
+    == "a bundle's steps in line are turned down together"
+}
+
+test "a step that's turned down never changes" {
+  (was, rule) = (job_at(:open, [:turned_down]), "a step that's turned down never changes")
+  expect broken_between("tom", was, job_at(:open, [each(Stage.cleared, Stage.withdrawn)])) == rule
+  expect broken_between("tom", was, job_with([Step { ..step(10, :turned_down), cost: 5 }])) == rule
+  expect broken_between("tom", was, job_at(:open, [:started]))
+    == "only a cleared step can be started"
+}
+
 test "a ready job has no work left" {
-  stage: Stage = each(:waiting, :cleared, :started, :finished, :withdrawn)
+  stage: Stage = each(:waiting, :cleared, :started, :finished, :withdrawn, :turned_down)
   was = Job {
     ..anns_job(),
     plan: plan_for(if stage is :waiting { 0 } else { 10 }, [step(10, stage)]),
   }
 
   broken = broken_between("tom", was, Job { ..was, status: :ready })
-  if stage is :finished | :withdrawn {
+  if stage is :finished | :withdrawn | :turned_down {
     expect broken is none
   } else {
     expect broken == "a job's status agrees with its steps"

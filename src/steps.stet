@@ -1,8 +1,8 @@
-// What the shop can do to a job's steps. A step is known by its position, which never changes.
-import calls
+// What can be done to a job's steps. A step is known by its position, which never changes.
+import calls { Seen }
 import ../share/money { Amount, dollars }
 import ../share/plan {
-  Bundle, BundleName, Reason, Step, StepTitle, cents_owed, cents_started, is_same_but_for_clearing, item_at, max_bundle_size, min_bundle_size, plan_for,
+  Bundle, BundleName, Reason, Step, StepTitle, Terms, cents_owed, cents_started, is_same_but_for_clearing, item_at, max_bundle_size, min_bundle_size, plan_for,
 }
 import ./job { Job }
 
@@ -67,8 +67,36 @@ pub fn withdraw_bundle(edit job: Job, position: Int) {
   job.plan = job.plan.ending(bundle.first, bundle.end, :withdrawn)
 }
 
+// Turns down all the steps in line of the item at `position`, if it's still as the customer saw it.
+pub fn turn_down(edit job: Job, position: Int, seen: Seen<List<Terms>>) {
+  job.check_open()
+  reason = what_changed(find_item(job, position), seen.value)
+  seen.check_unchanged(job.plan.terms(position), message: "{reason} Have another look.")
+  check_in_line(job, position)
+  job.plan = job.plan.once_turned_down(position)
+}
+
+// Why a turn-down is refused, if `seen` isn't the item's terms.
+fn what_changed(item: [Step], seen: [Terms]) -> Text {
+  if seen.size != item.size { return "A bundle can only be turned down whole." }
+  for i, step in item {
+    if step.terms() == seen[i] { continue }
+    news = match step.stage {
+      :turned_down => return "“{step.item_name()}” has already been turned down."
+      _ if step.terms().standing == seen[i].standing => "lowered to {dollars(step.cost)}"
+      :withdrawn => "withdrawn"
+      :started | :finished => "started"
+      else => "changed"
+    }
+
+    return "“{step.title}” has just been {news}, so nothing has been turned down."
+  }
+
+  ""
+}
+
 // Fails unless some step of the item at `position` is in line.
-pub fn check_in_line(job: Job, position: Int) {
+fn check_in_line(job: Job, position: Int) {
   step = find(job, position)
   if item_at(job.plan.steps, position).any(it => it.stage.is_in_line()) { return }
   bundle = step.bundle else fail wrong_stage(step)
@@ -84,7 +112,7 @@ pub fn find_item(job: Job, position: Int) -> [Step] {
 // A higher cost would let a step spend money that it was never cleared for.
 pub fn lower_cost(edit job: Job, position: Int, cost: Amount) {
   step = find(job, position)
-  if step.stage is :withdrawn | :dropped { fail wrong_stage(step) }
+  if step.stage.is_called_off() { fail wrong_stage(step) }
   if cost > step.cost {
     fail calls.invalid(
       "A cost can't go above its {dollars(step.cost)}. Add the extra as a new step."
@@ -145,6 +173,7 @@ fn wrong_stage(step: Step) -> calls.CallError {
     :finished => "has already been finished"
     :withdrawn => "has been withdrawn"
     :dropped => "was dropped when the customer stopped the job"
+    :turned_down => "has been turned down"
   }
 
   calls.invalid("“{step.title}” {news}.")

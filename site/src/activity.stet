@@ -48,6 +48,7 @@ fn deed(happened: Event) -> Text {
     :added_bundle(name, cost) => "added the bundle “{name}” for {dollars(cost)}"
     :withdrew_bundle(name, cost) => "withdrew the bundle “{name}” at {dollars(cost)}"
     :lowered_cost(title, was, now) => "lowered “{title}” from {dollars(was)} to {dollars(now)}"
+    :turned_down(name, cost) => "turned down “{name}” at {dollars(cost)}"
     :stopped(bill) => "stopped the job, with {dollars(bill)} to pay"
     :marked_ready => "marked it as ready for pickup"
     :reopened => "reopened the job"

@@ -29,7 +29,7 @@ pub view StepButtons(id: Str, position: Int, step: Step, may_start: Bool) {
         <Icon name={icons.check}/>"Finish"
       </button>
     }
-    if step.stage is not :withdrawn | :dropped {
+    if not step.stage.is_called_off() {
       <menus.Menu class="ghost icon small" aria-label="More for {step.title}">
         view label() { <Icon name={icons.ellipsis}/> }
         <menus.MenuItem on.click={@is_repricing = true}>"Lower the cost"</menus.MenuItem>

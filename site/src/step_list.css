@@ -33,8 +33,8 @@ small { color: var(--muted-foreground) }
 .cleared .mark { background: var(--cleared) }
 .waiting { background: color-mix(in srgb, var(--waiting) 9%, var(--card)) }
 .waiting .mark { border: 1.5px dashed var(--waiting); background: none }
-.withdrawn, .dropped { color: var(--muted-foreground) }
-:is(.withdrawn, .dropped) :is(strong, b) { font-weight: 400; text-decoration: line-through }
+.withdrawn, .dropped, .turned_down { color: var(--muted-foreground) }
+:is(.withdrawn, .dropped, .turned_down) :is(strong, b) { font-weight: 400; text-decoration: line-through }
 
 .step :global(.step-buttons) { display: flex; grid-column: 4; justify-content: end; gap: .25rem; width: 7.25rem }
 

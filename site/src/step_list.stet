@@ -50,6 +50,7 @@ fn stage_text(plan: Plan, position: Int) -> Text {
     :started => "Started"
     :finished => "Finished"
     :withdrawn => "Withdrawn by the shop, no charge"
+    :turned_down => "Turned down, no charge"
     :dropped => "Never started, no charge"
   }
 }
