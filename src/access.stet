@@ -88,6 +88,18 @@ pub fn last_message(db: State, user: User, id: Str) -> Entry? {
   none
 }
 
+// Whether the customer has turned work down since the shop last changed the job or wrote.
+pub fn has_new_turn_down(db: State, user: User, id: Str) -> Bool {
+  for row in db.history.all().under(id).reversed() {
+    stored = row.value()
+    entry = open(user, stored) else return false
+    if entry.author_id != stored.owner { return false }
+    if entry.event is :turned_down(_, _) { return true }
+  }
+
+  false
+}
+
 pub type Side = customer | shop
 
 // Which side of the counter the user is on, for a job that they may read.

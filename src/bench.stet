@@ -23,6 +23,7 @@ pub data BenchJob {
   phase: Phase,
   next_step: Text?,
   is_unanswered: Bool,
+  has_new_turn_down: Bool,
   bill: Usd,
   cleared: Usd,
   ceiling: Usd,
@@ -69,6 +70,9 @@ fn listed(db: State, user: User, id: Str) -> BenchJob {
     phase: job.phase(),
     next_step: steps.first_where(step => is_in_shop and step.stage is :started | :cleared)?.title,
     is_unanswered: is_in_shop and access.last_message(db, user, id)?.author_id == row.customer_id,
+    // Most jobs have nothing turned down, and then the history needn't be read.
+    has_new_turn_down: steps.any(step => step.stage is :turned_down)
+      and access.has_new_turn_down(db, user, id),
     bill: billed(steps),
     cleared: cleared(steps),
     ceiling: job.plan.ceiling,
@@ -78,7 +82,10 @@ fn listed(db: State, user: User, id: Str) -> BenchJob {
 
 fn BenchJob.is_on(self, shelf: Shelf) -> Bool {
   match shelf {
-    :to_do => @phase is :checked_in | :in_progress or @next_step is not none or @is_unanswered
+    :to_do => @phase is :checked_in | :in_progress
+      or @next_step is not none
+      or @is_unanswered
+      or @has_new_turn_down
     :waiting => @phase is :waiting
     :pickup => @phase is :ready | :stopped
     :every_job => true

@@ -79,6 +79,33 @@ test "a customer's message is something to do until it's answered" {
   })
 }
 
+test "work that's turned down is something to do, until the shop changes the job or writes" {
+  play(() => {
+    stuck = fill_shop()
+    stuck.add("Board", 150)
+    stuck.turn_down(0)
+    stuck.set_ceiling(20)   // What the customer does next doesn't clear the mark.
+    stuck.set_cost(1, 150)  // Nor does this, which changes nothing.
+    tab = stuck.technician.open_tab("/bench")
+    expect computers(tab) == ["ThinkPad", "iMac", "Zenbook"]
+    expect tab.texts(css(".turned-down")) == ["Work turned down"]
+
+    match each(0..3) {
+      0 => stuck.add("Used board", 60)
+      1 => stuck.set_cost(1, 140)
+      else => stuck.technician.send(Server.history.send_message(stuck.id, "We'll look around."))
+    }
+
+    tab.reload()
+    expect computers(tab) == ["ThinkPad", "iMac"]
+    tab.click("Waiting (2)")
+    expect tab.count(css(".turned-down")) == 0
+    stuck.turn_down(1)
+    tab.visit("/bench")
+    expect tab.count(css(".turned-down")) == 1
+  })
+}
+
 test "a new shop's bench is empty, and a customer can't see it" {
   play(() => {
     expect invited("tom", :technician).0.open_tab("/").is_visible("There's nothing to work on.")
@@ -90,7 +117,8 @@ test "a new shop's bench is empty, and a customer can't see it" {
 
 test "a job's row takes little memory, however much has been written about it" {
   var db = State {}
-  db.jobs.insert("1", Private("ann", anns_job()))
+  refused = job.Job { ..anns_job(), plan: anns_job().plan.once_turned_down(1) }
+  db.jobs.insert("1", Private("ann", each(anns_job(), refused)))
   for number in 0..20_000 { db.history.insert(("1", number), line_by("ann")) }
   ann = fake_user("ann")
   row = tasks.isolated(limits: tasks.Limits { memory: 1 << 20 }, () => listed(db, ann, "1"))

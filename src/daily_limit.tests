@@ -2,11 +2,13 @@
 import calls { Edit }
 import tasks
 import test_tabs
-import server/scenarios { kill, start, wait }
+import server/scenarios { checkpoint, kill, set_peer, start, wait }
 import ../share/money { Amount }
 import ./account { joined }
+import ./bench { Counts }
 import ./customer
 import ./history
+import ./job_mail
 import ./main { play }
 import ./scenes { Repair, check_in, new_repair }
 
@@ -74,6 +76,32 @@ test "turning down is neither counted nor refused" {
     repeat(repair, :write, times: 499)
     expect repeat(repair, :write) fails e and e.message == refusal
     repair.turn_down(1)
+  })
+}
+
+test "a customer at their limit turns down a step while mail is down, and is asked about the next" {
+  set_time_limit(3m)
+  play(() => {
+    (repair, shelves) = (new_repair(100), Server.bench.counts())
+    repeat(repair, :write, times: 499)
+    expect repeat(repair, :write) fails e and e.message == refusal
+    repair.technician.send(Server.history.send_message(repair.id, "Hello"))
+    wait(1m)
+    since = checkpoint()
+    set_peer("smtp", :down)
+    repair.add("Screen", 120)
+    repair.add("Board", 150)
+    expect repair.technician.send(shelves) == Counts { to_do: 0, waiting: 1, pickup: 0 }
+    repair.turn_down(0)
+    expect repair.technician.send(shelves) == Counts { to_do: 1, waiting: 1, pickup: 0 }
+
+    set_peer("smtp", :ok)
+    wait(1h)
+    repair.add("Used screen", 60)
+    wait(1h)
+    expect job_mail.inbox(since) == [job_mail.waiting("Board", "$150.00", "$100.00")]
+    expect repair.stages() == [:turned_down, :waiting, :waiting]
+    expect repair.technician.send(shelves) == Counts { to_do: 0, waiting: 1, pickup: 0 }
   })
 }
 

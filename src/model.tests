@@ -5,7 +5,7 @@ import random
 import test_tabs { BrowserTab, css }
 import server/scenarios { checkpoint, set_peer, wait }
 import ../share/money { Amount, Usd, dollars }
-import ../share/plan { Bundle, Request, Stage, Step, StepTitle }
+import ../share/plan { Bundle, Request, Stage, Step, StepTitle, Terms }
 import ./account { signed_in }
 import ./customer
 import ./event { Event }
@@ -27,6 +27,7 @@ type Action =
   | set_cost(position: Int, cost: Amount)
   | set_ceiling(ceiling: Amount)
   | approve(error: Usd)  // `error` is how far off the amount on their screen was.
+  | turn_down(position: Int, error: Usd)
   | stop(error: Usd)
   | mark_ready
   | reopen
@@ -71,7 +72,7 @@ fn PlainJob.quote(self, position: Int) -> (Text, Usd) {
 }
 
 fn PlainJob.is_shut_out(self, action: Action) -> Bool {
-  @is_customer_disabled and action is :set_ceiling(_) | :approve(_) | :stop(_)
+  @is_customer_disabled and action is :set_ceiling(_) | :approve(_) | :turn_down(_, _) | :stop(_)
 }
 
 fn PlainJob.allows(self, action: Action) -> Bool {
@@ -89,8 +90,10 @@ fn PlainJob.allows(self, action: Action) -> Bool {
     :set_ceiling(ceiling) => is_open and ceiling >= @bill()
     :approve(error) =>
       error == 0 and @steps.any(step => step.stage is :waiting) and @needed() <= 100_000
+    :turn_down(at, error) => error == 0 and is_open and not @along_with(at).is_empty()
     :stop(error) => error == 0 and is_open
-    :mark_ready => is_open and @steps.all(step => step.stage is :finished | :withdrawn)
+    :mark_ready =>
+      is_open and @steps.all(step => step.stage is :finished | :withdrawn | :turned_down)
     :reopen => @status is :ready
     :hand_back(error) => error == 0 and not is_open
     :set_disabled(_) => true
@@ -127,6 +130,11 @@ fn PlainJob.apply(edit self, action: Action) {
     }
     :set_ceiling(ceiling) => @move_ceiling(ceiling)
     :approve(_) => @move_ceiling(@needed())
+    :turn_down(at, _) => {
+      (name, cost) = @quote(at)
+      for part in @along_with(at) { @steps[part].stage = :turned_down }
+      @log.push(:turned_down(name, cost))
+    }
     :stop(_) => @move_to(:stopped, :stopped(@bill()))
     :mark_ready => @move_to(:ready, :marked_ready)
     :reopen => @move_to(:open, :reopened)
@@ -192,6 +200,20 @@ fn send(repair: Repair, job: PlainJob, action: Action) {
         replaces: job.ceiling,
       })))
     }
+    :turn_down(at, error) => {
+      terms = job.along_with(at, Stage.all).map(part => Terms {
+        cost: job.steps[part].cost + if part == at { error } else { 0 },
+        standing: if job.is_at(part, [:waiting, :cleared]) {
+          :in_line
+        } else if job.is_at(part, [:started, :finished]) {
+          :begun
+        } else {
+          :called_off
+        },
+      })
+
+      ann.send(Server.customer.turn_down(id, at, Seen.of(terms)))
+    }
     :stop(error) => repair.stop(job.bill() + error)
     :mark_ready => repair.mark_ready()
     :reopen => tom.send(Server.shop.reopen(id))
@@ -209,7 +231,7 @@ fn draw_action(edit rng: random.Rng, job: PlainJob, unit: Usd = 0.01) -> Action 
 
   at = rng.below(job.steps.size + 1)
   (cost, error) = (unit * rng.below(5), Usd.units(rng.below(3) - 1))
-  match rng.below(27) {
+  match rng.below(29) {
     0..=3 => :add(cost)
     4..=7 => :start(at)
     8..=10 => :finish(at)
@@ -222,6 +244,7 @@ fn draw_action(edit rng: random.Rng, job: PlainJob, unit: Usd = 0.01) -> Action 
     22 => :reopen
     23..=24 => :add_bundle(List.filled_by(2 + rng.below(2), _ => Amount(unit * rng.below(3))))
     25 => :withdraw_bundle(at)
+    26..=27 => :turn_down(at, max(error, 0))
     else => :hand_back(error)
   }
 }
@@ -247,7 +270,11 @@ fn try_on_both(edit repair: Repair, edit job: PlainJob, action: Action) {
 }
 
 fn author_of(happened: Event) -> Text {
-  if happened is :checked_in(_) | :moved_ceiling(_, _) | :stopped(_) { "ann" } else { "tom" }
+  if happened is :checked_in(_) | :moved_ceiling(_, _) | :turned_down(_, _) | :stopped(_) {
+    "ann"
+  } else {
+    "tom"
+  }
 }
 
 test "the server accepts, saves and records just what a plain model does" (seed: u32)

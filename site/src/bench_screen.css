@@ -2,4 +2,4 @@
 .computer > :global(svg) { flex: none; width: 1.25rem; height: 1.25rem; color: var(--muted-foreground) }
 .computer a { font-weight: 600 }
 .computer small { display: block; font-weight: 400 }
-.unanswered { color: var(--primary-text) }
+.unanswered, .turned-down { color: var(--primary-text) }

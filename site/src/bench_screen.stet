@@ -115,6 +115,9 @@ view ComputerCell(job: BenchJob) {
       if job.is_unanswered {
         <small class="unanswered"><Icon name={icons.message_circle}/>" Unanswered message"</small>
       }
+      if job.has_new_turn_down {
+        <small class="turned-down"><Icon name={icons.ban}/>" Work turned down"</small>
+      }
     </div>
   </div>
 }
