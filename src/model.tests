@@ -312,13 +312,15 @@ fn PlainJob.buttons(self) -> List<Text> {
     ("Reopen", :reopen),
   ]
 
+  var bundles = List<(Text, Action)>()
   for at, step in @steps {
+    if step.bundle?.first == at { bundles.push(("Withdraw Kit", :withdraw_bundle(at))) }
     buttons.push(("Start {step.title}", :start(at)))
     buttons.push(("Finish {step.title}", :finish(at)))
     buttons.push(("More for {step.title}", :set_cost(at, 0)))
   }
 
-  buttons.filter(button => @allows(button.1)).map(button => button.0)
+  (buttons + bundles).filter(button => @allows(button.1)).map(button => button.0)
 }
 
 fn shown_buttons(repair: Repair, job: PlainJob) -> List<Text> {
@@ -334,6 +336,7 @@ fn shown_buttons(repair: Repair, job: PlainJob) -> List<Text> {
       }
     }
 
+    for _ in 0..tab.count(css(`[aria-label="Withdraw Kit"]`)) { labels.push("Withdraw Kit") }
     tab.close()
   }
 

@@ -3,7 +3,7 @@ import test_tabs
 import server/scenarios
 import ./history
 import ./main { play }
-import ./scenes { Repair, busy_repair, new_repair }
+import ./scenes { Repair, bundled_repair, busy_repair, new_repair }
 
 with scenarios, test_tabs
 
@@ -47,6 +47,24 @@ test "the printed bill has the job and its charges, and no buttons or messages" 
         5 CleaningNever started, no charge $10.00
         """
     }
+  })
+}
+
+test "the printed bill has a bundle's steps under its name, and its total leaves out what's off" {
+  set_time_limit(2m)
+  play(() => {
+    repair = bundled_repair()
+    repair.turn_down(1)
+    repair.complete(3)
+    repair.mark_ready()
+    tab = repair.customers_tab()
+    tab.set_printing(true)
+    expect tab.screen().contains("There's $50.00 to pay.")
+    expect tab.screen().cut_text("Steps\n").1 == """
+      DiagnosisFinished $40.00
+      New screen $0.00 2 Order screenTurned down, no charge $150.00 3 Fit screenTurned down, no charge $80.00
+      CleaningFinished $10.00
+      """
   })
 }
 

@@ -54,8 +54,15 @@ fn news_of(job: ShownJob) -> (Text, Text) {
   }
 }
 
+// A bundle is named once, in place of its steps.
 fn name_steps(steps: [Step]) -> Text {
-  if steps.size > 3 { "They" } else { locale.list(steps.map(step => "“{step.title}”")) }
+  var names = List<Text>()
+  for i, step in steps {
+    is_named = i > 0 and step.bundle is not none and step.bundle == steps[i - 1].bundle
+    if not is_named { names.push("“{step.item_name()}”") }
+  }
+
+  if names.size > 3 { "They" } else { locale.list(names) }
 }
 
 view ApproveButton(id: Str, request: Request) {

@@ -1,9 +1,9 @@
-// What a technician can do to one step.
+// What a technician can do to one step, or to a whole bundle.
 import editing { Draft }
 import icons { Icon }
 import widgets/dialog
 import widgets/menus
-import ../../share/plan { Step }
+import ../../share/plan { Bundle, Step }
 import ../../src/shop
 import ./layout { MoneyField }
 
@@ -55,6 +55,31 @@ action withdraw(id: Text, position: Int, title: Text) {
   )
 
   if is_sure { await Server.shop.withdraw_step(id, position) }
+}
+
+pub view WithdrawBundleButton(id: Str, bundle: Bundle) {
+  <div class="step-buttons no-print">
+    <button
+      class="small"
+      aria-label="Withdraw {bundle.name}"
+      on.click={withdraw_bundle(id, bundle)}
+    >
+      "Withdraw"
+    </button>
+  </div>
+}
+
+action withdraw_bundle(id: Text, bundle: Bundle) {
+  overlap if running
+
+  is_sure = await dialog.confirm(
+    "Withdraw “{bundle.name}”?",
+    detail: "Its steps that haven't been started won't be done or charged for. If you add them again, they go to the back of the line.",
+    accept: "Withdraw them",
+    is_destructive: true,
+  )
+
+  if is_sure { await Server.shop.withdraw_bundle(id, bundle.first) }
 }
 
 view CostDialog(id: Str, position: Int, step: Step, on.close) {

@@ -38,8 +38,25 @@ small { color: var(--muted-foreground) }
 
 .step :global(.step-buttons) { display: flex; grid-column: 4; justify-content: end; gap: .25rem; width: 7.25rem }
 
+.bundle { margin: 0; border-inline-start: 3px solid var(--border) }
+.bundle > header {
+  display: grid;
+  grid-template-columns: 1fr auto;
+  gap: .25rem .85rem;
+  align-items: start;
+  padding: .7rem .6rem;
+  border-bottom: 1px solid var(--border);
+  background: var(--muted);
+  break-inside: avoid;
+  break-after: avoid;
+}
+.bundle h3 { margin: 0; font-size: 1rem }
+.total { justify-self: end; font-variant-numeric: tabular-nums }
+.bundle > header :global(.step-buttons) { display: flex; grid-column: 3; justify-content: end; width: 7.25rem }
+
 @media (max-width: 36rem) {
   .step { row-gap: 0 }
   .about { grid-row: span 2 }
   .step :global(.step-buttons) { grid-column: 3; width: auto }
+  .bundle > header :global(.step-buttons) { grid-column: 2; width: auto }
 }

@@ -1,9 +1,9 @@
 // A job's steps, in the order that they were added.
 import icons { Icon }
 import ../../share/money { dollars }
-import ../../share/plan { Plan, Step }
+import ../../share/plan { Bundle, Plan, Step, item_at, planned }
 import ../../src/jobs { ShownJob }
-import ./step_buttons { StepButtons }
+import ./step_buttons { StepButtons, WithdrawBundleButton }
 
 pub view StepList(job: ShownJob, may_start: Bool) {
   if job.plan.steps.is_empty() {
@@ -17,10 +17,38 @@ pub view StepList(job: ShownJob, may_start: Bool) {
   } else {
     <ol class="steps">
       for position, step in job.plan.steps key position {
-        <StepRow job={job} position={position} step={step} may_start={may_start}/>
+        match step.bundle {
+          none => <StepRow job={job} position={position} step={step} may_start={may_start}/>
+          some(bundle) => if bundle.first == position {
+            <BundleRows job={job} bundle={bundle} may_start={may_start}/>
+          }
+        }
       }
     </ol>
   }
+}
+
+view BundleRows(job: ShownJob, bundle: Bundle, may_start: Bool) {
+  <li class="bundle" tabindex="-1">
+    steps = item_at(job.plan.steps, bundle.first)
+    <header>
+      <div class="about">
+        <h3 class="typed">{bundle.name}</h3>
+        if steps.any(step => step.stage is :waiting) {
+          <small class="stage">{ceiling_needed(job.plan, bundle.first)}</small>
+        }
+      </div>
+      <b class="total">{dollars(planned(steps))}</b>
+      if job.my_side is :shop and steps.any(step => step.stage.is_in_line()) {
+        <WithdrawBundleButton id={job.id} bundle={bundle}/>
+      }
+    </header>
+    <ol class="steps">
+      for i, step in steps key i {
+        <StepRow job={job} position={bundle.first + i} step={step} may_start={may_start}/>
+      }
+    </ol>
+  </li>
 }
 
 view StepRow(job: ShownJob, position: Int, step: Step, may_start: Bool) {
@@ -45,7 +73,8 @@ view StepRow(job: ShownJob, position: Int, step: Step, may_start: Bool) {
 
 fn stage_text(plan: Plan, position: Int) -> Text {
   match plan.steps[position].stage {
-    :waiting => "Waiting for a ceiling of {dollars(plan.ceiling_to_clear(position))}"
+    :waiting if plan.steps[position].bundle is not none => "Waiting with its bundle"
+    :waiting => ceiling_needed(plan, position)
     :cleared => "Cleared to start"
     :started => "Started"
     :finished => "Finished"
@@ -53,4 +82,8 @@ fn stage_text(plan: Plan, position: Int) -> Text {
     :turned_down => "Turned down, no charge"
     :dropped => "Never started, no charge"
   }
+}
+
+fn ceiling_needed(plan: Plan, position: Int) -> Text {
+  "Waiting for a ceiling of {dollars(plan.ceiling_to_clear(position))}"
 }
