@@ -1,9 +1,9 @@
 // Bundles, as the page shows them.
 import test_tabs { BrowserTab, css }
-import server/scenarios
+import server/scenarios { wait }
 import ./jobs { figures }
 import ./main { play }
-import ./scenes { bundled_repair, new_repair }
+import ./scenes { bundled_repair, check_in, new_repair }
 
 with scenarios, test_tabs
 
@@ -71,5 +71,73 @@ test "a technician withdraws the rest of a started bundle" {
     deeds = tab.texts(css(".deed"))
     expect deeds[0] == "You withdrew the bundle “New screen” at $80.00"
     expect deeds.has("You added the bundle “New screen” for $230.00")
+  })
+}
+
+fn fill_row(tab: BrowserTab, number: Int, title: Str, cost: Str) {
+  tab.type("Step {number}", title)
+  tab.type("Cost {number}", cost)
+}
+
+fn forecast(tab: BrowserTab) -> Text { tab.texts(css(".bundle-forecast")).join("") }
+
+test "a technician adds a bundle from suggestions, and sees its total and whether it fits" {
+  play(() => {
+    earlier = bundled_repair()
+    repair = check_in(earlier.customer, earlier.technician, "MacBook", 200)
+    tab = repair.technicians_tab()
+    tab.click("Add a bundle")
+    tab.type("Bundle name", "Display")
+    tab.type("Step 1", "screen")
+    expect tab.texts(css("[role=option] b")) == ["$80.00", "$150.00"]
+    tab.click(css("[role=option] b", text: "$150.00"))
+    expect forecast(tab) == "$150.00 so far." and not tab.is_visible("Remove step 1")
+    fill_row(tab, 2, "Hinge", "50")
+    expect forecast(tab) == "$200.00 in all. It fits, with $0.00 to spare."
+
+    tab.click("Another step")
+    expect tab.is_focused("Step 3")
+    fill_row(tab, 3, "Cable", "12.50")
+    tab.type("Why step 3 is needed (optional)", "It's frayed.")
+    expect forecast(tab) == "$212.50 in all. It's $12.50 over the ceiling, so it will wait."
+    tab.click("Remove step 2")
+    expect forecast(tab) == "$162.50 in all. It fits, with $37.50 to spare."
+
+    tab.set_network(each(:ok, :lost_request(1), :lost_reply(1), :repeat(5s)))
+    tab.click("Add bundle")
+    wait(45s)
+    expect repair.shown().plan.steps.map(it => "{it.item_name()}: {it.title} {it.cost} {it.reason}")
+      == ["Display: Order screen 150.00 ", "Display: Cable 12.50 It's frayed."]
+    tab.click("Add a bundle")
+    expect tab.value("Bundle name") == ""
+      and tab.value("Step 1") == ""
+      and tab.value("Cost 2") == ""
+  })
+}
+
+test "a bundle's form says what's wrong, keeps what was typed, and stops at 20 steps" {
+  play(() => {
+    repair = bundled_repair()
+    tab = repair.technicians_tab()
+    tab.click("Add a bundle")
+    tab.type("Bundle name", " ")
+    fill_row(tab, 1, "Nut", "1")
+    fill_row(tab, 2, "Bolt", "100000.01")
+    tab.click("Add bundle")
+    expect tab.texts(css(".field-error"))
+      == ["Name the bundle, in up to 100 characters.", "Enter an amount from $0 to $100,000."]
+    expect tab.value("Step 1") == "Nut" and repair.stages().size == 4
+
+    tab.type("Bundle name", "Kit")
+    tab.type("Cost 2", "1")
+    for number in 3..=20 {
+      tab.click("Another step")
+      fill_row(tab, number, "Washer", "1")
+    }
+
+    expect tab.is_disabled("Another step")
+    expect forecast(tab) == "$20.00 in all. It will wait behind the steps that are waiting."
+    tab.click("Add bundle")
+    expect repair.stages().size == 24
   })
 }

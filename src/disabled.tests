@@ -89,7 +89,7 @@ test "an open page follows the customer being disabled and enabled" {
   play(() => {
     repair = repair_under_way()
     tab = repair.technicians_tab()
-    ways_to_spend = ["Add a step", "Add step", "Start Fan"]
+    ways_to_spend = ["Add a step", "Add step", "Add a bundle", "Start Fan"]
     repair.set_disabled(true)
     expect becomes_true(5s, () => tab.is_visible("ann is disabled, and gets no email."))
     expect tab.texts(css(".prompt h2")) == ["No step can be added or started"]

@@ -7,6 +7,7 @@ import ./computers { kind_label }
 import ./customer_prompt { CustomerPrompt }
 import ./figures { Figures }
 import ./layout { Shell }
+import ./new_bundle_form { AddBundle }
 import ./new_step_form { NewStepForm }
 import ./phases { PhaseBadge }
 import ./shop_prompt { ShopPrompt }
@@ -49,6 +50,7 @@ view JobScreen(id: Text) at "/jobs/{id}" in Shell {
         <StepList job={@job} may_start={not @is_customer_disabled}/>
         if @job.my_side is :shop and @job.status is :open and not @is_customer_disabled {
           <NewStepForm id={id} plan={@job.plan}/>
+          <AddBundle id={id} plan={@job.plan}/>
         }
       </section>
       <section class="no-print">

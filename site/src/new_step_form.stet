@@ -1,7 +1,7 @@
 // Where a technician adds a step, and is told beforehand whether it will be cleared.
 import icons { Icon }
 import widgets/combobox
-import ../../share/money { Amount, dollars }
+import ../../share/money { Amount, Usd, dollars }
 import ../../share/plan { Plan }
 import ../../src/prices
 import ../../src/shop
@@ -10,7 +10,6 @@ import ./layout { Field, MoneyField }
 pub view NewStepForm(id: Str, plan: Plan) {
   var title = ""
   var cost: Amount? = none
-  live suggested = Server.prices.suggest(@title)
 
   <form
     class="card no-print"
@@ -22,24 +21,7 @@ pub view NewStepForm(id: Str, plan: Plan) {
     }
   >
     <div class="title-and-cost">
-      <div class="title">
-        <label for="step-title">"Next step"</label>
-        <combobox.Combobox
-          id="step-title"
-          name="title"
-          popup_label="Earlier steps"
-          required
-          text={@title}
-          options={@suggested else []}
-          no_options=""
-          on.input={@title = value}
-          on.pick={(@title, @cost) = (value.title, value.cost)}
-        >
-          view row(price) {
-            <span class="suggestion">{price.title} <b>{dollars(price.cost)}</b></span>
-          }
-        </combobox.Combobox>
-      </div>
+      <TitleField id="step-title" name="title" label="Next step" title={edit @title} cost={edit @cost}/>
       <MoneyField label="Cost" name="cost" value={edit @cost}/>
     </div>
     <Field
@@ -57,7 +39,31 @@ pub view NewStepForm(id: Str, plan: Plan) {
   </form>
 }
 
-fn forecast(plan: Plan, cost: Amount) -> Text {
+// A step's title, which suggests earlier steps. Picking one fills in its cost too.
+pub view TitleField(id: HtmlName, name: HtmlName, label: Str, edit title: Text, edit cost: Amount?) {
+  live suggested = Server.prices.suggest(@title)
+
+  <div class="title">
+    <label for={id}>{label}</label>
+    <combobox.Combobox
+      id={id}
+      name={name}
+      popup_label="Earlier steps"
+      required
+      text={@title}
+      options={@suggested else []}
+      no_options=""
+      on.input={@title = value}
+      on.pick={(@title, @cost) = (value.title, value.cost)}
+    >
+      view row(price) {
+        <span class="suggestion">{price.title} <b>{dollars(price.cost)}</b></span>
+      }
+    </combobox.Combobox>
+  </div>
+}
+
+pub fn forecast(plan: Plan, cost: Usd) -> Text {
   if plan.request() is not none { return "It will wait behind the steps that are waiting." }
   if cost > plan.room() {
     return "It's {dollars(cost - plan.room())} over the ceiling, so it will wait."
