@@ -68,6 +68,8 @@ pub fn Step.item_name(self) -> Text { @bundle?.name else @title }
 
 pub fn has_begun(item: [Step]) -> Bool { item.any(step => step.stage is :started | :finished) }
 
+pub fn has_step_in_line(item: [Step]) -> Bool { item.any(step => step.stage.is_in_line()) }
+
 // ## Totals
 // Each of these includes the one before it.
 

@@ -1,6 +1,7 @@
 // Bundles, as the page shows them.
 import test_tabs { BrowserTab, css }
 import server/scenarios { wait }
+import ./customer_page { asking }
 import ./jobs { figures }
 import ./main { play }
 import ./scenes { bundled_repair, check_in, new_repair }
@@ -37,7 +38,7 @@ test "the prompt names a bundle in place of its steps" {
   play(() => {
     tab = bundled_repair().customers_tab()
     expect tab.is_visible("3 steps are waiting for you")
-      and tab.is_visible("“New screen” and “Cleaning” would take the job $80.00 over your ceiling.")
+      and tab.is_visible(asking("“New screen” and “Cleaning”", "$80.00"))
     tab.click("Raise to $280.00")
     expect figures(tab) == ["$40.00", "$40.00", "$280.00", "$280.00"]
   })
@@ -48,7 +49,7 @@ test "two bundles with one name are shown and named apart" {
     repair = new_repair(0)
     for _ in 0..2 { repair.add_bundle("Kit", [("Nut", 1), ("Bolt", 2)]) }
     tab = repair.customers_tab()
-    expect tab.is_visible("“Kit” and “Kit” would take the job $6.00 over your ceiling.")
+    expect tab.is_visible(asking("“Kit” and “Kit”", "$6.00"))
     expect bundle_heads(tab) == [
       "Kit", "Waiting for a ceiling of $3.00", "$3.00",
       "Kit", "Waiting for a ceiling of $6.00", "$3.00",

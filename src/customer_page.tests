@@ -7,11 +7,17 @@ import ./scenes { busy_repair, new_repair }
 
 with scenarios, test_tabs
 
+// What the prompt says of work that's waiting.
+pub fn asking(names: Str, over: Str) -> Text {
+  "{names} would take the job {over} over your ceiling."
+    + " You can turn down work that you don't want, under Steps."
+}
+
 test "one press raises the ceiling by just enough, whatever the network does" {
   play(() => {
     tab = busy_repair().customers_tab()
     expect tab.is_visible("2 steps are waiting for you")
-      and tab.is_visible("“Screen” and “Cleaning” would take the job $65.50 over your ceiling.")
+      and tab.is_visible(asking("“Screen” and “Cleaning”", "$65.50"))
     tab.set_network(each(:ok, :lost_request(1), :lost_reply(1)))
     tab.click("Raise to $265.50")
     wait(45s)

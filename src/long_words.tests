@@ -7,6 +7,7 @@ import ./history
 import ./job { Computer }
 import ./main { play }
 import ./people { invited }
+import ./scenes { new_repair }
 import ./shop
 
 with scenarios, test_tabs
@@ -37,5 +38,26 @@ test "every screen fits on a phone, with a long word in every field" {
     anns = too_wide(ann, ["/jobs/{id}", "/repairs", "/check-in", "/account"])
     toms = too_wide(tom, ["/jobs/{id}", "/bench", "/people"])
     expect anns + toms == []
+  })
+}
+
+test "a bundle, its form and its questions fit on a phone, with long words and large amounts" {
+  set_time_limit(2m)
+  play(() => {
+    (word, repair) = ("w".repeat(100), new_repair(100_000))
+    repair.add_bundle(word, [(word, 50_000), (word, 50_000)])
+    repair.add_bundle("Kit", [(word, 100_000), (word, 100_000)])
+    repair.start(0)
+    (toms, anns) = (repair.technicians_tab(), repair.customers_tab())
+    toms.resize(390, 800)
+    for button in ["Add a bundle", "Another step"] { toms.click(button) }
+    expect not toms.overflows_horizontally(css("main"))
+
+    anns.resize(390, 800)
+    expect not anns.overflows_horizontally(css("main"))
+    anns.click("Turn down {word}")
+    expect not anns.overflows_horizontally(css("dialog"))
+    for button in ["Keep it", "Stop the job"] { anns.click(button) }
+    expect not anns.overflows_horizontally(css("dialog"))
   })
 }

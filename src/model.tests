@@ -306,21 +306,32 @@ fn PlainJob.buttons(self) -> List<Text> {
     ("Raise to {dollars(@needed())}", :approve(0)),
     ("Change ceiling", :set_ceiling(@ceiling)),
     ("Stop the job", :stop(0)),
+  ]
+
+  for at, step in @steps {
+    if step.bundle is none { buttons.push(("Turn down {step.title}", :turn_down(at, 0))) }
+  }
+
+  for at in @bundle_starts() { buttons.push(("Turn down Kit", :turn_down(at, 0))) }
+  buttons += [
     ("Add a step", :add(0)),
     ("Mark as ready", :mark_ready),
     ("Hand it back", :hand_back(0)),
     ("Reopen", :reopen),
   ]
 
-  var bundles = List<(Text, Action)>()
   for at, step in @steps {
-    if step.bundle?.first == at { bundles.push(("Withdraw Kit", :withdraw_bundle(at))) }
     buttons.push(("Start {step.title}", :start(at)))
     buttons.push(("Finish {step.title}", :finish(at)))
     buttons.push(("More for {step.title}", :set_cost(at, 0)))
   }
 
-  (buttons + bundles).filter(button => @allows(button.1)).map(button => button.0)
+  for at in @bundle_starts() { buttons.push(("Withdraw Kit", :withdraw_bundle(at))) }
+  buttons.filter(button => @allows(button.1)).map(button => button.0)
+}
+
+fn PlainJob.bundle_starts(self) -> List<Int> {
+  Set.of(@steps.filter_map(step => step.bundle.map(bundle => Int(bundle.first)))).into_list()
 }
 
 fn shown_buttons(repair: Repair, job: PlainJob) -> List<Text> {
@@ -331,12 +342,12 @@ fn shown_buttons(repair: Repair, job: PlainJob) -> List<Text> {
   for tab in tabs {
     labels.append(tab.texts(css(".prompt button")).filter(label => label != "Print the bill"))
     for title in tab.texts(css(".step strong")) {
-      for verb in ["Start", "Finish", "More for"] {
+      for verb in ["Turn down", "Start", "Finish", "More for"] {
         if tab.is_visible("{verb} {title}") { labels.push("{verb} {title}") }
       }
     }
 
-    for _ in 0..tab.count(css(`[aria-label="Withdraw Kit"]`)) { labels.push("Withdraw Kit") }
+    for verb in tab.texts(css(".bundle > header button")) { labels.push("{verb} Kit") }
     tab.close()
   }
 

@@ -62,7 +62,7 @@ test "the printed bill has a bundle's steps under its name, and its total leaves
     expect tab.screen().contains("There's $50.00 to pay.")
     expect tab.screen().cut_text("Steps\n").1 == """
       DiagnosisFinished $40.00
-      New screen $0.00 2 Order screenTurned down, no charge $150.00 3 Fit screenTurned down, no charge $80.00
+      New screen $0.00in all 2 Order screenTurned down, no charge $150.00 3 Fit screenTurned down, no charge $80.00
       CleaningFinished $10.00
       """
   })

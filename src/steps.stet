@@ -2,7 +2,7 @@
 import calls { Seen }
 import ../share/money { Amount, dollars }
 import ../share/plan {
-  Bundle, BundleName, Reason, Step, StepTitle, Terms, cents_owed, cents_started, is_same_but_for_clearing, item_at, max_bundle_size, min_bundle_size, plan_for,
+  Bundle, BundleName, Reason, Step, StepTitle, Terms, cents_owed, cents_started, has_step_in_line, is_same_but_for_clearing, item_at, max_bundle_size, min_bundle_size, plan_for,
 }
 import ./job { Job }
 
@@ -98,7 +98,7 @@ fn what_changed(item: [Step], seen: [Terms]) -> Text {
 // Fails unless some step of the item at `position` is in line.
 fn check_in_line(job: Job, position: Int) {
   step = find(job, position)
-  if item_at(job.plan.steps, position).any(it => it.stage.is_in_line()) { return }
+  if has_step_in_line(item_at(job.plan.steps, position)) { return }
   bundle = step.bundle else fail wrong_stage(step)
   fail calls.invalid("No step of “{bundle.name}” is waiting or cleared any more.")
 }

@@ -3,9 +3,10 @@ import editing { Draft }
 import locale
 import widgets/dialog
 import ../../share/money { Amount, dollars }
-import ../../share/plan { Plan, Stage, billed, plan_for }
+import ../../share/plan { Plan, billed, plan_for }
 import ../../src/customer
 import ../../src/jobs { ShownJob }
+import ./effects { half_done_warnings, moved }
 import ./layout { MoneyField }
 import ./meter { Meter }
 
@@ -49,6 +50,9 @@ fn with_ceiling(plan: Plan, typed: Amount?) -> Plan? {
 }
 
 view Preview(was: Plan, now: Plan) {
+  for i, warning in half_done_warnings(was, now) key i {
+    <div class="alert warning typed" role="alert">{warning}</div>
+  }
   <Meter plan={now}/>
   <div class="effects" role="status">
     <Effect label="Clears" titles={moved(was, now, :waiting, :cleared)}/>
@@ -61,14 +65,4 @@ view Effect(label: Str, titles: List<Text>) {
   if not titles.is_empty() {
     <p class="typed"><b>"{label}: "</b>{locale.list(titles)}</p>
   }
-}
-
-// The titles of the steps that would go from one stage to the other.
-fn moved(was: Plan, now: Plan, from: Stage, to: Stage) -> List<Text> {
-  var titles = List<Text>()
-  for i, step in was.steps {
-    if step.stage == from and now.steps[i].stage == to { titles.push(step.title) }
-  }
-
-  titles
 }

@@ -8,6 +8,7 @@ import ../../share/plan { Request, Step, billed }
 import ../../src/customer
 import ../../src/jobs { ShownJob }
 import ./ceiling_dialog { CeilingDialog }
+import ./effects { half_done_warnings }
 import ./prompt { Prompt }
 
 pub view CustomerPrompt(job: ShownJob) {
@@ -40,7 +41,7 @@ fn news_of(job: ShownJob) -> (Text, Text) {
 
     return (
       "{request.waiting.size.with_noun("step is", "steps are")} waiting for you",
-      "{name_steps(request.waiting)} would take the job {over} over your ceiling.{caveat}",
+      "{name_steps(request.waiting)} would take the job {over} over your ceiling.{caveat} You can turn down work that you don't want, under Steps.",
     )
   }
 
@@ -81,9 +82,11 @@ view ApproveButton(id: Str, request: Request) {
 
 fn stop(job: ShownJob) {
   bill = billed(job.plan.steps)
+  var sentences = half_done_warnings(job.plan, job.plan.once_stopped())
+  sentences.push("You'll pay {dollars(bill)} for the work that's been started, and we won't start any more. This can't be undone.")
   is_sure = await dialog.confirm(
     "Stop this job?",
-    detail: "You'll pay {dollars(bill)} for the work that's been started, and we won't start any more. This can't be undone.",
+    detail: sentences.join(" "),
     accept: "Stop at {dollars(bill)}",
     decline: "Keep going",
     is_destructive: true,

@@ -47,7 +47,7 @@ fn news_of(job: ShownJob, is_customer_disabled: Bool) -> (Text, Text) {
     :in_progress => ("There's no work left", "Add another step, or mark the computer as ready.")
     :waiting => (
       "Waiting for {name}",
-      "Only they can raise the ceiling. Any step that's cleared can go ahead meanwhile.",
+      "Only they can raise the ceiling or turn work down. Any step that's cleared can go ahead meanwhile.",
     )
     :ready => ("Ready for {name} to pick up", "There's {bill} to pay.")
     :stopped => ("{name} stopped this job", "No more work may be started. There's {bill} to pay.")

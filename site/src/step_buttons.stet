@@ -3,7 +3,7 @@ import editing { Draft }
 import icons { Icon }
 import widgets/dialog
 import widgets/menus
-import ../../share/plan { Bundle, Step }
+import ../../share/plan { Bundle, Step, has_step_in_line }
 import ../../src/shop
 import ./layout { MoneyField }
 
@@ -57,15 +57,13 @@ action withdraw(id: Text, position: Int, title: Text) {
   if is_sure { await Server.shop.withdraw_step(id, position) }
 }
 
-pub view WithdrawBundleButton(id: Str, bundle: Bundle) {
+pub view WithdrawBundleButton(id: Str, bundle: Bundle, steps: [Step]) {
   <div class="step-buttons no-print">
-    <button
-      class="small"
-      aria-label="Withdraw {bundle.name}"
-      on.click={withdraw_bundle(id, bundle)}
-    >
-      "Withdraw"
-    </button>
+    if has_step_in_line(steps) {
+      <button class="small" aria-label="Withdraw {bundle.name}" on.click={withdraw_bundle(id, bundle)}>
+        "Withdraw"
+      </button>
+    }
   </div>
 }
 

@@ -38,7 +38,8 @@ small { color: var(--muted-foreground) }
 
 .step :global(.step-buttons) { display: flex; grid-column: 4; justify-content: end; gap: .25rem; width: 7.25rem }
 
-.bundle { margin: 0; border-inline-start: 3px solid var(--border) }
+.bundle { margin: .6rem 0; border: 1px solid var(--input); border-radius: var(--radius); overflow: clip }
+.bundle .step:last-child { border-bottom: 0 }
 .bundle > header {
   display: grid;
   grid-template-columns: 1fr auto;
@@ -51,7 +52,7 @@ small { color: var(--muted-foreground) }
   break-after: avoid;
 }
 .bundle h3 { margin: 0; font-size: 1rem }
-.total { justify-self: end; font-variant-numeric: tabular-nums }
+.bundle > header :global(.step-buttons button:not(:hover)) { background: var(--card); box-shadow: inset 0 0 0 1px var(--border) }
 .bundle > header :global(.step-buttons) { display: flex; grid-column: 3; justify-content: end; width: 7.25rem }
 
 @media (max-width: 36rem) {

@@ -4,6 +4,7 @@ import ../../share/money { dollars }
 import ../../share/plan { Bundle, Plan, Step, item_at, planned }
 import ../../src/jobs { ShownJob }
 import ./step_buttons { StepButtons, WithdrawBundleButton }
+import ./turn_down_button { TurnDownButton }
 
 pub view StepList(job: ShownJob, may_start: Bool) {
   if job.plan.steps.is_empty() {
@@ -38,9 +39,12 @@ view BundleRows(job: ShownJob, bundle: Bundle, may_start: Bool) {
           <small class="stage">{ceiling_needed(job.plan, bundle.first)}</small>
         }
       </div>
-      <b class="total">{dollars(planned(steps))}</b>
-      if job.my_side is :shop and steps.any(step => step.stage.is_in_line()) {
-        <WithdrawBundleButton id={job.id} bundle={bundle}/>
+      <div class="cost"><b class="total">{dollars(planned(steps))}</b><small>"in all"</small></div>
+      if job.my_side is :shop and job.status is not :collected {
+        <WithdrawBundleButton id={job.id} bundle={bundle} steps={steps}/>
+      }
+      if job.my_side is :customer and job.status is :open {
+        <TurnDownButton id={job.id} plan={job.plan} position={bundle.first}/>
       }
     </header>
     <ol class="steps">
@@ -67,6 +71,13 @@ view StepRow(job: ShownJob, position: Int, step: Step, may_start: Bool) {
     </div>
     if job.my_side is :shop and job.status is not :collected {
       <StepButtons id={job.id} position={position} step={step} may_start={may_start}/>
+    }
+    if job.my_side is :customer and job.status is :open {
+      if step.bundle is none {
+        <TurnDownButton id={job.id} plan={job.plan} position={position}/>
+      } else {
+        <div class="step-buttons no-print"></div>  // This keeps the costs in one column.
+      }
     }
   </li>
 }
