@@ -90,6 +90,28 @@ async function oneCustomerWrites(manager) {
   await mustCall(manager, "jobs/is_customer_disabled", { id });
 }
 
+// Ten bundles of 20 steps fill a job, and every field is as long as it can be.
+async function theLargestJobIsBundled(manager) {
+  const ann = await join("ann");
+  const id = JSON.parse((await mustCall(ann, "customer/check_in", checkIn)).text);
+  const plan = async () => JSON.parse((await mustCall(ann, "jobs/one", { id })).text).plan;
+  const name = "💻".repeat(100);
+  const added = Array(20).fill({ title: name, cost: 500, reason: "💻".repeat(1000) });
+  for (let count = 0; count < 10; count++) await mustCall(manager, "shop/add_bundle", { id, name, added });
+
+  const request = { waiting: (await plan()).steps, ceiling: 100_000, replaces: 5 };
+  await mustCall(ann, "customer/approve", { id, seen: request });
+  await mustCall(manager, "shop/withdraw_bundle", { id, position: 0 });
+  const seen = Array(20).fill({ cost: 500, standing: "in_line" });
+  await mustCall(ann, "customer/turn_down", { id, position: 199, seen });
+  assert.deepEqual(
+    (await plan()).steps.map(step => step.stage),
+    [...Array(20).fill("withdrawn"), ...Array(160).fill("cleared"), ...Array(20).fill("turned_down")],
+  );
+  await flood(ann, "history/send_message", { id, message: longest }, 500);
+  await openBench(manager);
+}
+
 // Each keeps to a customer's daily limit, and together they leave 40,000 jobs on the bench.
 async function aCrowdChecksIn(manager) {
   const crowd = [];
@@ -126,6 +148,7 @@ try {
   const manager = (await mustCall("", "account/sign_in", { email: "admin@example.com", password })).cookie;
   await aCrowdChecksIn(manager);
   await oneCustomerWrites(manager);
+  await theLargestJobIsBundled(manager);
   await aManagerInvitesACrowd(manager);
 } finally {
   server.kill();
