@@ -8,7 +8,6 @@ import ./jobs
 import ./main { play }
 import ./prices
 import ./scenes { Repair, bundled_repair, new_repair }
-import ./shop
 
 with scenarios
 

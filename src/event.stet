@@ -19,6 +19,6 @@ pub type Event =
   | wrote(message: Message)
   | added_bundle(name: Text, cost: Usd)
   | withdrew_bundle(name: Text, cost: Usd)  // `cost` is of the steps that were still in line.
-  | turned_down(name: Text, cost: Usd)  // This is a step or a bundle, and `cost` is as above.
+  | turned_down(name: Text, cost: Usd)      // This is a step or a bundle, and `cost` is as above.
 
 pub data Entry { at: Moment, author_id: Text, event: Event }

@@ -138,11 +138,11 @@ fn status_suits_steps(job: Job) -> Bool {
 
 table may_have(status: Status, stage: Stage) -> Bool {
   _      | :finished or :withdrawn or :turned_down => true
-  :ready | _                       => false
-  :open  | :dropped                => false
-  :open  | _                       => true
-  _      | :waiting or :cleared    => false
-  _      | :started or :dropped    => true
+  :ready | _                                       => false
+  :open  | :dropped                                => false
+  :open  | _                                       => true
+  _      | :waiting or :cleared                    => false
+  _      | :started or :dropped                    => true
 }
 
 fn each_new_job(before: State, after: State, holds: fn(Job) -> Bool) -> Bool {
@@ -226,12 +226,13 @@ fn Change.adds_steps_as_quoted(self) -> Bool {
   @each_new_step(step => step.stage is :waiting | :cleared and step.cost == step.quoted)
 }
 
-// A customer's ceiling can clear a step or send it back to wait, and they can drop it or turn it down.
+// A customer's ceiling can clear a step or send it back to wait, and they can drop it or turn it
+// down.
 fn Change.leaves_work_to_the_shop(self) -> Bool {
   if @is_by_shop() { return true }
   @now.plan.steps.size == @was.plan.steps.size and @each_step((was, now) => {
-    is_moved_in_line =
-      was.stage is :waiting | :cleared and now.stage is :waiting | :cleared | :dropped | :turned_down
+    is_moved_in_line = was.stage is :waiting | :cleared
+      and now.stage is :waiting | :cleared | :dropped | :turned_down
     now.cost == was.cost and (now.stage == was.stage or is_moved_in_line)
   })
 }
@@ -292,13 +293,16 @@ fn Change.leaves_refusal_to_the_customer(self) -> Bool {
 
 fn Change.turns_down_for_free(self) -> Bool {
   @each_step((was, now) => not is_newly_turned_down(was, now))
-    or (billed(@now.plan.steps) == billed(@was.plan.steps) and @now.plan.ceiling == @was.plan.ceiling)
+    or (billed(@now.plan.steps) == billed(@was.plan.steps)
+      and @now.plan.ceiling == @was.plan.ceiling)
 }
 
 fn Change.turns_down_whole_bundles(self) -> Bool {
   @each_step((was, now) => {
     if now.bundle is none or not is_newly_turned_down(was, now) { return true }
-    @now.plan.steps.all(other => other.bundle != now.bundle or other.stage is not :waiting | :cleared)
+    @now.plan.steps.all(
+      other => other.bundle != now.bundle or other.stage is not :waiting | :cleared
+    )
   })
 }
 

@@ -2,7 +2,8 @@
 import calls { Seen }
 import ../share/money { Amount, dollars }
 import ../share/plan {
-  Bundle, BundleName, Reason, Step, StepTitle, Terms, cents_owed, cents_started, has_step_in_line, is_same_but_for_clearing, item_at, max_bundle_size, min_bundle_size, plan_for,
+  Bundle, BundleName, Reason, Step, StepTitle, Terms, cents_owed, cents_started, has_step_in_line,
+  is_same_but_for_clearing, item_at, max_bundle_size, min_bundle_size, plan_for,
 }
 import ./job { Job }
 

@@ -83,7 +83,9 @@ view ApproveButton(id: Str, request: Request) {
 fn stop(job: ShownJob) {
   bill = billed(job.plan.steps)
   var sentences = half_done_warnings(job.plan, job.plan.once_stopped())
-  sentences.push("You'll pay {dollars(bill)} for the work that's been started, and we won't start any more. This can't be undone.")
+  sentences.push(
+    "You'll pay {dollars(bill)} for the work that's been started, and we won't start any more. This can't be undone."
+  )
   is_sure = await dialog.confirm(
     "Stop this job?",
     detail: sentences.join(" "),

@@ -21,7 +21,13 @@ pub view NewStepForm(id: Str, plan: Plan) {
     }
   >
     <div class="title-and-cost">
-      <TitleField id="step-title" name="title" label="Next step" title={edit @title} cost={edit @cost}/>
+      <TitleField
+        id="step-title"
+        name="title"
+        label="Next step"
+        title={edit @title}
+        cost={edit @cost}
+      />
       <MoneyField label="Cost" name="cost" value={edit @cost}/>
     </div>
     <Field
@@ -40,7 +46,13 @@ pub view NewStepForm(id: Str, plan: Plan) {
 }
 
 // A step's title, which suggests earlier steps. Picking one fills in its cost too.
-pub view TitleField(id: HtmlName, name: HtmlName, label: Str, edit title: Text, edit cost: Amount?) {
+pub view TitleField(
+  id: HtmlName,
+  name: HtmlName,
+  label: Str,
+  edit title: Text,
+  edit cost: Amount?,
+) {
   live suggested = Server.prices.suggest(@title)
 
   <div class="title">

@@ -60,7 +60,11 @@ action withdraw(id: Text, position: Int, title: Text) {
 pub view WithdrawBundleButton(id: Str, bundle: Bundle, steps: [Step]) {
   <div class="step-buttons no-print">
     if has_step_in_line(steps) {
-      <button class="small" aria-label="Withdraw {bundle.name}" on.click={withdraw_bundle(id, bundle)}>
+      <button
+        class="small"
+        aria-label="Withdraw {bundle.name}"
+        on.click={withdraw_bundle(id, bundle)}
+      >
         "Withdraw"
       </button>
     }
