@@ -64,6 +64,14 @@ pub fn item_at(steps: [Step], position: Int) -> [Step] {
   steps[item_start(steps, position)..item_end(steps, position)]
 }
 
+// Whether the step at `other` is the one at `position`, or in the same bundle.
+pub spec fn goes_with(steps: [Step], position: Int, other: Int) -> Bool {
+  require 0 <= position < steps.size and 0 <= other < steps.size
+
+  other == position
+    or (steps[other].bundle is not none and steps[other].bundle == steps[position].bundle)
+}
+
 pub fn Step.item_name(self) -> Text { @bundle?.name else @title }
 
 pub fn has_begun(item: [Step]) -> Bool { item.any(step => step.stage is :started | :finished) }
@@ -171,6 +179,8 @@ pub proof fn every_plan_is_fair(plan: Plan) {
       }
     }
   }
+
+  if first_waiting(steps) is some(first) { an_item_is_what_is_asked(steps, first) }
 }
 
 // No step is cleared while an earlier one waits.
@@ -225,8 +235,72 @@ fn clear_in_order(ceiling: Amount, steps: [Step]) -> List<Step> {
   claim cents_started(result) == cents_started(steps)
 
   held_from = where_waiting_begins(ceiling, steps)
+  decided = clear_before(held_from, steps)
+  prove every i in 0..steps.size {
+    (i < held_from) == (cents_needed(steps, i) <= ceiling.units)
+  } by {
+    the_line_splits(ceiling, steps, held_from, i)
+  }
+
+  proof if first_waiting(decided) is some(first) {
+    end = item_end(steps, held_from)
+    prove held_from <= first < end
+    prove item_start(decided, first) == held_from and item_end(decided, first) == end
+    clearing_keeps_the_line(steps[held_from..end], decided[held_from..end])
+    the_line_adds_up(steps, held_from, end)
+  }
+
+  decided
+}
+
+// The start of the first item that doesn't fit, or the end of the steps if they all do.
+fn where_waiting_begins(ceiling: Amount, steps: [Step]) -> Int {
+  proved require cents_started(steps) <= ceiling.units and bundles_are_whole(steps)
+  claim is_where_waiting_begins(ceiling, steps, result)
+
+  var room = ceiling - billed(steps)
+  for at, step in steps {
+    invariant room >= 0
+    invariant room.units == ceiling.units - cents_started(steps) - cents_in_line(steps[..at])
+
+    if step.stage.is_in_line() { room -= step.cost }
+    if room < 0 {
+      proof the_line_adds_up(steps, item_start(steps, at), at)
+      proof the_line_adds_up(steps, at + 1, item_end(steps, at))
+      return item_start(steps, at)
+    }
+  }
+
+  steps.size
+}
+
+spec fn is_where_waiting_begins(ceiling: Amount, steps: [Step], at: Int) -> Bool {
+  require bundles_are_whole(steps)
+
+  0 <= at <= steps.size
+    and cents_started(steps) + cents_in_line(steps[..at]) <= ceiling.units
+    and if at < steps.size {
+      item_start(steps, at) == at
+        and cents_needed(steps, at) > ceiling.units
+        and any i in at..item_end(steps, at) { steps[i].stage is :waiting | :cleared }
+    }
+}
+
+// Clears the steps in line before `held_from`, and has the rest wait.
+fn clear_before(held_from: Int, steps: [Step]) -> List<Step> {
+  proved require 0 <= held_from <= steps.size
+  claim result.size == steps.size
+  claim every i in 0..steps.size { is_same_but_for_clearing(steps[i], result[i]) }
+  claim every i in 0..steps.size { result[i].stage is not :cleared or i < held_from }
+  claim every i in 0..steps.size { result[i].stage is not :waiting or i >= held_from }
+  claim cents_started(result) == cents_started(steps)
+  claim cents_to_start(result) == cents_in_line(steps[..held_from])
+
   var decided = List<Step>()
   for at, step in steps {
+    invariant cents_started(decided) == cents_started(steps[..at])
+    invariant cents_to_start(decided) == cents_in_line(steps[..min(at, held_from)])
+
     if not step.stage.is_in_line() {
       decided.push(step)
     } else if at < held_from {
@@ -239,15 +313,48 @@ fn clear_in_order(ceiling: Amount, steps: [Step]) -> List<Step> {
   decided
 }
 
-// The start of the first item that doesn't fit, or the end of the steps if they all do.
-fn where_waiting_begins(ceiling: Amount, steps: [Step]) -> Int {
-  var room = ceiling - billed(steps)
-  for at, step in steps {
-    if step.stage.is_in_line() { room -= step.cost }
-    if room < 0 { return item_start(steps, at) }
-  }
+// Every item before where the waiting begins fits, and none does from there on.
+proof fn the_line_splits(ceiling: Amount, steps: [Step], held_from: Int, position: Int) {
+  require bundles_are_whole(steps) and 0 <= position < steps.size
+  require is_where_waiting_begins(ceiling, steps, held_from)
+  claim (position < held_from) == (cents_needed(steps, position) <= ceiling.units)
 
-  steps.size
+  if position < held_from {
+    the_line_adds_up(steps, item_end(steps, position), held_from)
+  } else {
+    the_line_adds_up(steps, item_end(steps, held_from), item_end(steps, position))
+  }
+}
+
+proof fn the_line_adds_up(steps: [Step], first: Int, end: Int) {
+  require 0 <= first <= end <= steps.size
+  claim cents_in_line(steps[..end])
+    == cents_in_line(steps[..first]) + cents_in_line(steps[first..end])
+  claim cents_in_line(steps[first..end]) >= 0
+}
+
+proof fn clearing_keeps_the_line(was: [Step], now: [Step]) {
+  require was.size == now.size
+    and every i in 0..was.size { is_same_but_for_clearing(was[i], now[i]) }
+  claim cents_in_line(now) == cents_in_line(was)
+
+  if was.size > 0 {
+    clearing_keeps_the_line(was[..was.size - 1], now[..now.size - 1])
+  }
+}
+
+// The steps that `item_at` finds are all those that belong to the item.
+pub proof fn an_item_is_what_is_asked(steps: [Step], position: Int) {
+  require bundles_are_whole(steps) and 0 <= position < steps.size
+  claim cents_in_line(item_at(steps, position)) == cents_asked(steps, position)
+
+  if steps[position].bundle is some(bundle) {
+    (before, item, after) = (steps[..bundle.first], item_at(steps, position), steps[bundle.end..])
+    prove steps == before + item + after
+    prove before.filter(step => step.bundle == steps[position].bundle) == []
+    prove item.filter(step => step.bundle == steps[position].bundle) == item
+    prove after.filter(step => step.bundle == steps[position].bundle) == []
+  }
 }
 
 // The work that's started, with the steps in line up to the end of the item at `position`.
@@ -293,6 +400,17 @@ pub fn Plan.ending(self, first: Int, end: Int, stage: Stage) -> Plan {
 pub fn Plan.once_stopped(self) -> Plan { @ending(0, @steps.size, :dropped) }
 
 pub fn Plan.once_turned_down(self, position: Int) -> Plan {
+  require 0 <= position < @steps.size
+  claim result.ceiling == @ceiling and result.steps.size == @steps.size
+  claim cents_started(result.steps) == cents_started(@steps)
+  claim every i, step in @steps {
+    if goes_with(@steps, position, i) and step.stage is :waiting | :cleared {
+      result.steps[i] == Step { ..step, stage: :turned_down }
+    } else {
+      is_same_but_for_clearing(step, result.steps[i])
+    }
+  }
+
   @ending(item_start(@steps, position), item_end(@steps, position), :turned_down)
 }
 
@@ -384,4 +502,13 @@ pub proof fn a_request_is_just_enough(plan: Plan, tried: Amount) {
 // Nobody is asked to "raise" their ceiling to where it already is, or lower.
 pub proof fn a_request_is_a_raise(plan: Plan) {
   claim if plan.request() is some(request) { request.ceiling > plan.ceiling }
+
+  if first_waiting(plan.steps) is some(first) {
+    (start, end) = (item_start(plan.steps, first), item_end(plan.steps, first))
+    prove cents_to_start(plan.steps[start..]) == 0
+    prove cents_to_start(plan.steps) == cents_to_start(plan.steps[..start])
+    prove cents_to_start(plan.steps[..start]) <= cents_in_line(plan.steps[..start])
+    the_line_adds_up(plan.steps, start, end)
+    the_line_adds_up(plan.steps, end, plan.steps.size)
+  }
 }

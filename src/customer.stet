@@ -50,8 +50,6 @@ export mutation approve(user: User, edit db: State, edit tx: Tx, id: Text, seen:
 
   seen.check_unchanged(request, message: "{reason} Have another look.")
   ceiling = Amount.of(request.ceiling) else fail calls.invalid("A ceiling can't be over $100,000.")
-  proof plan.a_request_is_a_raise(row.job.plan)
-  proof plan.a_request_is_just_enough(row.job.plan, ceiling)
   move_ceiling(edit db, edit tx, row, ceiling)
 }
 

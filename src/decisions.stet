@@ -3,7 +3,9 @@
 import calls { Edit, Seen }
 import server/backend { Staff, Tx, User }
 import ../share/money { Amount, Usd }
-import ../share/plan { Plan, Request, cents_started, nothing_waits }
+import ../share/plan {
+  Plan, Request, Step, cents_started, goes_with, is_same_but_for_clearing, nothing_waits,
+}
 import ./customer
 import ./job { Computer, Job, Status }
 import ./job_rules { contents }
@@ -47,6 +49,7 @@ pub fn approving(user: User, edit db: State, edit tx: Tx, id: Text, request: See
       and nothing_waits(job.plan.steps)
   }
 
+  proof if saved_job(db, id) is some(job) { a_raise_clears_all(job.plan) }
   customer.approve(user, edit db, edit tx, id, request)
 }
 
@@ -65,7 +68,19 @@ pub fn approving_from(user: User, edit db: State, edit tx: Tx, id: Text, shown: 
   }
 
   request = shown.request() else fail calls.invalid("The screen has no such button.")
+  proof plan.a_request_is_a_raise(shown)
   customer.approve(user, edit db, edit tx, id, Seen.of(request))
+}
+
+proof fn a_raise_clears_all(saved: Plan) {
+  claim if saved.request() is some(request) and Amount.of(request.ceiling) is some(ceiling) {
+    ceiling > saved.ceiling and nothing_waits(plan.plan_for(ceiling, saved.steps).steps)
+  }
+
+  plan.a_request_is_a_raise(saved)
+  if saved.request() is some(request) and Amount.of(request.ceiling) is some(ceiling) {
+    plan.a_request_is_just_enough(saved, ceiling)
+  }
 }
 
 pub fn setting_from(user: User, edit db: State, edit tx: Tx, id: Text, shown: Plan, typed: Amount) {
@@ -81,6 +96,78 @@ pub fn setting_from(user: User, edit db: State, edit tx: Tx, id: Text, shown: Pl
   }
 
   _ = customer.set_ceiling(user, edit db, edit tx, id, Edit.of(shown.ceiling, typed))
+}
+
+pub fn turning_down_from(
+  user: User,
+  edit db: State,
+  edit tx: Tx,
+  id: Text,
+  shown: Plan,
+  position: Int,
+) {
+  proved require 0 <= position < shown.steps.size
+
+  // A job's steps are never regrouped, so the screen and the saved job agree on that.
+  proved require saved_job(db, id) is some(job)
+    and job.plan.steps.size >= shown.steps.size
+    and job.plan.steps[position].bundle == shown.steps[position].bundle
+
+  // Just the steps that were in line on the screen are turned down, at the costs that it showed.
+  claim if succeeds {
+    saved_job(old db, id) is some(was)
+      and saved_job(db, id) is some(now)
+      and every i, step in shown.steps {
+        if goes_with(shown.steps, position, i) {
+          now.plan.steps[i].cost == step.cost
+            and (now.plan.steps[i].stage is :started | :finished)
+              == (step.stage is :started | :finished)
+            and if step.stage is :waiting | :cleared { now.plan.steps[i].stage is :turned_down }
+        } else {
+          is_same_but_for_clearing(was.plan.steps[i], now.plan.steps[i])
+        }
+      }
+  }
+
+  // Nor is a step that was added since.
+  claim if succeeds {
+    saved_job(old db, id) is some(was)
+      and saved_job(db, id) is some(now)
+      and every i in shown.steps.size..was.plan.steps.size {
+        is_same_but_for_clearing(was.plan.steps[i], now.plan.steps[i])
+      }
+  }
+
+  // The button works whenever the customer's screen is up to date.
+  claim if saved_job(old db, id) is some(job) and identical(job.plan, shown) {
+    succeeds
+      == ((old db).jobs.row(id)?.owner == user.id
+        and job.status is :open
+        and any i, step in shown.steps {
+          goes_with(shown.steps, position, i) and step.stage is :waiting | :cleared
+        })
+  }
+
+  proof if saved_job(db, id) is some(job) { terms_cover_the_item(shown, job.plan, position) }
+  customer.turn_down(user, edit db, edit tx, id, position, Seen.of(shown.terms(position)))
+}
+
+proof fn terms_cover_the_item(shown: Plan, saved: Plan, position: Int) {
+  require 0 <= position < shown.steps.size <= saved.steps.size
+  require saved.steps[position].bundle == shown.steps[position].bundle
+  claim every i in 0..shown.steps.size {
+    goes_with(shown.steps, position, i) == goes_with(saved.steps, position, i)
+  }
+
+  claim if shown.terms(position) == saved.terms(position) {
+    every i in 0..shown.steps.size {
+      if goes_with(shown.steps, position, i) { shown.steps[i].terms() == saved.steps[i].terms() }
+    }
+  }
+
+  claim plan.has_step_in_line(plan.item_at(shown.steps, position)) == any i, step in shown.steps {
+    goes_with(shown.steps, position, i) and step.stage is :waiting | :cleared
+  }
 }
 
 pub fn handing_back(staff: Staff, edit db: State, edit tx: Tx, id: Text, bill: Seen<Usd>) {

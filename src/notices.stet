@@ -1,7 +1,10 @@
 // What an email may say about a job. Only a Notice is queued, and it has no amounts, so there's
 // nothing in it to go stale.
 import ../share/money { Usd }
-import ../share/plan { billed, cents_asked, cents_started, cents_to_start, cleared, first_waiting, has_begun, in_line, item_at, nothing_waits }
+import ../share/plan {
+  billed, cents_asked, cents_started, cents_to_start, cleared, first_waiting, has_begun, in_line,
+  item_at, nothing_waits,
+}
 import ./job { Job }
 
 pub type Notice = waiting | ready | reopened
@@ -29,6 +32,7 @@ pub fn news_for(notice: Notice, job: Job) -> News? {
   match notice {
     :waiting => {
       at = try first_waiting(steps)
+      proof plan.an_item_is_what_is_asked(steps, at)
       item = item_at(steps, at)
       News.waiting(steps[at].item_name(), cleared(steps) + in_line(item), ceiling, has_begun(item))
     }
@@ -41,15 +45,17 @@ pub fn news_for(notice: Notice, job: Job) -> News? {
 spec fn is_true(news: News, job: Job) -> Bool {
   steps = job.plan.steps
   match news {
-    :waiting(name, total, ceiling, is_begun) => ceiling == job.plan.ceiling and any i, step in steps {
-      step.stage is :waiting
-        and nothing_waits(steps[..i])
-        and name == (step.bundle?.name else step.title)
-        and total.units == cents_started(steps) + cents_to_start(steps) + cents_asked(steps, i)
-        and is_begun == (step.bundle is not none and any other in steps {
-          other.bundle == step.bundle and other.stage is :started | :finished
-        })
-    }
+    :waiting(name, total, ceiling, is_begun) => ceiling == job.plan.ceiling
+      and any i, step in steps {
+        step.stage is :waiting
+          and nothing_waits(steps[..i])
+          and name == (step.bundle?.name else step.title)
+          and total.units == cents_started(steps) + cents_to_start(steps) + cents_asked(steps, i)
+          and is_begun
+            == (step.bundle is not none and any other in steps {
+              other.bundle == step.bundle and other.stage is :started | :finished
+            })
+      }
     :ready(bill) => job.status is :ready and bill.units == cents_started(steps)
     :reopened(bill, ceiling) =>
       job.status is :open and bill.units == cents_started(steps) and ceiling == job.plan.ceiling

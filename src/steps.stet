@@ -129,6 +129,7 @@ pub fn find(job: Job, position: Int) -> Step {
 
 fn replace_step(edit job: Job, position: Int, step: Step) {
   proved require 0 <= position < job.plan.steps.size
+  proved require step.bundle == job.plan.steps[position].bundle
   proved require bill_with(job.plan.steps, position, step) <= job.plan.ceiling.units
   claim if succeeds {
     cents_started(job.plan.steps) == bill_with(old job.plan.steps, position, step)
