@@ -1,6 +1,6 @@
 # Fix It Up To
 
-A repair shop's portal. A customer checks in a computer and names a ceiling, the most that may be spent on it. Technicians add steps, and those that fit are cleared at once, in order. The rest wait until the customer raises the ceiling or stops the job. Both sides see what's spent, what's cleared and the bill for walking away, along with their messages and the job's history.
+A repair shop's portal. A customer checks in a computer and names a ceiling, the most that may be spent on it. Technicians add steps, and those that fit are cleared at once, in order. The rest wait until the customer raises the ceiling, turns work down or stops the job. Steps that are no use without each other can be added as a bundle, which is cleared or turned down as one. Both sides see what's spent, what's cleared and the bill for walking away, along with their messages and the job's history.
 
     ADMIN_EMAIL=you@example.com ADMIN_PASSWORD=a-long-password stet run --watch
 
@@ -13,17 +13,19 @@ NOTES.md has the rules, and the questions that the brief left open. In the code,
 
 Of any job's steps and ceiling (share/plan.stet):
 - What's cleared, started or finished never comes to more than the ceiling.
-- No step is left cleared to start while an earlier one waits, and the first one that waits really doesn't fit.
+- No step is left cleared to start while an earlier one waits, and the first one that waits really doesn't fit, counting its bundle's other steps in line.
+- No step of a bundle is cleared while another of its steps waits.
 - The amount spent, the bill for walking away, the amount cleared and the room that's left each count just the right steps. What's spent is never more than the bill.
-- The amount in "Raise to $X" is above the ceiling, clears every waiting step, and is the least that does. The ceiling that one waiting step is said to need is the least that clears it.
+- The amount in "Raise to $X" is above the ceiling, clears every waiting step, and is the least that does. The ceiling that one waiting step or bundle is said to need is the least that clears it.
 
-Those proofs end at the amounts. Showing each one under the right label is only tested.
+Those proofs end at the amounts. Showing each one under the right label, and a bundle's total, are only tested.
 
 Of every mutation, including any that's added later, since none may skip the proof (src/job_rules.stet, src/history_rules.stet and src/state.stet):
 - Only a job's customer changes its ceiling or stops it, and the ceiling is never less than the work already started.
 - Only staff add, reprice, start, finish or withdraw steps, or mark a job ready, reopen it or hand it back, and never on their own computer's job.
-- A new step joins the back of the line at its quoted cost. No step is removed, moved, reworded or made dearer.
+- A new step joins the back of the line at its quoted cost. No step is removed, moved, regrouped, reworded or made dearer.
 - Only a cleared step is started, and it then stays on the bill. A step that's finished, withdrawn or dropped stays so.
+- Only a job's customer turns down a step, while the job is open and the step is in line. That leaves none of its bundle in line, and changes neither the bill nor the ceiling. The step then never changes, so it's never on the bill.
 - A stop drops every step in line, and nothing else drops any. A stopped job is never reopened, and a ready job has no work left.
 - Only an open job gains steps or has its bill go up. A job and its history don't change once it's collected.
 - While a customer is disabled, none of their bills goes up, and no step is added or started on any of their jobs.
@@ -37,13 +39,14 @@ Of a person's decisions (src/decisions.stet):
 - A check-in or a new ceiling saves just the amount that was sent.
 - A customer's stop is never refused, if their job is open and the bill is right. They have to be signed in, which a disabled customer can't be.
 - On their open job, from an up-to-date screen, a customer can set any ceiling that covers the started work, and take any raise that's offered.
+- A turn-down only goes through if each step that was in line of that step or bundle on the customer's screen still is, and none has been repriced. It turns those down, and no step outside it. On their open job, from an up-to-date screen, a customer can turn down anything that's in line. That the page sends what it showed is only tested.
 - The shop can always hand back someone else's computer at the right bill, once its job is ready or stopped.
 
-Those proofs leave out a customer's daily limit, which can refuse a raise or a new ceiling. That it never refuses a stop, or the shop, is only tested.
+Those proofs leave out a customer's daily limit, which can refuse a raise or a new ceiling. That it never refuses a stop, a turn-down or the shop is only tested.
 
 Of what an email is to say, given a job (src/notices.stet):
 - There's a "ready" just when the job is ready, an "isn't ready after all" just when it's open, and a "waiting for you" just when a step waits.
-- Its bill and ceiling are the job's. The step that it names is the first that waits, and its total is what that step would bring the work to, which is over the ceiling.
+- Its bill and ceiling are the job's. It names the first step that waits, or that step's bundle, and knows whether that has been started. Its total is what that step, or the bundle's steps in line, would bring the work to, which is over the ceiling.
 
 Putting that into words, queuing it, and reading the job at the moment of sending are only tested.
 
@@ -52,7 +55,7 @@ Of who sees what (src/main.stet, src/access.stet, src/jobs.stet and src/privacy.
 - When a customer asks for a job or its history, neither the reply nor a refusal depends on what someone else's job holds, or on whether it exists. Their own list has nobody else's jobs. This doesn't cover other replies, or what's written in another job's history, which are only tested.
 
 ## What's checked as it runs
-- The rules for every mutation are checked again on each change, and the first two about steps whenever a plan is made.
+- The rules for every mutation are checked again on each change, and the first three about steps whenever a plan is made.
 - A customer's daily limit (src/daily_limit.stet) is checked on each change.
 - An email about a job is judged again just before its last line goes to the relay, and is broken off if it has gone stale. It can't be called back once the relay has it.
 - The proof that a job's status agrees with its steps takes it that they agreed before the change. A new release checks that of every saved job, and won't start otherwise. The other rules for mutations aren't checked on what an earlier release saved.
@@ -61,20 +64,23 @@ Of who sees what (src/main.stet, src/access.stet, src/jobs.stet and src/privacy.
 - That any other fair request is accepted, and saves and records what was asked for. src/model.tests compares the server with a plain model for that, on random actions.
 - That the page offers just the buttons that would work, which is compared with the same model.
 - That a refusal says why.
+- What a customer is told before they choose: which steps a turn-down would clear, and which bundles would be left half done.
 - That disabling or demoting a manager ends every staff invitation, and that no other change to an account ends any (src/dismissal.tests).
 - That a customer gets just the right emails after an outage, which is compared with the plain model too.
 - Two people acting at once, lost and late requests, crashes and restarts.
 - That no other reply gives one customer another's job or messages. Ticket numbers and ids do show roughly how busy the shop is.
 - The bench, the emails, the accounts, and the page's figures, lists and buttons.
-- That the bench still opens with 40,000 jobs of the longest descriptions on it, and that a manager who has left 10,000 invitations can be disabled (test/flood.mjs).
+- That the bench still opens with 40,000 jobs of the longest descriptions on it, that a job of ten of the largest bundles can be approved and turned down, and that a manager who has left 10,000 invitations can be disabled (test/flood.mjs).
 - What's on a printed bill. Opening the print dialog and breaking a long bill into pages aren't tested.
 
 Run them with `stet test`, which needs Chromium for the printed bill and a phone's layout. `.ci/run` runs the proofs and the tests in full.
 
 ## Stet's parts
-The page uses the look, data_table, tabs, dialog, menus, toasts, combobox, relative_time, avatar and icons. A job's steps are a plain list and not a data_table, since their order is the rule and mustn't be sorted away. The meter is drawn by hand, as there's no part for charts.
+The page uses the look, data_table, tabs, dialog, menus, toasts, combobox, relative_time, avatar and icons. A job's steps are a plain list and not a data_table, since their order is the rule and mustn't be sorted away. The question before a turn-down is a dialog.AlertDialog and not `dialog.confirm`, which would close without saying why if the step were started meanwhile. The meter is drawn by hand, as there's no part for charts.
 
 ## Putting it online
+Jobs that were saved before there were bundles open as they were. Once a bundle has been added or work turned down, a release from before then won't start on the data.
+
 For a hosting service, run `stet release --verify --target x86_64-linux-gnu` and then `stet deploy docker`, which adds a Dockerfile and out/backup. Ship everything in out/, and give it these settings. `stet doc DEPLOY BACKUPS` has the rest.
 - HOST=0.0.0.0 serves other machines, and PORT is 8080 by default. HOSTS lists the names that people call it by, separated by commas, such as notes.example.com or a router's nas.lan or nas.fritz.box. The server refuses any other, apart from an address or a local name such as localhost.
 - STET_BEHIND_PROXY=https says that a proxy in front of it handles TLS. With no proxy, as on a local network, set it to `none`. Passwords and cookies then travel unencrypted.
