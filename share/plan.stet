@@ -497,6 +497,14 @@ pub proof fn a_request_is_just_enough(plan: Plan, tried: Amount) {
   claim if plan.request() is some(request) {
     nothing_waits(plan_for(tried, plan.steps).steps) == (tried >= request.ceiling)
   }
+
+  // The last step in line needs the whole amount.
+  if plan.steps.find_last_where(step => step.stage.is_in_line()) is some(last) {
+    end = item_end(plan.steps, last)
+    prove cents_in_line(plan.steps[end..]) == 0
+    the_line_adds_up(plan.steps, end, plan.steps.size)
+    prove cents_needed(plan.steps, last) == cents_started(plan.steps) + cents_in_line(plan.steps)
+  }
 }
 
 // Nobody is asked to "raise" their ceiling to where it already is, or lower.

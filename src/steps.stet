@@ -23,6 +23,26 @@ pub fn add(edit job: Job, title: StepTitle, reason: Reason, cost: Amount) {
 }
 
 pub fn add_bundle(edit job: Job, name: BundleName, added: BundledSteps) {
+  // As with `replace_step`, saying all that this does keeps the proof of the store's rules short.
+  spec was = old job
+  claim if succeeds {
+    identical(job, Job { ..was, plan: job.plan })
+      and was.status is :open
+      and job.plan.ceiling == was.plan.ceiling
+      and job.plan.steps.size == was.plan.steps.size + added.size
+      and cents_started(job.plan.steps) == cents_started(was.plan.steps)
+  }
+
+  claim if succeeds {
+    every i, step in job.plan.steps {
+      if i < was.plan.steps.size {
+        is_same_but_for_clearing(was.plan.steps[i], step)
+      } else {
+        step.stage is :waiting | :cleared and step.cost == step.quoted
+      }
+    }
+  }
+
   check_can_add(job, added.size)
   var steps = copy job.plan.steps
   bundle = Bundle { name, first: steps.size, end: steps.size + added.size }
