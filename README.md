@@ -39,7 +39,7 @@ Of a person's decisions (src/decisions.stet):
 - A check-in or a new ceiling saves just the amount that was sent.
 - A customer's stop is never refused, if their job is open and the bill is right. They have to be signed in, which a disabled customer can't be.
 - On their open job, from an up-to-date screen, a customer can set any ceiling that covers the started work, and take any raise that's offered.
-- A turn-down only goes through if each step that was in line of that step or bundle on the customer's screen still is, and none has been repriced. It turns those down, and no step outside it. On their open job, from an up-to-date screen, a customer can turn down anything that's in line. That the page sends what it showed is only tested.
+- A turn-down only goes through if no part of that step or bundle has been started or repriced since the customer's screen showed it. Each part that the screen had in line is then turned down, and no step outside it is. On their open job, from an up-to-date screen, a customer can turn down anything that's in line. That the page sends what it showed is only tested.
 - The shop can always hand back someone else's computer at the right bill, once its job is ready or stopped.
 
 Those proofs leave out a customer's daily limit, which can refuse a raise or a new ceiling. That it never refuses a stop, a turn-down or the shop is only tested.
