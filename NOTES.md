@@ -2,9 +2,8 @@
 
 ## Open questions
 The brief and the tickets leave these open. Each says what the app does today.
-- **Should a stop or a lower ceiling be refused if a bundle is started while it's on its way?** It isn't, so that bundle can be left half done with no warning. A stop is still refused if the bill has changed, and a ceiling if it doesn't cover the started work.
-- **Should a job that's stopped after a turn-down stay in "To do"?** It does, until the shop changes it or writes, though nothing cheaper can be offered on it.
-- **Should the "waiting for you" email mention turning down?** It doesn't. Only the prompt on the job's page does.
+- **Should a step that's already done be taken when it's over the ceiling, or while another step waits?** It's refused, even if it's free, since rules 1, 2 and 6 outrank the ticket. The shop can add it as an ordinary step, and start and finish it once it's cleared.
+- **Should work that a customer turned down be kept from coming back as already done?** It isn't. That's a new step, as when the shop adds the work again and starts it at once, and titles aren't compared.
 
 ## Rules that always hold
 Who may see and do what:
@@ -37,16 +36,23 @@ Turning down:
 16. Turning down work never changes my bill or my ceiling. It's only done on an open job, to steps in line, and in a bundle to all of those at once.
 17. I never pay for a step that I turned down, even if the technician starts it at the same moment: just one of us succeeds.
 
+A step that's added as already done:
+18. It's only added if an ordinary step would be cleared in its place: nothing waits, and it fits in the room that's left. So it never sends a cleared step back to wait.
+19. It's saved whole, or nothing is saved.
+20. I'm charged for it just once, even if the technician's request is lost and sent again.
+
 ## Other rules
 - Spent is the finished steps. The bill for walking away adds the steps that have been started, each in full, even if the shop never finishes it. Cleared adds the steps that may be started. There is no fee for stopping, and no tax: a diagnosis is a step like any other.
 - A cheap step never passes one that's waiting, even if it's free. The shop can withdraw the dear one.
 - Cleared steps may be started in any order. So a lower ceiling can send an early step back to wait while a later one, which was already started, goes on.
+- The form for the next step has a box, "Already done", which starts unticked and is unticked after each step that's added. The form for bundles has none. While it's ticked, the note beside the button gives what the bill will come to, or why the step can't be added. A refusal says why, and keeps what was typed and ticked.
+- A step that's added as already done is finished at once, with one line of history and no email. It has any step's limits, becomes a suggestion, and is then like any other finished step.
 - A bundle is 2 to 20 new steps under a name, which has a step title's limits. It joins the back of the line whole, or is refused whole. Two bundles may have the same name. Each of its steps becomes a suggestion, and its name doesn't.
 - A bundle's steps in line are cleared as one step, even once others have started. They're started, finished, repriced and billed singly. The shop can withdraw one, or all that are in line when its request arrives.
 - The job's page and the printed bill show a bundle's steps under its name and its total, which leaves out steps that won't be done. A waiting bundle shows the least ceiling that clears it. The prompt names a bundle in place of its steps.
 - Before turning down a step or a bundle, the customer confirms, and is told which steps would then be cleared. It's refused, saying why, if any of its steps has been started, withdrawn or repriced since they were asked. It isn't refused because one was cleared, sent back to wait or finished, or because other work changed.
 - A step that's turned down costs nothing, and can't be started, withdrawn or repriced. The shop may offer the work again as a new step. Turning down causes no email.
-- If a stop, a turn-down or a lower ceiling would leave a started bundle's other steps dropped, turned down or newly waiting, the page first names it as left half done, with what they'd still pay for it. For a ceiling, that shows as they type.
+- If a stop, a turn-down or a lower ceiling would leave a started bundle's other steps dropped, turned down or newly waiting, the page first names it as left half done, with what they'd still pay for it. For a ceiling, that shows as they type. A stop or a lower ceiling isn't refused because a bundle was started while it was on its way, so then there's no warning.
 - Adding, withdrawing or turning down a bundle is one line of history, and so is turning down a step. Its amount is that of the steps that were added, withdrawn or turned down.
 - Amounts are in US dollars, from $0 to $100,000, and a job has at most 200 steps, counting each of a bundle's. If the steps come to more than $100,000, the customer isn't offered "Raise to $X", and is told why.
 - Anyone may join. In any 24 hours, a customer can make 500 check-ins, messages and changes of ceiling in all. A stop or a turn-down isn't counted or refused, and the shop has no limit.
@@ -59,8 +65,8 @@ Turning down:
 - The bill is paid at the counter. The app takes no payments.
 - Either side can print the bill once the job isn't open. It has the problem and every step, and not the messages or the history.
 - Messages about a job close when the computer is handed back.
-- The bench's "To do" has every job that the shop can act on, including one that's waiting but has cleared steps, and one whose customer wrote last. A job on which work was turned down is marked, and stays there until the shop next changes it or writes.
+- The bench's "To do" has every job that the shop can act on, including one that's waiting but has cleared steps, and one whose customer wrote last. A job on which work was turned down is marked, and stays there until the shop next changes it or writes, or the customer stops it.
 - A customer is emailed when a new step or bundle makes their job wait, when the shop writes, when the computer is ready, and when the job is reopened. Further steps on a job that's already waiting send nothing.
-- An email is judged when it's sent. "Ready" goes only if the job is ready then, and "isn't ready after all" only if it's open. "Waiting for you" goes only if a step is waiting, and names the first such step, with the total that it would bring the work to. If that step is in a bundle, it names the bundle and counts all its steps in line, and doesn't call a started bundle unstarted. The shop's messages go as written, however late. An email about a job is tried until the relay takes it, even if the relay has refused it.
+- An email is judged when it's sent. "Ready" goes only if the job is ready then, and "isn't ready after all" only if it's open. "Waiting for you" goes only if a step is waiting, and names the first such step, with the total that it would bring the work to. If that step is in a bundle, it names the bundle and counts all its steps in line, and doesn't call a started bundle unstarted. It ends "You can raise the ceiling, turn the work down, or stop the job.", or where a ceiling can't be that high, "You can write to us, turn the work down, or stop the job." The shop's messages go as written, however late. An email about a job is tried until the relay takes it, even if the relay has refused it.
 - One of those three that can't go yet, because it isn't true or the customer is disabled, is kept until the computer is picked up. It goes within ten minutes of when it can, and only once, however often it was called for meanwhile. A message to a disabled customer is never emailed, and stays on the job's page.
 - As a technician types a step, they're offered earlier ones, each at the price that it was last added for.
