@@ -128,9 +128,9 @@ fn wording(news: News, job: Job) -> (Text, Text) {
     :waiting(name, total, ceiling, is_begun) => {
       unstarted = if is_begun { "the rest of it" } else { "it" }
       choices = if Amount.of(total) is not none {
-        "You can raise the ceiling, or stop the job."
+        "You can raise the ceiling, turn the work down, or stop the job."
       } else {
-        "A ceiling can't be that high. You can write to us, or stop the job."
+        "A ceiling can't be that high. You can write to us, turn the work down, or stop the job."
       }
 
       text = """

@@ -22,7 +22,7 @@ test "a customer is mailed when their job begins to wait, and not about every st
     lines = mail_from(() => repair.add("Screen", 120)) else panic("no mail came")
     expect lines[0] == "“Screen” would bring the work on your ThinkPad to $160.00."
     expect lines[1].contains("$100.00") and lines.has("https://app.example/jobs/{repair.id}")
-    expect lines[2] == "You can raise the ceiling, or stop the job."
+    expect lines[2] == "You can raise the ceiling, turn the work down, or stop the job."
     expect mail_from(() => repair.add("Fan", 30)) is none
   })
 }
@@ -32,7 +32,8 @@ test "an email doesn't suggest a raise to more than a ceiling can be" {
     repair = new_repair(100)
     repair.add("Diagnosis", 40)
     lines = mail_from(() => repair.add("Mainframe", 100_000)) else panic("no mail came")
-    expect lines[2] == "A ceiling can't be that high. You can write to us, or stop the job."
+    expect lines[2]
+      == "A ceiling can't be that high. You can write to us, turn the work down, or stop the job."
   })
 }
 
@@ -92,7 +93,7 @@ pub fn ready(bill: Str) -> Text {
 pub fn waiting(title: Str, total: Str, ceiling: Str, unstarted: Str = "it") -> Text {
   "Job #1001 is waiting for you: “{title}” would bring the work on your ThinkPad to {total}."
     + " That's over your ceiling of {ceiling}, so we haven't started {unstarted}."
-    + " You can raise the ceiling, or stop the job."
+    + " You can raise the ceiling, turn the work down, or stop the job."
 }
 
 test "a customer is told that a reopened job isn't ready after all" {
