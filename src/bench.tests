@@ -7,7 +7,7 @@ import ./account { joined }
 import ./history
 import ./main { play }
 import ./people { invited }
-import ./scenes { Repair, busy_repair, check_in }
+import ./scenes { Repair, busy_repair, check_in, new_repair }
 import ./state { anns_job, line_by }
 
 with scenarios, test_tabs
@@ -103,6 +103,23 @@ test "work that's turned down is something to do, until the shop changes the job
     stuck.turn_down(1)
     tab.visit("/bench")
     expect tab.count(css(".turned-down")) == 1
+  })
+}
+
+test "stopping a job ends its mark for work that was turned down" {
+  play(() => {
+    repair = new_repair(100)
+    repair.add("Screen", 120)
+    repair.turn_down(0)
+    tab = repair.technician.open_tab("/bench")
+    expect tab.texts(css(".turned-down")) == ["Work turned down"]
+
+    repair.stop(0)
+    tab.reload()
+    expect tab.texts(css("[role=tab]")) == ["To do (0)", "Waiting (0)", "Pickup (1)", "All jobs"]
+    tab.click("Pickup (1)")
+    expect computers(tab) == ["ThinkPad"] and tab.count(css(".turned-down")) == 0
+    expect repair.technicians_tab().texts(css(".step .stage")) == ["Turned down, no charge"]
   })
 }
 
