@@ -20,5 +20,6 @@ pub type Event =
   | added_bundle(name: Text, cost: Usd)
   | withdrew_bundle(name: Text, cost: Usd)  // `cost` is of the steps that were still in line.
   | turned_down(name: Text, cost: Usd)      // This is a step or a bundle, and `cost` is as above.
+  | added_done_step(title: Text, cost: Usd)
 
 pub data Entry { at: Moment, author_id: Text, event: Event }

@@ -1,7 +1,7 @@
 import server/scenarios { Checkpoint, checkpoint, last_as_reply, set_peer, wait }
 import ./history
 import ./main { play }
-import ./scenes { Repair, new_repair }
+import ./scenes { diagnosed_repair, new_repair }
 
 with scenarios
 
@@ -73,13 +73,6 @@ fn mail_after_outage<E>(act: fn() fails E) -> List<Text> {
   inbox(since)
 }
 
-fn diagnosed() -> Repair {
-  repair = new_repair(200)
-  repair.add("Diagnosis", 40)
-  repair.complete(0)
-  repair
-}
-
 pub fn not_ready(bill: Str, ceiling: Str) -> Text {
   "Job #1001 isn't ready after all: We've reopened the job, so your ThinkPad isn't ready to pick up."
     + " The bill so far is {bill}, and your ceiling is {ceiling}."
@@ -98,7 +91,7 @@ pub fn waiting(title: Str, total: Str, ceiling: Str, unstarted: Str = "it") -> T
 
 test "a customer is told that a reopened job isn't ready after all" {
   play(() => {
-    (repair, since) = (diagnosed(), checkpoint())
+    (repair, since) = (diagnosed_repair(), checkpoint())
     repair.mark_ready()
     wait(5s)
     expect inbox(since) == [ready("$40.00")]
@@ -110,7 +103,7 @@ test "a customer is told that a reopened job isn't ready after all" {
 
 test "after an outage, a customer gets the shop's message and how the job then stands" {
   play(() => {
-    (repair, is_ready_again) = (diagnosed(), each(false, true))
+    (repair, is_ready_again) = (diagnosed_repair(), each(false, true))
     sent = mail_after_outage(() => {
       repair.mark_ready()
       repair.reopen()
@@ -143,7 +136,7 @@ test "after an outage, a customer is asked about the step that's waiting then, i
 
 test "one email names a waiting bundle, and prices all of it" {
   play(() => {
-    (repair, since) = (diagnosed(), checkpoint())
+    (repair, since) = (diagnosed_repair(), checkpoint())
     repair.add_bundle("New screen", [("Order screen", 150), ("Fit screen", 80)])
     repair.add("Cleaning", 10)
     wait(1h)
@@ -153,7 +146,7 @@ test "one email names a waiting bundle, and prices all of it" {
 
 test "an email doesn't say that a half-done bundle hasn't been started" {
   play(() => {
-    repair = diagnosed()
+    repair = diagnosed_repair()
     sent = mail_after_outage(() => {
       repair.add_bundle("Recovery", [("Image disk", 100), ("New disk", 90), ("Restore", 60)])
       repair.set_ceiling(290)
@@ -181,7 +174,7 @@ test "a step that waits again before its email has gone is still asked about" {
 
 test "a customer who is enabled is told that their job is ready, unless they already were" {
   play(() => {
-    (repair, since) = (diagnosed(), checkpoint())
+    (repair, since) = (diagnosed_repair(), checkpoint())
     repair.set_disabled(true)
     repair.technician.send(Server.history.send_message(repair.id, "Please call us"))
     repair.mark_ready()
@@ -221,7 +214,7 @@ fn take_email() -> Text? {
 
 test "an email that goes stale while a slow relay is answering is sent afresh" {
   play(() => {
-    repair = diagnosed()
+    repair = diagnosed_repair()
     scenarios.start(["SMTP=127.0.0.1:2525"])
     scenarios.listen_at("relay", 2525)
     repair.mark_ready()
@@ -236,7 +229,7 @@ test "an email that goes stale while a slow relay is answering is sent afresh" {
 
 test "email still goes out after an outage of a week" {
   play(() => {
-    repair = diagnosed()
+    repair = diagnosed_repair()
     sent = mail_after_outage(() => {
       repair.technician.send(Server.history.send_message(repair.id, "It's mended"))
       repair.mark_ready()

@@ -63,8 +63,12 @@ pub fn enforce(before: State, after: State, edit tx: Tx) {
     tx.keeps_rule("a step that's finished, withdrawn or dropped stays so", stays_ended)
   proved require kept_stays_ended
 
+  in_turn = each_change(before, after, tx, change => change.adds_done_steps_in_turn())
+  kept_in_turn = tx.keeps_rule("a step is only added as done if it would be cleared", in_turn)
+  proved require kept_in_turn
+
   at_quote = each_change(before, after, tx, change => change.adds_steps_as_quoted())
-  kept_at_quote = tx.keeps_rule("a new step joins the line at its quoted cost", at_quote)
+  kept_at_quote = tx.keeps_rule("a new step is in line or finished, at its quoted cost", at_quote)
   proved require kept_at_quote
 
   own_ceiling = each_change(before, after, tx, change => change.leaves_ceiling_to_the_customer())
@@ -206,7 +210,16 @@ fn Change.starts_only_cleared_steps(self) -> Bool {
   @each_step(
     (was, now) => now.stage is not :started | :finished
       or was.stage is :cleared | :started | :finished
-  ) and @each_new_step(step => step.stage is not :started | :finished)
+  ) and @each_new_step(step => step.stage is not :started)
+}
+
+// Every plan fits under its ceiling. So if nothing is left waiting, the step has passed none that
+// waited, and has taken the room of none that was cleared.
+fn Change.adds_done_steps_in_turn(self) -> Bool {
+  @each_new_step(step => {
+    step.stage is not :finished
+      or (step.bundle is none and @now.plan.steps.all(other => other.stage is not :waiting))
+  })
 }
 
 fn Change.keeps_started_work(self) -> Bool {
@@ -223,7 +236,7 @@ fn Change.keeps_ended_steps(self) -> Bool {
 }
 
 fn Change.adds_steps_as_quoted(self) -> Bool {
-  @each_new_step(step => step.stage is :waiting | :cleared and step.cost == step.quoted)
+  @each_new_step(step => step.stage is :waiting | :cleared | :finished and step.cost == step.quoted)
 }
 
 // A customer's ceiling can clear a step or send it back to wait, and they can drop it or turn it

@@ -46,12 +46,18 @@ pub fn busy_repair() -> Repair {
   repair
 }
 
-// Under a ceiling of $200, this has $40 finished. A bundle of $150 and $80 waits, with a $10 step
-// behind it.
-pub fn bundled_repair() -> Repair {
+// Under a ceiling of $200, this has just one step, which is $40 and finished.
+pub fn diagnosed_repair() -> Repair {
   repair = new_repair(200)
   repair.add("Diagnosis", 40)
   repair.complete(0)
+  repair
+}
+
+// Under a ceiling of $200, this has $40 finished. A bundle of $150 and $80 waits, with a $10 step
+// behind it.
+pub fn bundled_repair() -> Repair {
+  repair = diagnosed_repair()
   repair.add_bundle("New screen", [("Order screen", 150), ("Fit screen", 80)])
   repair.add("Cleaning", 10)
   repair
@@ -68,6 +74,10 @@ pub fn Repair.withdraw_bundle(self, position: Int) {
 
 pub fn Repair.add(self, title: StepTitle, cost: Amount) {
   @technician.send(Server.shop.add_step(@id, title, cost, ""))
+}
+
+pub fn Repair.add_done(self, title: StepTitle, cost: Amount) {
+  @technician.send(Server.shop.add_step(@id, title, cost, "", is_done: true))
 }
 
 pub fn Repair.start(self, position: Int) { @technician.send(Server.shop.start_step(@id, position)) }

@@ -17,11 +17,18 @@ export mutation add_step(
   title: StepTitle,
   cost: Amount,
   reason: Reason,
+  is_done: Bool = false,
 ) {
   var row = access.job_to_spend_on(db, staff, tx, id)
   was_waiting = row.job.phase() is :waiting
-  steps.add(edit row.job, title, reason, cost)
-  db.save(edit tx, row, :added_step(title, cost))
+  if is_done {
+    steps.add_done(edit row.job, title, reason, cost)
+    db.save(edit tx, row, :added_done_step(title, cost))
+  } else {
+    steps.add(edit row.job, title, reason, cost)
+    db.save(edit tx, row, :added_step(title, cost))
+  }
+
   prices.remember(edit db, Price { title, cost })
   if row.job.phase() is :waiting and not was_waiting { job_mail.notify(edit tx, row, :waiting) }
 }

@@ -163,7 +163,7 @@ test "only a cleared step can be started, and it then stays started" {
   rule = "only a cleared step can be started"
   expect broken_by_steps("tom", steps => { steps[1].stage = :started }) is none
   expect broken_by_steps("tom", steps => { steps[2].stage = :started }) == rule
-  expect broken_by_steps("tom", steps => steps.push(step(5, :finished))) == rule
+  expect broken_by_steps("tom", steps => steps.push(step(5, :started))) == rule
   expect broken_by_steps("tom", steps => { steps[0].stage = :cleared })
     == "work that's started stays started"
 }
@@ -180,10 +180,20 @@ test "a step that's finished, withdrawn or dropped stays so" {
   expect broken_between("tom", job_at(:stopped, [:dropped]), revived) == rule
 }
 
-test "a new step joins the line at its quoted cost" {
+test "a step is only added as done if it would be cleared" {
+  (was, rule) = (job_with([step(150)]), "a step is only added as done if it would be cleared")
+  expect broken_between("tom", was, job_with([step(150), step(50, :finished)])) is none
+  expect broken_between("tom", was, job_with([step(150), step(50.01, :finished)])) == rule
+  expect broken_by_steps("tom", steps => steps.push(step(each(0, 5), :finished))) == rule
+  expect broken_between("tom", job_with([]), bundle_at([:finished, :finished])) == rule
+}
+
+test "a new step is in line or finished, at its quoted cost" {
+  rule = "a new step is in line or finished, at its quoted cost"
   odd_step = each(step(5, :withdrawn), step(5, :dropped), Step { ..step(5), quoted: 900 })
-  expect broken_by_steps("tom", steps => steps.push(odd_step))
-    == "a new step joins the line at its quoted cost"
+  expect broken_by_steps("tom", steps => steps.push(odd_step)) == rule
+  expect broken_between("tom", job_with([]), job_with([Step { ..step(5, :finished), quoted: 1 }]))
+    == rule
 }
 
 test "only the customer can change the ceiling" {

@@ -22,6 +22,23 @@ pub fn add(edit job: Job, title: StepTitle, reason: Reason, cost: Amount) {
   job.plan = plan_for(job.plan.ceiling, steps)
 }
 
+// Only cleared work may be charged for, so this refuses a step that `add` would leave waiting.
+pub fn add_done(edit job: Job, title: StepTitle, reason: Reason, cost: Amount) {
+  check_can_add(job, 1)
+  refusal = "so it can't be added as already done. Untick the box to ask the customer."
+  if job.plan.request() is not none {
+    fail calls.invalid("“{title}” would be behind a step that's waiting, {refusal}")
+  }
+
+  if cost > job.plan.room() {
+    fail calls.invalid("“{title}” is {dollars(cost - job.plan.room())} over the ceiling, {refusal}")
+  }
+
+  var steps = copy job.plan.steps
+  steps.push(Step { title, reason, quoted: cost, cost, stage: :finished })
+  job.plan = plan_for(job.plan.ceiling, steps)
+}
+
 pub fn add_bundle(edit job: Job, name: BundleName, added: BundledSteps) {
   // As with `replace_step`, saying all that this does keeps the proof of the store's rules short.
   spec was = old job

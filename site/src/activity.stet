@@ -42,6 +42,7 @@ fn deed(happened: Event) -> Text {
       "raised the ceiling from {dollars(was)} to {dollars(now)}"
     :moved_ceiling(was, now) => "lowered the ceiling from {dollars(was)} to {dollars(now)}"
     :added_step(title, cost) => "added “{title}” for {dollars(cost)}"
+    :added_done_step(title, cost) => "added “{title}” for {dollars(cost)}, already done"
     :started_step(title) => "started “{title}”"
     :finished_step(title) => "finished “{title}”"
     :withdrew_step(title) => "withdrew “{title}”"
