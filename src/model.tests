@@ -19,6 +19,7 @@ import ./shop
 
 type Action =
   | add(cost: Amount)
+  | add_done(cost: Amount)
   | add_bundle(costs: List<Amount>)
   | start(position: Int)
   | finish(position: Int)
@@ -81,6 +82,11 @@ fn PlainJob.allows(self, action: Action) -> Bool {
   is_open = @status is :open
   match action {
     :add(_) | :add_bundle(_) => is_open and not @is_customer_disabled
+    :add_done(cost) => {
+      var tried = copy self
+      tried.apply(:add(cost))
+      @allows(:add(cost)) and tried.is_at(@steps.size, [:cleared])
+    }
     :start(at) => @is_at(at, [:cleared]) and not @is_customer_disabled
     :finish(at) => @is_at(at, [:started])
     :withdraw(at) => @is_at(at, [:waiting, :cleared])
@@ -106,6 +112,11 @@ fn PlainJob.apply(edit self, action: Action) {
       title = @next_title()
       @steps.push(Step { title, reason: "", quoted: cost, cost, stage: :waiting })
       @log.push(:added_step(title, cost))
+    }
+    :add_done(cost) => {
+      title = @next_title()
+      @steps.push(Step { title, reason: "", quoted: cost, cost, stage: :finished })
+      @log.push(:added_done_step(title, cost))
     }
     :add_bundle(costs) => {
       // Every bundle has the same name.
@@ -182,6 +193,7 @@ fn send(repair: Repair, job: PlainJob, action: Action) {
   (id, ann, tom) = (repair.id, repair.customer, repair.technician)
   match action {
     :add(cost) => repair.add(job.next_title(), cost)
+    :add_done(cost) => repair.add_done(job.next_title(), cost)
     :add_bundle(costs) => repair.add_bundle("Kit", job.next_parts(costs))
     :start(at) => repair.start(at)
     :finish(at) => tom.send(Server.shop.finish_step(id, at))
@@ -231,7 +243,7 @@ fn draw_action(edit rng: random.Rng, job: PlainJob, unit: Usd = 0.01) -> Action 
 
   at = rng.below(job.steps.size + 1)
   (cost, error) = (unit * rng.below(5), Usd.units(rng.below(3) - 1))
-  match rng.below(29) {
+  match rng.below(32) {
     0..=3 => :add(cost)
     4..=7 => :start(at)
     8..=10 => :finish(at)
@@ -245,6 +257,7 @@ fn draw_action(edit rng: random.Rng, job: PlainJob, unit: Usd = 0.01) -> Action 
     23..=24 => :add_bundle(List.filled_by(2 + rng.below(2), _ => Amount(unit * rng.below(3))))
     25 => :withdraw_bundle(at)
     26..=27 => :turn_down(at, max(error, 0))
+    28..=30 => :add_done(cost)
     else => :hand_back(error)
   }
 }

@@ -3,12 +3,15 @@ import calls { Edit, Seen }
 import tasks
 import server/scenarios { kill, start }
 import ../share/money { Amount, Usd }
+import ../share/plan { Stage }
 import ./customer
+import ./event { Event }
 import ./jobs
 import ./main { play }
 import ./people { id_of }
-import ./scenes { bundled_repair, busy_repair, new_repair }
+import ./scenes { Repair, bundled_repair, busy_repair, diagnosed_repair, new_repair }
 import ./shop
+import ./prices
 
 with scenarios
 
@@ -125,6 +128,49 @@ test "a step that's started just as its customer is disabled isn't billed after 
   })
 }
 
+test "if a ceiling or a stop crosses a step that's added as done, exactly one of them happens" {
+  play(() => {
+    (repair, is_stopping) = (diagnosed_repair(), each(false, true))
+    lowering = Server.customer.set_ceiling(repair.id, Edit<Amount>.of(200, 45))
+    stopping = Server.customer.stop(repair.id, Seen<Usd>.of(40))
+    adding = Server.shop.add_step(repair.id, "Cleaning", 10, "", is_done: true)
+    customers_turn = each(0, 1)
+    simulate(only: [], () => {
+      replies = tasks.map_index(2, turn => {
+        if turn != customers_turn {
+          repair.technician.post_call(adding)
+        } else if is_stopping {
+          repair.customer.post_call(stopping)
+        } else {
+          repair.customer.post_call(lowering)
+        }
+      })
+
+      expect replies.count(reply => reply.status() == 200) == 1
+      outcome = (repair.shown().status, repair.totals())
+      if replies[customers_turn].status() != 200 {
+        expect outcome == (:open, (50, 50, 200))
+      } else if is_stopping {
+        expect outcome == (:stopped, (40, 40, 200))
+      } else {
+        expect outcome == (:open, (40, 40, 45))
+      }
+    })
+  })
+}
+
+test "of five steps that are added as done at once, the two that don't fit are refused" {
+  play(() => {
+    repair = new_repair(100)
+    adding = Server.shop.add_step(repair.id, "Part", 30, "", is_done: true)
+    simulate(only: [], () => {
+      replies = tasks.map_index(5, _ => repair.technician.post_call(adding))
+      expect replies.count(reply => reply.contains("$20.00 over the ceiling")) == 2
+      expect repair.stages() == [:finished, :finished, :finished]
+    })
+  })
+}
+
 test "a ceiling that arrives late doesn't undo a newer one" {
   play(() => {
     repair = busy_repair()
@@ -156,6 +202,26 @@ test "a step is added once, even if the server crashes or its disk fails" {
     _ = simulate(() => same_call.post_call(adding))
     same_call.send(adding)
     expect repair.stages() == [:cleared]
+  })
+}
+
+// The job's stages, its newest line of history, how many lines it has and the suggested steps.
+fn traces(repair: Repair) -> (List<Stage>, Event, Int, List<Text>) {
+  (events, suggested) = (repair.events(), repair.technician.send(Server.prices.suggest("")))
+  (repair.stages(), events[0], events.size, suggested.map(price => price.title))
+}
+
+test "a step that's done is saved whole and once, even if the server crashes or its disk fails" {
+  play(() => {
+    repair = new_repair(100)
+    same_call = repair.technician.with_header("idempotency-key", "first-step")
+    adding = Server.shop.add_step(repair.id, "Cleaning", 10, "", is_done: true)
+    _ = simulate(() => same_call.post_call(adding))
+    once = traces(repair)
+    same_call.send(adding)
+    expect traces(repair) == ([:finished], :added_done_step("Cleaning", 10), 2, ["Cleaning"])
+    expect once == traces(repair) or once == ([], :checked_in(100), 1, [])
+    expect repair.totals() == (10, 10, 100)
   })
 }
 

@@ -67,6 +67,7 @@ test "only the shop works on a job, and a stranger can't see it" {
     for person in [repair.customer, copy stranger] {
       for call in [
         Server.shop.add_step(id, "Upgrade", 0, ""),
+        Server.shop.add_step(id, "Upgrade", 0, "", is_done: true),
         Server.shop.start_step(id, 2),
         Server.shop.finish_step(id, 1),
         Server.shop.withdraw_step(id, 3),
