@@ -1,7 +1,6 @@
 // Adding a step that's already done.
 import server/scenarios { checkpoint, wait }
 import ../share/money { Amount }
-import ../share/plan { StepTitle }
 import ./main { play }
 import ./prices
 import ./scenes { Repair, busy_repair, check_in, diagnosed_repair }

@@ -3,7 +3,7 @@ import test_tabs
 import server/scenarios
 import ./history
 import ./main { play }
-import ./scenes { Repair, bundled_repair, busy_repair, new_repair }
+import ./scenes { Repair, bundled_repair, busy_repair, diagnosed_repair, new_repair }
 
 with scenarios, test_tabs
 
@@ -65,6 +65,28 @@ test "the printed bill has a bundle's steps under its name, and its total leaves
       New screen $0.00in all 2 Order screenTurned down, no charge $150.00 3 Fit screenTurned down, no charge $80.00
       CleaningFinished $10.00
       """
+  })
+}
+
+test "steps that were added as already done are printed, and repriced, like any finished step" {
+  set_time_limit(2m)
+  play(() => {
+    repair = diagnosed_repair()
+    repair.add_done("Reseat cable", 0)
+    repair.add_done("Cleaning", 10)
+    repair.mark_ready()
+    tab = repair.customers_tab()
+    tab.set_printing(true)
+    expect tab.screen().contains("There's $50.00 to pay.")
+    expect tab.screen().cut_text("Steps\n").1 == """
+      DiagnosisFinished $40.00
+      Reseat cableFinished $0.00
+      CleaningFinished $10.00
+      """
+
+    repair.set_cost(2, 5)
+    tab.reload()
+    expect tab.screen().contains("There's $45.00 to pay.")
   })
 }
 

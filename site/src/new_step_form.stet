@@ -2,7 +2,7 @@
 import icons { Icon }
 import widgets/combobox
 import ../../share/money { Amount, Usd, dollars }
-import ../../share/plan { Plan }
+import ../../share/plan { Plan, billed }
 import ../../src/prices
 import ../../src/shop
 import ./layout { Field, MoneyField }
@@ -10,6 +10,7 @@ import ./layout { Field, MoneyField }
 pub view NewStepForm(id: Str, plan: Plan) {
   var title = ""
   var cost: Amount? = none
+  var is_done = false
 
   <form
     class="card no-print"
@@ -17,7 +18,7 @@ pub view NewStepForm(id: Str, plan: Plan) {
       // allow(unchecked-edit): the form adds a step, and an earlier one is only a suggestion.
       await Server.shop.add_step(id, form)
       form.reset()
-      (@title, @cost) = ("", none)
+      (@title, @cost, @is_done) = ("", none, false)
     }
   >
     <div class="title-and-cost">
@@ -36,10 +37,13 @@ pub view NewStepForm(id: Str, plan: Plan) {
       placeholder="The customer reads this"
       autocomplete="off"
     />
+    <label><input type="checkbox" name="is_done" checked={edit @is_done}/> "Already done"</label>
     <div class="row">
       <button><Icon name={icons.plus}/>"Add step"</button>
       <span class="muted forecast" role="status">
-        if @cost is some(cost) { {forecast(plan, cost)} }
+        if @cost is some(cost) {
+          if @is_done { {done_forecast(plan, cost)} } else { {forecast(plan, cost)} }
+        }
       </span>
     </div>
   </form>
@@ -82,4 +86,14 @@ pub fn forecast(plan: Plan, cost: Usd) -> Text {
   }
 
   "It fits, with {dollars(plan.room() - cost)} to spare."
+}
+
+fn done_forecast(plan: Plan, cost: Usd) -> Text {
+  refusal = "so it can't be added as already done."
+  if plan.request() is not none { return "It would be behind a step that's waiting, {refusal}" }
+  if cost > plan.room() {
+    return "It's {dollars(cost - plan.room())} over the ceiling, {refusal}"
+  }
+
+  "The bill will come to {dollars(billed(plan.steps) + cost)}."
 }

@@ -1,0 +1,158 @@
+// Adding a step that's already done, through the page.
+import test_tabs { BrowserTab, css }
+import server/scenarios { wait }
+import ./jobs { figures }
+import ./main { play }
+import ./scenes { diagnosed_repair }
+import ./prices
+
+with scenarios, test_tabs
+
+fn fill_in_as_done(tab: BrowserTab, title: Str, cost: Str) {
+  tab.type("Next step", title)
+  tab.type("Cost", cost)
+  tab.click("Already done")
+}
+
+fn note(tab: BrowserTab) -> Text { tab.texts(css(".forecast")).join("") }
+
+fn entered(tab: BrowserTab) -> (Text, Text, Bool) {
+  (tab.value("Next step"), tab.value("Cost"), tab.is_checked("Already done"))
+}
+
+test "a technician adds a step as already done, and the next one is ordinary again" {
+  play(() => {
+    repair = diagnosed_repair()
+    tab = repair.technicians_tab()
+    expect not tab.is_checked("Already done")
+    fill_in_as_done(tab, "Cleaning", "10")
+    expect note(tab) == "The bill will come to $50.00."
+    tab.click("Add step")
+    expect figures(tab) == ["$50.00", "$50.00", "$50.00", "$200.00"]
+    expect entered(tab) == ("", "", false) and note(tab) == ""
+    expect repair.customers_tab().texts(css(".deed"))[..2]
+      == ["tom added “Cleaning” for $10.00, already done", "tom finished “Diagnosis”"]
+
+    tab.type("Next step", "Fan")
+    tab.type("Cost", "30")
+    expect note(tab) == "It fits, with $120.00 to spare."
+    tab.click("Add step")
+    expect tab.texts(css(".step .stage")) == ["Finished", "Finished", "Cleared to start"]
+    tab.type("Next step", "Clea")
+    expect tab.texts(css(".suggestion")) == ["Cleaning $10.00"]
+  })
+}
+
+test "the note counts started work and not cleared work, and says when the step can't be added" {
+  play(() => {
+    repair = diagnosed_repair()
+    repair.add("Battery", 65.50)
+    repair.add("Fan", 30)
+    repair.start(1)
+    tab = repair.technicians_tab()
+    fill_in_as_done(tab, "Cleaning", "64.50")
+    expect note(tab) == "The bill will come to $170.00."
+    tab.type("Cost", "64.51")
+    expect note(tab) == "It's $0.01 over the ceiling, so it can't be added as already done."
+    tab.click("Already done")
+    expect note(tab) == "It's $0.01 over the ceiling, so it will wait."
+    tab.click("Add step")
+    fill_in_as_done(tab, "Reseat cable", "0")
+    expect note(tab)
+      == "It would be behind a step that's waiting, so it can't be added as already done."
+  })
+}
+
+test "a title that's too long is refused, and the form keeps what was typed and ticked" {
+  play(() => {
+    (repair, title) = (diagnosed_repair(), "x".repeat(101))
+    tab = repair.technicians_tab()
+    before = (repair.shown(), repair.events())
+    fill_in_as_done(tab, title, "10")
+    tab.click("Add step")
+    expect tab.texts(css(".field-error")) == ["Name the step, in up to 100 characters."]
+    expect entered(tab) == (title, "10", true) and (repair.shown(), repair.events()) == before
+    expect repair.technician.send(Server.prices.suggest("x")) == []
+  })
+}
+
+test "a step that a lower ceiling overtakes is refused, and can then be added to wait" {
+  play(() => {
+    repair = diagnosed_repair()
+    tab = repair.technicians_tab()
+    fill_in_as_done(tab, "Cleaning", "10")
+    tab.set_network(:late_request(1s))
+    tab.click("Add step")
+    repair.set_ceiling(45)
+    wait(15s)
+    expect tab.screen().contains("“Cleaning” is $5.00 over the ceiling, so it can't be added")
+    expect entered(tab) == ("Cleaning", "10", true) and repair.totals() == (40, 40, 45)
+    tab.click("Already done")
+    tab.click("Add step")
+    expect repair.stages() == [:finished, :waiting]
+  })
+}
+
+test "it's charged for once, whatever the network does" {
+  play(() => {
+    repair = diagnosed_repair()
+    (tab, earlier) = (repair.technicians_tab(), repair.events())
+    fill_in_as_done(tab, "Cleaning", "10")
+    tab.set_network(each(:lost_request(1), :lost_reply(1), :repeat(5s), :late_request(20s)))
+    tab.click("Add step")
+    wait(45s)
+    expect repair.stages() == [:finished, :finished] and repair.totals() == (50, 50, 200)
+    expect repair.events()[1..] == earlier and entered(tab) == ("", "", false)
+    expect not repair.customers_tab().is_visible("Turn down Cleaning")
+    tab.click("More for Cleaning")
+    expect tab.is_visible("Lower the cost") and not tab.is_visible("Withdraw")
+  })
+}
+
+test "it's charged for once if the page gives up, and the technician presses again" {
+  play(() => {
+    repair = diagnosed_repair()
+    tab = repair.technicians_tab()
+    fill_in_as_done(tab, "Cleaning", "10")
+    tab.set_network(each(:lost_reply(1_000), :offline))
+    tab.click("Add step")
+    wait(5m)
+    tab.set_network(:ok)
+    wait(1m)
+    expect entered(tab) == ("Cleaning", "10", true)
+    tab.click("Add step")
+    expect repair.totals() == (50, 50, 200) and entered(tab) == ("", "", false)
+  })
+}
+
+test "a reload doesn't put back a step whose reply was lost" {
+  play(() => {
+    repair = diagnosed_repair()
+    tab = repair.technicians_tab()
+    fill_in_as_done(tab, "Cleaning", "10")
+    tab.set_network(:lost_reply(1_000))
+    tab.click("Add step")
+    wait(each(1s, 5m))
+    tab.set_network(:ok)
+    tab.reload()
+    expect entered(tab) == ("", "", false) and repair.totals() == (50, 50, 200)
+  })
+}
+
+test "the form for bundles has no box, and the other form's doesn't affect it" {
+  play(() => {
+    repair = diagnosed_repair()
+    tab = repair.technicians_tab()
+    tab.click("Already done")
+    tab.click("Add a bundle")
+    expect tab.count(css("[type=checkbox]")) == 1
+    tab.type("Bundle name", "Kit")
+    for number in 1..=2 {
+      tab.type("Step {number}", "Part {number}")
+      tab.type("Cost {number}", "10")
+    }
+
+    tab.click("Add bundle")
+    expect repair.stages() == [:finished, :cleared, :cleared]
+  })
+}
