@@ -22,7 +22,7 @@ fieldset[name=code] { display: contents }
 
 /* Text that someone typed keeps its line breaks, and a long word can't widen the page. */
 .typed { white-space: pre-line; overflow-wrap: anywhere }
-h1, hgroup, dialog.confirm { overflow-wrap: anywhere }
+h1, hgroup, dialog.confirm, .form-error { overflow-wrap: anywhere }
 
 /* A toast may list many addresses, or long ones. On a phone, it has to leave room for a dialog. */
 .toast { align-items: baseline; max-height: 25dvh; overflow-y: auto; overflow-wrap: anywhere }

@@ -41,6 +41,18 @@ test "every screen fits on a phone, with a long word in every field" {
   })
 }
 
+test "the refusal of a step that's already done fits on a phone" {
+  set_time_limit(2m)
+  play(() => {
+    tab = new_repair(0).technicians_tab()
+    tab.resize(390, 800)
+    tab.type("Next step", "w".repeat(100))
+    tab.type("Cost", "100000")
+    for button in ["Already done", "Add step"] { tab.click(button) }
+    expect tab.count(css(".form-error")) == 1 and not tab.overflows_horizontally(css("main"))
+  })
+}
+
 test "a bundle, its form and its questions fit on a phone, with long words and large amounts" {
   set_time_limit(2m)
   play(() => {
