@@ -93,6 +93,29 @@ test "a step that a lower ceiling overtakes is refused, and can then be added to
   })
 }
 
+test "a step that's refused as the form goes is quoted, and is still there if the form comes back" {
+  play(() => {
+    (repair, is_disabling) = (diagnosed_repair(), each(false, true))
+    tab = repair.technicians_tab()
+    fill_in_as_done(tab, "Cleaning", "10")
+    tab.type("Why it's needed (optional)", "Dust")
+    tab.set_network(:late_request(1s))
+    tab.click("Add step")
+    if is_disabling { repair.set_disabled(true) } else { repair.mark_ready() }
+    wait(15s)
+    reason = if is_disabling { "This customer is disabled" } else { "This job is finished" }
+    expect tab.screen().contains(reason) and tab.screen().contains("“Cleaning 10 Dust”")
+    expect not tab.is_visible("Add step")
+
+    if is_disabling { repair.set_disabled(false) } else { repair.reopen() }
+    wait(5s)
+    expect entered(tab) == ("Cleaning", "10.00", true)
+    tab.click("Add step")
+    expect tab.texts(css(".step p")) == ["Dust"] and tab.value("Why it's needed (optional)") == ""
+    expect figures(tab) == ["$50.00", "$50.00", "$50.00", "$200.00"]
+  })
+}
+
 test "it's charged for once, whatever the network does" {
   play(() => {
     repair = diagnosed_repair()
@@ -120,6 +143,26 @@ test "it's charged for once if the page gives up, and the technician presses aga
     tab.set_network(:ok)
     wait(1m)
     expect entered(tab) == ("Cleaning", "10", true)
+    tab.click("Add step")
+    expect repair.totals() == (50, 50, 200) and entered(tab) == ("", "", false)
+  })
+}
+
+test "it's charged for once if the form goes and comes back while the reply is missing" {
+  play(() => {
+    (repair, gives_up) = (diagnosed_repair(), each(false, true))
+    tab = repair.technicians_tab()
+    fill_in_as_done(tab, "Cleaning", "10")
+    tab.set_network(if gives_up { :lost_reply(1_000) } else { :lost_reply(2) })
+    tab.click("Add step")
+    repair.mark_ready()
+    wait(5m)
+    tab.set_network(:ok)
+    wait(1m)
+    expect not tab.is_visible("Add step")
+    repair.reopen()
+    wait(5s)
+    expect entered(tab) == if gives_up { ("Cleaning", "10.00", true) } else { ("", "", false) }
     tab.click("Add step")
     expect repair.totals() == (50, 50, 200) and entered(tab) == ("", "", false)
   })

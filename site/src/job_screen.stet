@@ -48,10 +48,9 @@ view JobScreen(id: Text) at "/jobs/{id}" in Shell {
         <p class="typed problem">{@computer.problem}</p>
         <h2>"Steps"</h2>
         <StepList job={@job} may_start={not @is_customer_disabled}/>
-        if @job.my_side is :shop and @job.status is :open and not @is_customer_disabled {
-          <NewStepForm id={id} plan={@job.plan}/>
-          <AddBundle id={id} plan={@job.plan}/>
-        }
+        may_add = @job.my_side is :shop and @job.status is :open and not @is_customer_disabled
+        <NewStepForm id={id} plan={@job.plan} may_add={may_add}/>
+        if may_add { <AddBundle id={id} plan={@job.plan}/> }
       </section>
       <section class="no-print">
         <h2>"Messages and history"</h2>

@@ -7,18 +7,22 @@ import ../../src/prices
 import ../../src/shop
 import ./layout { Field, MoneyField }
 
-pub view NewStepForm(id: Str, plan: Plan) {
+// The vars outlast the form, so a step that's refused because the job was closed or its customer
+// disabled is still there if steps can be added again.
+pub view NewStepForm(id: Str, plan: Plan, may_add: Bool) {
   var title = ""
   var cost: Amount? = none
+  var reason = ""
   var is_done = false
 
+  if not may_add { return }
   <form
     class="card no-print"
     on.submit={
       // allow(unchecked-edit): the form adds a step, and an earlier one is only a suggestion.
       await Server.shop.add_step(id, form)
       form.reset()
-      (@title, @cost, @is_done) = ("", none, false)
+      (@title, @cost, @reason, @is_done) = ("", none, "", false)
     }
   >
     <div class="title-and-cost">
@@ -34,6 +38,7 @@ pub view NewStepForm(id: Str, plan: Plan) {
     <Field
       label="Why it's needed (optional)"
       name="reason"
+      value={edit @reason}
       placeholder="The customer reads this"
       autocomplete="off"
     />
