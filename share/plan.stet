@@ -373,6 +373,18 @@ pub spec fn is_same_but_for_clearing(was: Step, now: Step) -> Bool {
     }
 }
 
+// If every step in line is cleared and they still fit, deciding afresh changes nothing.
+pub proof fn what_fits_stays_cleared(ceiling: Amount, steps: [Step]) {
+  require bundles_are_whole(steps) and nothing_waits(steps)
+  require cents_started(steps) + cents_to_start(steps) <= ceiling.units
+  claim plan_for(ceiling, steps).steps == steps
+
+  prove cents_in_line(steps) == cents_to_start(steps)
+  prove every i in 0..steps.size { cents_needed(steps, i) <= ceiling.units } by {
+    the_line_adds_up(steps, item_end(steps, i), steps.size)
+  }
+}
+
 // Takes the steps in line at `first..end` out of it, and clears what's left afresh.
 pub fn Plan.ending(self, first: Int, end: Int, stage: Stage) -> Plan {
   proved require stage.is_called_off()

@@ -4,7 +4,8 @@ import calls { Edit, Seen }
 import server/backend { Staff, Tx, User }
 import ../share/money { Amount, Usd }
 import ../share/plan {
-  Plan, Request, Step, cents_started, goes_with, is_same_but_for_clearing, nothing_waits,
+  Plan, Reason, Request, Step, StepTitle, cents_started, cents_to_start, goes_with,
+  is_same_but_for_clearing, nothing_waits,
 }
 import ./customer
 import ./job { Computer, Job, Status }
@@ -168,6 +169,41 @@ proof fn terms_cover_the_item(shown: Plan, saved: Plan, position: Int) {
   claim plan.has_step_in_line(plan.item_at(shown.steps, position)) == any i, step in shown.steps {
     goes_with(shown.steps, position, i) and step.stage is :waiting | :cleared
   }
+}
+
+pub fn adding_as_done(
+  staff: Staff,
+  edit db: State,
+  edit tx: Tx,
+  id: Text,
+  title: StepTitle,
+  cost: Amount,
+  reason: Reason,
+) {
+  // The job gains just that step, finished. No other step is sent back to wait, or changed at all.
+  claim if succeeds {
+    saved_job(old db, id) is some(was)
+      and saved_job(db, id) is some(now)
+      and now.plan.ceiling == was.plan.ceiling
+      and now.plan.steps
+        == was.plan.steps + [Step { title, reason, quoted: cost, cost, stage: :finished }]
+      and cents_started(now.plan.steps) == cents_started(was.plan.steps) + cost.units
+  }
+
+  // It goes through just when the shop may add a step, and that step would be cleared.
+  claim if staff.role >= 1 and (old db).jobs.row(id) is some(stored) {
+    spec was = contents(stored)
+    succeeds
+      == (stored.owner != old tx.user_id
+        and (old tx).members.get(stored.owner)?.disabled != true
+        and was.status is :open
+        and was.plan.steps.size < 200
+        and nothing_waits(was.plan.steps)
+        and cents_started(was.plan.steps) + cents_to_start(was.plan.steps) + cost.units
+          <= was.plan.ceiling.units)
+  }
+
+  shop.add_step(staff, edit db, edit tx, id, title, cost, reason, is_done: true)
 }
 
 pub fn handing_back(staff: Staff, edit db: State, edit tx: Tx, id: Text, bill: Seen<Usd>) {

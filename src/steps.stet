@@ -3,7 +3,7 @@ import calls { Seen }
 import ../share/money { Amount, dollars }
 import ../share/plan {
   Bundle, BundleName, Reason, Step, StepTitle, Terms, cents_owed, cents_started, has_step_in_line,
-  is_same_but_for_clearing, item_at, max_bundle_size, min_bundle_size, plan_for,
+  is_same_but_for_clearing, item_at, max_bundle_size, min_bundle_size, nothing_waits, plan_for,
 }
 import ./job { Job }
 
@@ -24,6 +24,16 @@ pub fn add(edit job: Job, title: StepTitle, reason: Reason, cost: Amount) {
 
 // Only cleared work may be charged for, so this refuses a step that `add` would leave waiting.
 pub fn add_done(edit job: Job, title: StepTitle, reason: Reason, cost: Amount) {
+  spec was = old job
+  claim if succeeds {
+    identical(job, Job { ..was, plan: job.plan })
+      and was.status is :open
+      and nothing_waits(was.plan.steps)
+      and job.plan.ceiling == was.plan.ceiling
+      and job.plan.steps
+        == was.plan.steps + [Step { title, reason, quoted: cost, cost, stage: :finished }]
+  }
+
   check_can_add(job, 1)
   refusal = "so it can't be added as already done. Untick the box to ask the customer."
   if job.plan.request() is not none {
@@ -36,6 +46,7 @@ pub fn add_done(edit job: Job, title: StepTitle, reason: Reason, cost: Amount) {
 
   var steps = copy job.plan.steps
   steps.push(Step { title, reason, quoted: cost, cost, stage: :finished })
+  proof plan.what_fits_stays_cleared(job.plan.ceiling, steps)
   job.plan = plan_for(job.plan.ceiling, steps)
 }
 
