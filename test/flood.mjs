@@ -112,6 +112,20 @@ async function theLargestJobIsBundled(manager) {
   await openBench(manager);
 }
 
+// Steps that are already done fill a job, and use its whole ceiling.
+async function theLargestJobIsAlreadyDone(manager) {
+  const bo = await join("bo");
+  const id = JSON.parse((await mustCall(bo, "customer/check_in", { ...checkIn, ceiling: 100_000 })).text);
+  const step = { id, title: "💻".repeat(100), cost: 500, reason: "💻".repeat(1000), is_done: true };
+  for (let count = 0; count < 200; count++) await mustCall(manager, "shop/add_step", step);
+
+  assert.match((await call(manager, "shop/add_step", { ...step, cost: 0 })).text, /more than 200 steps/);
+  const { steps } = JSON.parse((await mustCall(bo, "jobs/one", { id })).text).plan;
+  assert.deepEqual(steps.map(it => it.stage), Array(200).fill("finished"));
+  assert.equal(JSON.parse((await mustCall(bo, "history/list", { id })).text).length, 201);
+  await mustCall(bo, "customer/stop", { id, bill: 100_000 });
+}
+
 // Each keeps to a customer's daily limit, and together they leave 40,000 jobs on the bench.
 async function aCrowdChecksIn(manager) {
   const crowd = [];
@@ -149,6 +163,7 @@ try {
   await aCrowdChecksIn(manager);
   await oneCustomerWrites(manager);
   await theLargestJobIsBundled(manager);
+  await theLargestJobIsAlreadyDone(manager);
   await aManagerInvitesACrowd(manager);
 } finally {
   server.kill();
