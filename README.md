@@ -1,6 +1,6 @@
 # Fix It Up To
 
-A repair shop's portal. A customer checks in a computer and names a ceiling, the most that may be spent on it. Technicians add steps, and those that fit are cleared at once, in order. The rest wait until the customer raises the ceiling, turns work down or stops the job. Steps that are no use without each other can be added as a bundle, which is cleared or turned down as one. Both sides see what's spent, what's cleared and the bill for walking away, along with their messages and the job's history.
+A repair shop's portal. A customer checks in a computer and names a ceiling, the most that may be spent on it. Technicians add steps, and those that fit are cleared at once, in order. The rest wait until the customer raises the ceiling, turns work down or stops the job. Steps that are no use without each other can be added as a bundle, which is cleared or turned down as one. A quick step can be added as already done, if it would have been cleared. Both sides see what's spent, what's cleared and the bill for walking away, along with their messages and the job's history.
 
     ADMIN_EMAIL=you@example.com ADMIN_PASSWORD=a-long-password stet run --watch
 
@@ -23,8 +23,9 @@ Those proofs end at the amounts. Showing each one under the right label, and a b
 Of every mutation, including any that's added later, since none may skip the proof (src/job_rules.stet, src/history_rules.stet and src/state.stet):
 - Only a job's customer changes its ceiling or stops it, and the ceiling is never less than the work already started.
 - Only staff add, reprice, start, finish or withdraw steps, or mark a job ready, reopen it or hand it back, and never on their own computer's job.
-- A new step joins the back of the line at its quoted cost. No step is removed, moved, regrouped, reworded or made dearer.
-- Only a cleared step is started, and it then stays on the bill. A step that's finished, withdrawn or dropped stays so.
+- A new step goes after all the others, at its quoted cost, and is in line or already done. No step is removed, moved, regrouped, reworded or made dearer.
+- A step is only added as already done if it's in no bundle and leaves nothing waiting. So it passes no step that waits, and takes no cleared step's room.
+- Otherwise only a cleared step is started. Started work stays on the bill. A step that's finished, withdrawn or dropped stays so.
 - Only a job's customer turns down a step, while the job is open and the step is in line. That leaves none of its bundle in line, and changes neither the bill nor the ceiling. The step then never changes, so it's never on the bill.
 - A stop drops every step in line, and nothing else drops any. A stopped job is never reopened, and a ready job has no work left.
 - Only an open job gains steps or has its bill go up. A job and its history don't change once it's collected.
@@ -40,6 +41,7 @@ Of a person's decisions (src/decisions.stet):
 - A customer's stop is never refused, if their job is open and the bill is right. They have to be signed in, which a disabled customer can't be.
 - On their open job, from an up-to-date screen, a customer can set any ceiling that covers the started work, and take any raise that's offered.
 - A turn-down only goes through if no part of that step or bundle has been started or repriced since the customer's screen showed it. Each part that the screen had in line is then turned down, and no step outside it is. On their open job, from an up-to-date screen, a customer can turn down anything that's in line. That the page sends what it showed is only tested.
+- Adding a step as already done saves just the step that was sent, finished, and raises the bill by its cost. The ceiling and the other steps don't change. On someone else's job, it goes through just when the job is open and has under 200 steps, its customer isn't disabled, nothing waits and the step fits. That it becomes a suggestion and sends no email is only tested.
 - The shop can always hand back someone else's computer at the right bill, once its job is ready or stopped.
 
 Those proofs leave out a customer's daily limit, which can refuse a raise or a new ceiling. That it never refuses a stop, a turn-down or the shop is only tested.
@@ -67,10 +69,10 @@ Of who sees what (src/main.stet, src/access.stet, src/jobs.stet and src/privacy.
 - What a customer is told before they choose: which steps a turn-down would clear, and which bundles would be left half done.
 - That disabling or demoting a manager ends every staff invitation, and that no other change to an account ends any (src/dismissal.tests).
 - That a customer gets just the right emails after an outage, which is compared with the plain model too.
-- Two people acting at once, lost and late requests, crashes and restarts.
+- Two people acting at once, lost and late requests, crashes and restarts. That includes that a step that's already done is saved whole, and charged for once if its request is sent again. A technician who types it again after a reload, or in another tab, adds a second step.
 - That no other reply gives one customer another's job or messages. Ticket numbers and ids do show roughly how busy the shop is.
 - The bench, the emails, the accounts, and the page's figures, lists and buttons.
-- That the bench still opens with 40,000 jobs of the longest descriptions on it, that a job of ten of the largest bundles can be approved and turned down, and that a manager who has left 10,000 invitations can be disabled (test/flood.mjs).
+- That the bench still opens with 40,000 jobs of the longest descriptions on it, that a job of ten of the largest bundles can be approved and turned down, that one can be filled with the largest steps as already done, and that a manager who has left 10,000 invitations can be disabled (test/flood.mjs).
 - What's on a printed bill. Opening the print dialog and breaking a long bill into pages aren't tested.
 
 Run them with `stet test`, which needs Chromium for the printed bill and a phone's layout. `.ci/run` runs the proofs and the tests in full.
@@ -79,7 +81,7 @@ Run them with `stet test`, which needs Chromium for the printed bill and a phone
 The page uses the look, data_table, tabs, dialog, menus, toasts, combobox, relative_time, avatar and icons. A job's steps are a plain list and not a data_table, since their order is the rule and mustn't be sorted away. The question before a turn-down is a dialog.AlertDialog and not `dialog.confirm`, which would close without saying why if the step were started meanwhile. The meter is drawn by hand, as there's no part for charts.
 
 ## Putting it online
-Jobs that were saved before there were bundles open as they were. Once a bundle has been added or work turned down, a release from before then won't start on the data.
+Jobs that were saved before there were bundles open as they were. Once a bundle or a step that's already done has been added, or work turned down, a release from before that feature won't start on the data.
 
 For a hosting service, run `stet release --verify --target x86_64-linux-gnu` and then `stet deploy docker`, which adds a Dockerfile and out/backup. Ship everything in out/, and give it these settings. `stet doc DEPLOY BACKUPS` has the rest.
 - HOST=0.0.0.0 serves other machines, and PORT is 8080 by default. HOSTS lists the names that people call it by, separated by commas, such as notes.example.com or a router's nas.lan or nas.fritz.box. The server refuses any other, apart from an address or a local name such as localhost.
