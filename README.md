@@ -11,56 +11,63 @@ NOTES.md has the rules, and the questions that the brief left open. In the code,
 ## What's proved
 `stet prove` shows these, trusting Stet's store to make changes one at a time and its server to say who is calling. They say nothing of a call that panics, which saves nothing.
 
+The proofs stop short of the page. That it shows each amount under the right label, adds up a bundle, and sends the server what was on the screen is only tested. So is who gets made staff, or disabled.
+
+A step is *in line* while it's waiting or cleared, and hasn't been started.
+
 Of any job's steps and ceiling (share/plan.stet):
 - What's cleared, started or finished never comes to more than the ceiling.
-- No step is left cleared to start while an earlier one waits, and the first one that waits really doesn't fit, counting its bundle's other steps in line.
+- No step is left cleared to start while an earlier one waits. The first one that waits really doesn't fit, counting its bundle's other steps in line.
 - No step of a bundle is cleared while another of its steps waits.
 - The amount spent, the bill for walking away, the amount cleared and the room that's left each count just the right steps. What's spent is never more than the bill.
-- The amount in "Raise to $X" is above the ceiling, clears every waiting step, and is the least that does. The ceiling that one waiting step or bundle is said to need is the least that clears it.
+- The amount in "Raise to $X" is above the ceiling, and is the least that clears every waiting step. The ceiling that one waiting step or bundle is said to need is the least that clears it.
 
-Those proofs end at the amounts. Showing each one under the right label, and a bundle's total, are only tested.
-
-Of every mutation, including any that's added later, since none may skip the proof (src/job_rules.stet, src/history_rules.stet and src/state.stet):
+Of every change that a request can save, even in code that's added later (src/job_rules.stet, src/history_rules.stet and src/state.stet):
 - Only a job's customer changes its ceiling or stops it, and the ceiling is never less than the work already started.
 - Only staff add, reprice, start, finish or withdraw steps, or mark a job ready, reopen it or hand it back, and never on their own computer's job.
 - A new step goes after all the others, at its quoted cost, and is in line or already done. No step is removed, moved, regrouped, reworded or made dearer.
-- A step is only added as already done if it's in no bundle and leaves nothing waiting. So it passes no step that waits, and takes no cleared step's room.
-- Otherwise only a cleared step is started. Started work stays on the bill. A step that's finished, withdrawn or dropped stays so.
-- Only a job's customer turns down a step, while the job is open and the step is in line. That leaves none of its bundle in line, and changes neither the bill nor the ceiling. The step then never changes, so it's never on the bill.
+- A step is only added as already done if it's in no bundle and leaves nothing waiting. Any other step has to be cleared before it's started.
+- Started work stays on the bill, though the shop may lower its cost. A step that's finished, withdrawn or dropped stays so.
+- Only a job's customer turns down a step, while the job is open and the step is in line. That leaves none of its bundle in line, and changes neither the bill nor the ceiling.
+- A step that's turned down is never billed. The shop can still add the same work as a new step, even as already done, and bill that.
 - A stop drops every step in line, and nothing else drops any. A stopped job is never reopened, and a ready job has no work left.
 - Only an open job gains steps or has its bill go up. A job and its history don't change once it's collected.
 - While a customer is disabled, none of their bills goes up, and no step is added or started on any of their jobs.
 - A job begins open and empty, with the next ticket and the real time, and belongs to whoever checked it in. It's never deleted or given away, and its ticket, computer, problem and check-in time never change.
-- Every change to a job adds a line at the end of its history, and no line is rewritten. Only its customer or staff add one. Each belongs to that customer, and has its real author and time. What a line says was done is only tested.
+- Every change to a job adds a line at the end of its history, with its real author and time. Only the job's customer or staff add a line, and none is rewritten. What a line says was done is only tested.
 - Only staff set the suggested prices, or someone else's name.
 
 Of a person's decisions (src/decisions.stet):
-- A stop or a handing back only goes through at the bill that was sent with it. An approval sets just the ceiling that was sent, and leaves nothing waiting. That the page sends the amount that it showed is only tested.
-- An approval or a new ceiling only goes through if the saved ceiling is the one that was on the customer's screen.
-- A check-in or a new ceiling saves just the amount that was sent.
-- A customer's stop is never refused, if their job is open and the bill is right. They have to be signed in, which a disabled customer can't be.
-- On their open job, from an up-to-date screen, a customer can set any ceiling that covers the started work, and take any raise that's offered.
-- A turn-down only goes through if no part of that step or bundle has been started or repriced since the customer's screen showed it. Each part that the screen had in line is then turned down, and no step outside it is. On their open job, from an up-to-date screen, a customer can turn down anything that's in line. That the page sends what it showed is only tested.
-- Adding a step as already done saves just the step that was sent, finished, and raises the bill by its cost. The ceiling and the other steps don't change. On someone else's job, it goes through just when the job is open and has under 200 steps, its customer isn't disabled, nothing waits and the step fits. That it becomes a suggestion and sends no email is only tested.
+- A stop or a handing back only goes through at the bill that the person was shown.
+- A raise or a new ceiling only goes through if the job's ceiling is the one that the customer was shown.
+- A check-in, a raise or a new ceiling saves just the amount that they chose. A raise leaves nothing waiting.
+- A customer can always stop their open job at the right bill. They have to be signed in, which a disabled customer can't be.
+- On their open job, from an up-to-date screen, a customer can set any ceiling from the started work up to $100,000, take any raise that's offered, and turn down anything that's in line.
+- A turn-down only goes through if no part of that step or bundle has been started or repriced since the customer was shown it. All of it that they saw in line is then turned down, and no other work is.
+- Adding a step as already done saves just that step, finished, and raises the bill by its cost. The ceiling and the other steps don't change. That it becomes a suggestion and sends no email is only tested.
+- The shop can add such a step to someone else's job just when the job is open and has under 200 steps, its customer isn't disabled, nothing waits and the step fits.
 - The shop can always hand back someone else's computer at the right bill, once its job is ready or stopped.
 
-Those proofs leave out a customer's daily limit, which can refuse a raise or a new ceiling. That it never refuses a stop, a turn-down or the shop is only tested.
+Those proofs leave out a customer's daily limit, which can refuse a raise or any new ceiling, even a lower one. That it never refuses a stop, a turn-down or the shop is only tested. They're also about one request, so none says that a step that's sent twice is charged for once.
 
-Of what an email is to say, given a job (src/notices.stet):
-- There's a "ready" just when the job is ready, an "isn't ready after all" just when it's open, and a "waiting for you" just when a step waits.
-- Its bill and ceiling are the job's. It names the first step that waits, or that step's bundle, and knows whether that has been started. Its total is what that step, or the bundle's steps in line, would bring the work to, which is over the ceiling.
+Of the facts that go into an email (src/notices.stet):
+- A "ready" is only written if the job is ready, an "isn't ready after all" if it's open, and a "waiting for you" if a step waits.
+- Its bill and ceiling are the job's.
+- A "waiting for you" names the first step that waits, or that step's bundle, and rightly says whether the bundle has been started. Its total is what that step, or the bundle's steps in line, would bring the work to, which is over the ceiling.
 
-Putting that into words, queuing it, and reading the job at the moment of sending are only tested.
+It isn't proved that an email is sent. Which changes call for one, who gets it, its wording, and that its facts are read at the moment of sending are only tested.
 
 Of who sees what (src/main.stet, src/access.stet, src/jobs.stet and src/privacy.stet):
-- Apart from the rules, the store's indexes and the task that emails customers, only one function can look inside a saved job or its history, and it does so only for the customer or for staff.
-- When a customer asks for a job or its history, neither the reply nor a refusal depends on what someone else's job holds, or on whether it exists. Their own list has nobody else's jobs. This doesn't cover other replies, or what's written in another job's history, which are only tested.
+- A saved job or its history is only opened for its customer or for staff. The exceptions are the server's own rules and indexes, and the task that emails customers.
+- When a customer asks for a job or its history, the answer doesn't depend on anyone else's job, or even on whether that exists. Their own list has nobody else's jobs.
+
+That other replies give nothing away, and that no answer depends on another job's history, are only tested.
 
 ## What's checked as it runs
-- The rules for every mutation are checked again on each change, and the first three about steps whenever a plan is made.
+- The rules for every change are checked again as each is saved, and the first three about steps whenever a plan is made.
 - A customer's daily limit (src/daily_limit.stet) is checked on each change.
 - An email about a job is judged again just before its last line goes to the relay, and is broken off if it has gone stale. It can't be called back once the relay has it.
-- The proof that a job's status agrees with its steps takes it that they agreed before the change. A new release checks that of every saved job, and won't start otherwise. The other rules for mutations aren't checked on what an earlier release saved.
+- The proof that a job's status agrees with its steps takes it that they agreed before the change. A new release checks that of every saved job, and won't start otherwise. The other rules for changes aren't checked on what an earlier release saved.
 
 ## What's only tested
 - That any other fair request is accepted, and saves and records what was asked for. src/model.tests compares the server with a plain model for that, on random actions.
