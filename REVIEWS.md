@@ -33,3 +33,35 @@ README.md or NOTES.md allows each of these, but they could hurt someone. All wer
 - The built server: a stranger and a visitor on another's job, impossible positions and page numbers, and one request sent eight times at once and again after a kill. Titles of odd Unicode. Invitations that collide with accounts, or outrank their sender.
 - Mail, through a test relay: messages with dots, control characters and header lines, 20 in a row, and addresses that the relay keeps refusing, which didn't delay anyone else's.
 - Chromium: the "Already done" box, and a bill of 199 steps, which printed as 18 pages.
+
+## 2027-01-08, second review, at 42655ff
+This looked where the first didn't, and its two bugs weren't tried again. There are two more, and neither makes a bill wrong. Nothing passed a ceiling, cleared a step out of order or showed a job to a stranger.
+
+### Bugs
+Each begins with `diagnosed_repair()`. Both were seen in scenes and on the built server.
+
+**1. After a mail outage, the shop's messages are emailed in reverse, and dated that way.**
+- Input: `set_peer("smtp", :down)`. Tom writes "Come today", and a minute later "Don't come today". Ten seconds after that, `set_peer("smtp", :ok)`. Read `outgoing_calls`, since the tests' `inbox` sorts them.
+- Right answer: Ann can tell from her mail that "Don't come today" is the shop's last word. NOTES.md lets a message be late and says nothing of order, but no owner would want a correction undone by the message that it corrected.
+- What it did: it sent "Don't come today" and then "Come today", with gaps of 10 seconds, 1, 5 and 20 minutes alike. Through a test relay that was down for 50 seconds, their Date headers were 14:43:25 and 14:43:33. They have the same subject, and neither says when it was written. The job's page has them in the right order.
+
+**2. A stop can leave a bundle half done with no warning, though the page knew.** This is minor, since it needs a free step.
+- Input: Tom adds the bundle "New screen", with Take it apart $0 and Fit screen $80. Ann presses "Stop the job". While the question is open, Tom starts Take it apart. Five minutes later she presses "Stop at $40.00".
+- Right answer: before she answers, she's told "“New screen” would be left half done, with $0.00 to pay for it." NOTES.md has the page name such a bundle first. Its one exception is a bundle that's started while the stop is on its way, and this stop hadn't been sent.
+- What it did: the page behind the question showed the step as started, but the question never changed. The stop went through and dropped Fit screen, for good. She is warned if she closes the question and opens it again, and an open "Change ceiling" dialog gains the warning by itself.
+- The question is stale the other way too. It keeps the warning after Tom has withdrawn the rest of the bundle.
+
+### For the owner to decide
+The notes allow each of these, or say nothing, but they could hurt someone. All were seen.
+- **A customer can't hold the shop to a "ready" bill.** Ann is emailed that there's $40.00 to pay, and can then neither stop nor lower her ceiling. Tom reopens the job, adds Board $160 as already done and marks it ready. She's emailed, but owes $200 before she can act.
+- **A job can wait for a step that no email named.** Under a ceiling of $100, Tom adds Screen $120 and Board $300, and then lowers Screen to $90. A day later the job still waits for Board, and Ann's only email is about Screen.
+- **A message that was written before a customer was disabled can go unsent.** Tom writes while mail is down, and Ann is then disabled for 15 minutes. She's enabled before mail is back, and never gets that email.
+- **A customer can pass for staff in a job's history.** One who joins as "The manager" writes "No charge for this one". The technician reads "The manager wrote", just as for the real one. The only clue is who checked the job in.
+- **Enough messages shut a job's page.** With 20,000 of the longest, its history is refused with a 507, and the page needs that to open. 10,000 still load. The shop's were used here, and a customer would need up to 40 days at the daily limit.
+
+### Tried, with nothing found
+- Releases: data and queued mail from 5dd7d6d opened by this one, going back with and without a bundle or a done step, and an old page left open over a deploy. A journal cut short or with a flipped bit, a missing folder, and two servers on one folder.
+- Accounts: ADMIN_EMAIL set to a dismissed manager, a customer and an invitee. Dismissing a manager who left 100,000 invitations. Joining after an expired invitation, addresses with capitals and accents, a demotion under an open page, and two people sharing a browser.
+- Size: 20,000 jobs with 120,000 different step titles, where the bench and suggestions took under 0.1 s. In Chromium, raising the ceiling on the largest job, and a list of 500 repairs.
+- The page, in scenes: a bundle, a check-in, a new cost and a message, interrupted by a reload or by the job closing. Refusals that arrive after leaving the screen, one ceiling edited from two places, and suggestions by keyboard.
+- Chromium: double clicks and taps on Start, "Mark as ready" and "Reopen". Cancel while a save is stuck, the bench's last page emptying, and printing in dark mode or with a notice showing.
