@@ -1,9 +1,7 @@
 # Notes
 
 ## Open questions
-The brief and the tickets leave these open. Each says what the app does today.
-- **Should a step that's already done be taken when it's over the ceiling, or while another step waits?** It's refused, even if it's free, since rules 1, 2 and 6 outrank the ticket. The shop can add it as an ordinary step, and start and finish it once it's cleared.
-- **Should work that a customer turned down be kept from coming back as already done?** It isn't. That's a new step, as when the shop adds the work again and starts it at once, and titles aren't compared.
+None.
 
 ## Rules that always hold
 Who may see and do what:
@@ -46,12 +44,12 @@ A step that's added as already done:
 - A cheap step never passes one that's waiting, even if it's free. The shop can withdraw the dear one.
 - Cleared steps may be started in any order. So a lower ceiling can send an early step back to wait while a later one, which was already started, goes on.
 - The form for the next step has a box, "Already done", which starts unticked and is unticked after each step that's added. The form for bundles has none. While it's ticked, the note beside the button gives what the bill will come to, or why the step can't be added. A refusal says why, and keeps what was typed and ticked. If the form goes because the job was closed or its customer disabled, the text is quoted, and the form comes back filled in.
-- A step that's added as already done is finished at once, with one line of history and no email. It has any step's limits, becomes a suggestion, and is then like any other finished step.
+- A step that's added as already done is finished at once, with one line of history and no email. It has any step's limits, becomes a suggestion, and is then like any other finished step. It's refused if it's over the ceiling or another step waits, even if it's free.
 - A bundle is 2 to 20 new steps under a name, which has a step title's limits. It joins the back of the line whole, or is refused whole. Two bundles may have the same name. Each of its steps becomes a suggestion, and its name doesn't.
 - A bundle's steps in line are cleared as one step, even once others have started. They're started, finished, repriced and billed singly. The shop can withdraw one, or all that are in line when its request arrives.
 - The job's page and the printed bill show a bundle's steps under its name and its total, which leaves out steps that won't be done. A waiting bundle shows the least ceiling that clears it. The prompt names a bundle in place of its steps.
 - Before turning down a step or a bundle, the customer confirms, and is told which steps would then be cleared. It's refused, saying why, if any of its steps has been started, withdrawn or repriced since they were asked. It isn't refused because one was cleared, sent back to wait or finished, or because other work changed.
-- A step that's turned down costs nothing, and can't be started, withdrawn or repriced. The shop may offer the work again as a new step. Turning down causes no email.
+- A step that's turned down costs nothing, and can't be started, withdrawn or repriced. The shop may add the work again as a new step, even one that's already done. Turning down causes no email.
 - If a stop, a turn-down or a lower ceiling would leave a started bundle's other steps dropped, turned down or newly waiting, the page first names it as left half done, with what they'd still pay for it. For a ceiling, that shows as they type. A stop or a lower ceiling isn't refused because a bundle was started while it was on its way, so then there's no warning.
 - Adding, withdrawing or turning down a bundle is one line of history, and so is turning down a step. Its amount is that of the steps that were added, withdrawn or turned down.
 - Amounts are in US dollars, from $0 to $100,000, and a job has at most 200 steps, counting each of a bundle's. If the steps come to more than $100,000, the customer isn't offered "Raise to $X", and is told why.
