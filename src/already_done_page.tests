@@ -3,7 +3,7 @@ import test_tabs { BrowserTab, css }
 import server/scenarios { wait }
 import ./jobs { figures }
 import ./main { play }
-import ./scenes { diagnosed_repair }
+import ./scenes { diagnosed_repair, leave_for_a_day }
 import ./prices
 
 with scenarios, test_tabs
@@ -165,6 +165,52 @@ test "it's charged for once if the form goes and comes back while the reply is m
     expect entered(tab) == if gives_up { ("Cleaning", "10.00", true) } else { ("", "", false) }
     tab.click("Add step")
     expect repair.totals() == (50, 50, 200) and entered(tab) == ("", "", false)
+  })
+}
+
+test "a step that may have been saved comes back with its form, and is only doubled after a warning" {
+  play(() => {
+    (repair, meanwhile) = (diagnosed_repair(), each("a day", "a reason", "disabling"))
+    tab = repair.technicians_tab()
+    fill_in_as_done(tab, "Cleaning", "10")
+    tab.set_network(:lost_reply(1_000))
+    tab.click("Add step")
+    wait(1m)
+    tab.set_network(:ok)
+    wait(1m)
+    if meanwhile == "disabling" { repair.set_disabled(true) } else { tab.click("Mark as ready") }
+    if meanwhile == "a day" { leave_for_a_day(tab) } else { wait(5s) }
+    expect not tab.is_visible("Add step")
+    if meanwhile == "disabling" { repair.set_disabled(false) } else { tab.click("Reopen") }
+    wait(5s)
+    expect entered(tab) == ("Cleaning", "10.00", true)
+
+    if meanwhile != "a day" { tab.type("Why it's needed (optional)", "Dust") }
+    tab.click("Add step")
+    expect tab.texts(css(".step strong")) == ["Diagnosis", "Cleaning"]
+    expect figures(tab) == ["$50.00", "$50.00", "$50.00", "$200.00"]
+    expect tab.has_text(css(".form-error"), "saved, so this one wasn't sent")
+
+    tab.click("Add step")
+    expect figures(tab) == ["$60.00", "$60.00", "$60.00", "$200.00"]
+  })
+}
+
+test "a step that was plainly refused comes back, and is added at the first press" {
+  play(() => {
+    repair = diagnosed_repair()
+    tab = repair.technicians_tab()
+    fill_in_as_done(tab, "Cleaning", "10")
+    tab.set_network(:late_request(1s))
+    tab.click("Add step")
+    repair.mark_ready()
+    wait(15s)
+    expect tab.screen().contains("This job is finished")
+    tab.click("Reopen")
+    expect entered(tab) == ("Cleaning", "10.00", true)
+    tab.type("Why it's needed (optional)", "Dust")
+    tab.click("Add step")
+    expect tab.texts(css(".step p")) == ["Dust"] and repair.totals() == (50, 50, 200)
   })
 }
 
