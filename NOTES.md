@@ -39,11 +39,15 @@ A step that's added as already done:
 19. It's saved whole, or nothing is saved.
 20. I'm charged for it just once, even if the technician's request is lost and sent again.
 
+Any step:
+21. A step that was typed once is never added twice without a warning to the technician.
+
 ## Other rules
 - Spent is the finished steps. The bill for walking away adds the steps that have been started, each in full, even if the shop never finishes it. Cleared adds the steps that may be started. There is no fee for stopping, and no tax: a diagnosis is a step like any other.
 - A cheap step never passes one that's waiting, even if it's free. The shop can withdraw the dear one.
 - Cleared steps may be started in any order. So a lower ceiling can send an early step back to wait while a later one, which was already started, goes on.
 - The form for the next step has a box, "Already done", which starts unticked and is unticked after each step that's added. The form for bundles has none. While it's ticked, the note beside the button gives what the bill will come to, or why the step can't be added. A refusal says why, and keeps what was typed and ticked. If the form goes because the job was closed or its customer disabled, the text is quoted, and the form comes back filled in.
+- If a step may have been saved, the next press either counts as the earlier one or is stopped with a warning, whether or not its form has gone and come back. Once warned, the technician may press again to add another. A step that was plainly refused is added at the first press.
 - A step that's added as already done is finished at once, with one line of history and no email. It has any step's limits, becomes a suggestion, and is then like any other finished step. It's refused if it's over the ceiling or another step waits, even if it's free.
 - A bundle is 2 to 20 new steps under a name, which has a step title's limits. It joins the back of the line whole, or is refused whole. Two bundles may have the same name. Each of its steps becomes a suggestion, and its name doesn't.
 - A bundle's steps in line are cleared as one step, even once others have started. They're started, finished, repriced and billed singly. The shop can withdraw one, or all that are in line when its request arrives.
