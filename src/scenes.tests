@@ -6,7 +6,7 @@ import ../share/money { Amount, Usd }
 import ../share/plan { BundleName, Plan, Request, Stage, StepTitle, Terms, billed, cleared }
 import ./account { joined }
 import ./customer
-import ./event { Event }
+import ./event { Event, Message }
 import ./history
 import ./job { Computer, Model }
 import ./jobs { ShownJob }
@@ -116,6 +116,11 @@ pub fn Repair.reopen(self) { @technician.send(Server.shop.reopen(@id)) }
 
 pub fn Repair.hand_back(self, bill: Usd) {
   @technician.send(Server.shop.hand_back(@id, Seen.of(bill)))
+}
+
+// The technician writes to Ann.
+pub fn Repair.write(self, message: Message) {
+  @technician.send(Server.history.send_message(@id, message))
 }
 
 // The technician disables Ann, or enables her.
