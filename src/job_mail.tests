@@ -240,7 +240,7 @@ test "email still goes out after an outage of a week" {
   })
 }
 
-const written_again = "We've written again since this message. Our latest is on the job's page."
+pub const written_again = "We've written again since this message. Our latest is on the job's page."
 
 test "after an outage, a message that the shop has followed with another says so" {
   play(() => {
