@@ -42,6 +42,9 @@ A step that's added as already done:
 Any step:
 21. A step that was typed once is never added twice without a warning to the technician.
 
+Messages:
+22. No email passes off an older message as the shop's latest.
+
 ## Other rules
 - Spent is the finished steps. The bill for walking away adds the steps that have been started, each in full, even if the shop never finishes it. Cleared adds the steps that may be started. There is no fee for stopping, and no tax: a diagnosis is a step like any other.
 - A cheap step never passes one that's waiting, even if it's free. The shop can withdraw the dear one.
@@ -69,6 +72,7 @@ Any step:
 - Messages about a job close when the computer is handed back.
 - The bench's "To do" has every job that the shop can act on, including one that's waiting but has cleared steps, and one whose customer wrote last. A job on which work was turned down is marked, and stays there until the shop next changes it or writes, or the customer stops it.
 - A customer is emailed when a new step or bundle makes their job wait, when the shop writes, when the computer is ready, and when the job is reopened. Further steps on a job that's already waiting send nothing.
-- An email is judged when it's sent. "Ready" goes only if the job is ready then, and "isn't ready after all" only if it's open. "Waiting for you" goes only if a step is waiting, and names the first such step, with the total that it would bring the work to. If that step is in a bundle, it names the bundle and counts all its steps in line, and doesn't call a started bundle unstarted. It ends "You can raise the ceiling, turn the work down, or stop the job.", or where a ceiling can't be that high, "You can write to us, turn the work down, or stop the job." The shop's messages go as written, however late. An email about a job is tried until the relay takes it, even if the relay has refused it.
+- An email is judged when it's sent. "Ready" goes only if the job is ready then, and "isn't ready after all" only if it's open. "Waiting for you" goes only if a step is waiting, and names the first such step, with the total that it would bring the work to. If that step is in a bundle, it names the bundle and counts all its steps in line, and doesn't call a started bundle unstarted. It ends "You can raise the ceiling, turn the work down, or stop the job.", or where a ceiling can't be that high, "You can write to us, turn the work down, or stop the job." An email about a job is tried until the relay takes it, even if the relay has refused it.
 - One of those three that can't go yet, because it isn't true or the customer is disabled, is kept until the computer is picked up. It goes within ten minutes of when it can, and only once, however often it was called for meanwhile. A message to a disabled customer is never emailed, and stays on the job's page.
+- The shop's messages go as written, however late, and in any order. If the shop has written again on that job by the time that one is emailed, the email begins "We've written again since this message. Our latest is on the job's page." The customer's own messages don't count.
 - As a technician types a step, they're offered earlier ones, each at the price that it was last added for.

@@ -72,7 +72,7 @@ pub fn send_queued() {
 // If this fails, it's called again later.
 fn send(mailer: Mailer, site_url: Href, queued: jobs.Job<Letter>) {
   letter = queued.value
-  draft = draft_now(letter) else {
+  draft = draft_now(queued) else {
     // The customer may yet be enabled, or lower their ceiling so that the step waits again.
     if letter.topic is :notice(_) and job_now(letter).status is not :collected {
       fail jobs.again_in(10m)
@@ -95,21 +95,30 @@ fn send(mailer: Mailer, site_url: Href, queued: jobs.Job<Letter>) {
   key: Text = "{queued.idempotency_key} {draft.text}"
 
   // A relay can be slow to answer, so the letter is judged again just before its last line.
-  verdict = mail.try_send_smtp_if(mailer.relay, key, email, () => draft_now(letter) == draft)
+  verdict = mail.try_send_smtp_if(mailer.relay, key, email, () => draft_now(queued) == draft)
   jobs.require_sent(verdict)
 }
 
 data Draft { to: Text, subject: Text, text: Text }
 
 // Returns none if the letter mustn't go as things stand.
-fn draft_now(letter: Letter) -> Draft? {
+fn draft_now(queued: jobs.Job<Letter>) -> Draft? {
+  letter = queued.value
   customer = try database.members().get(letter.customer_id)
   if customer.disabled { return none }
 
   job = job_now(letter)
   (subject, text): (Text, Text) = match letter.topic {
     :notice(notice) => wording(try notices.news_for(notice, job), job)
-    :message(message) => ("A message about job #{job.ticket}", message)
+    :message(message) => {
+      preface = if has_written_again(letter, message, queued.added_at) {
+        "We've written again since this message. Our latest is on the job's page.\n\n"
+      } else {
+        ""
+      }
+
+      ("A message about job #{job.ticket}", "{preface}{message}")
+    }
   }
 
   Draft { to: customer.name, subject, text }
@@ -119,6 +128,22 @@ fn draft_now(letter: Letter) -> Draft? {
 fn job_now(letter: Letter) -> Job {
   stored = database.state().jobs.get(letter.job_id) else panic("a job is never deleted")
   stored.read(private_rows.read_as(letter.customer_id)) else panic("a job is never given away")
+}
+
+// Whether the shop's latest message on the job is another than this one. The time tells apart two
+// that have the same words, and the words two that have the same time.
+fn has_written_again(letter: Letter, message: Str, written_at: Moment) -> Bool {
+  state = database.state()
+  for row in state.history.all().under(letter.job_id).reversed() {
+    stored = row.value()
+    entry = stored.read(private_rows.read_as(letter.customer_id))
+      else panic("a job's history belongs to its customer")
+    if entry.author_id != letter.customer_id and entry.event is :wrote(latest) {
+      return latest != message or entry.at.ms() > written_at.ms()
+    }
+  }
+
+  panic("a message is only queued with its line of history")
 }
 
 // Returns a subject and a text.
