@@ -102,7 +102,7 @@ pub fn has_new_turn_down(db: State, user: User, id: Str) -> Bool {
 
 pub type Side = customer | shop
 
-// Which side of the counter the user is on, for a job that they may read.
-pub fn side(user: User, row: JobRow) -> Side {
-  if row.customer_id == user.id { :customer } else { :shop }
+// Which side of the counter someone is on, for a job that they may read or once could.
+pub fn side(user_id: Str, row: JobRow) -> Side {
+  if row.customer_id == user_id { :customer } else { :shop }
 }

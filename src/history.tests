@@ -61,9 +61,7 @@ test "the customer and the shop write to each other, until the computer has left
 }
 
 // Each line of the history, after its mark if it has one, and each message.
-pub fn marked_lines(tab: BrowserTab) -> List<Text> {
-  tab.texts(css(".activity .side, .deed, .bubble"))
-}
+fn marked_lines(tab: BrowserTab) -> List<Text> { tab.texts(css(".activity .side, .deed, .bubble")) }
 
 test "a customer who is named after the manager is shown as the customer, whatever their role is now"
     with scenarios, test_tabs {

@@ -29,7 +29,7 @@ fn shown(db: State, user: User, row: JobRow) -> ShownJob {
     status,
     phase: row.job.phase(),
     customer_name: account.name_of(db.names, row.customer_id),
-    my_side: access.side(user, row),
+    my_side: access.side(user.id, row),
   }
 }
 

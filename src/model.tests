@@ -280,6 +280,7 @@ fn try_on_both(edit repair: Repair, edit job: PlainJob, action: Action) {
     == (job.status, job.ceiling, job.steps)
   lines = reader.send(Server.history.list(repair.id)).reversed()
   expect lines.map(line => (line.author, line.event)) == job.log.map(it => (author_of(it), it))
+  expect lines.all(line => (line.side is :customer) == (line.author == "ann"))
 }
 
 fn author_of(happened: Event) -> Text {

@@ -19,6 +19,12 @@ li::before {
 
 .message::before { background: var(--primary) }
 p { margin: 0 }
+
+/* A mark has a column of its own, where no name can be drawn, and a name can't begin a new line. */
+.heading { display: flex; align-items: baseline; gap: .5rem }
+.side { flex: none; justify-content: center; min-width: 6.25em }
+.deed b { white-space: normal }
+
 .when { color: var(--muted-foreground); font-size: .75rem }
 
 .bubble {

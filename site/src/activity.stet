@@ -21,12 +21,20 @@ pub view Activity(entries: List<ShownEntry>) {
   <ol class="activity">
     for entry in entries {
       <li class.message={entry.event is :wrote(_)} class.mine={entry.is_mine}>
-        <p class="typed deed">
-          <b>
-            if entry.is_mine { "You" } else { {entry.author} }
-          </b>
-          " {deed(entry.event)}"
-        </p>
+        <div class="heading">
+          if not entry.is_mine {
+            match entry.side {
+              :customer => <span class="badge side">"Customer"</span>
+              :shop => <span class="badge primary side">"Shop"</span>
+            }
+          }
+          <p class="typed deed">
+            <b>
+              if entry.is_mine { "You" } else { {entry.author} }
+            </b>
+            " {deed(entry.event)}"
+          </p>
+        </div>
         if entry.event is :wrote(message) { <p class="typed bubble">{message}</p> }
         <RelativeTime at={entry.at} is_past={true} class="when"/>
       </li>
