@@ -385,6 +385,72 @@ test "the page offers just the buttons that the server would accept" with scenar
   })
 }
 
+// What's to pay for each started bundle that the customer's choice would set back.
+fn PlainJob.half_done(self, choice: Action) -> List<Text> {
+  var after = copy self, amounts = List<Text>()
+  if @allows(choice) { after.apply(choice) }
+  for first in @bundle_starts() {
+    begun = @along_with(first, [:started, :finished])
+    is_set_back = @along_with(first).any(at => {
+      after.is_at(at, [:dropped]) or (after.is_at(at, [:waiting]) and @is_at(at, [:cleared]))
+    })
+
+    if is_set_back and not begun.is_empty() {
+      amounts.push(dollars(begun.sum(at => Usd(@steps[at].cost))))
+    }
+  }
+
+  amounts
+}
+
+fn shown_half_done(tab: BrowserTab) -> List<Text> {
+  words = tab.texts(css("dialog")).join("")
+  parts = words.split_text("“Kit” would be left half done, with ").list()
+  parts[1..].map(part => Text(part.cut_text(" to pay for it.").0))
+}
+
+// An action of the shop's that's allowed, and leaves the job open.
+fn draw_work(edit rng: random.Rng, job: PlainJob) -> Action {
+  loop {
+    action = draw_action(edit rng, job)
+    is_work = action is :add_bundle(_)
+      | :start(_)
+      | :finish(_)
+      | :withdraw(_)
+      | :withdraw_bundle(_)
+      | :set_cost(_, _)
+    if is_work and job.allows(action) { return action }
+  }
+}
+
+test "an open question's warnings follow the job, and a stop is only at the bill that it named"
+    with scenarios, test_tabs {
+  set_time_limit(3m)
+  play(() => {
+    var rng = random.new(u32(each(0..12))), repair = new_repair(0.20)
+    var job = PlainJob { ceiling: 0.20, log: [:checked_in(0.20)] }
+    for _ in 0..rng.below(6) {
+      action = draw_work(edit rng, job)
+      try_on_both(edit repair, edit job, action)
+    }
+
+    (stopping, lowering, named) = (repair.customers_tab(), repair.customers_tab(), job.bill())
+    stopping.click("Stop the job")
+    lowering.click("Change ceiling")
+    lowering.type("Fix it up to", "0.04")
+    for _ in 0..=rng.below(15) {
+      action = draw_work(edit rng, job)
+      try_on_both(edit repair, edit job, action)
+      wait(5s)
+      expect shown_half_done(stopping) == job.half_done(:stop(0))
+      expect shown_half_done(lowering) == job.half_done(:set_ceiling(0.04))
+    }
+
+    stopping.click("Stop at {dollars(named)}")
+    expect (repair.shown().status is :stopped) == (job.bill() == named)
+  })
+}
+
 type Untold = waiting | ready | reopened
 
 fn PlainJob.first_waiting(self) -> Int? { @steps.find_where(step => step.stage is :waiting) }
