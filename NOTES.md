@@ -58,7 +58,8 @@ Messages and history:
 - The job's page and the printed bill show a bundle's steps under its name and its total, which leaves out steps that won't be done. A waiting bundle shows the least ceiling that clears it. The prompt names a bundle in place of its steps.
 - Before turning down a step or a bundle, the customer confirms, and is told which steps would then be cleared. It's refused, saying why, if any of its steps has been started, withdrawn or repriced since they were asked. It isn't refused because one was cleared, sent back to wait or finished, or because other work changed.
 - A step that's turned down costs nothing, and can't be started, withdrawn or repriced. The shop may add the work again as a new step, even one that's already done. Turning down causes no email.
-- If a stop, a turn-down or a lower ceiling would leave a started bundle's other steps dropped, turned down or newly waiting, the page first names it as left half done, with what they'd still pay for it. For a ceiling, that shows as they type. A stop or a lower ceiling isn't refused because a bundle was started while it was on its way, so then there's no warning.
+- If a stop, a turn-down or a lower ceiling would leave a started bundle's other steps dropped, turned down or newly waiting, the page first names it as left half done, with what they'd still pay for it. For a ceiling, that shows as they type. For a ceiling or a stop, it follows the job while the question is open. A stop or a lower ceiling isn't refused because a bundle was started while it was on its way, so then there's no warning.
+- The question before a stop keeps to the bill that it opened with. If the bill changes, it gives the new one and says that they have to ask again. It closes, and says so, if the job stops being open.
 - Adding, withdrawing or turning down a bundle is one line of history, and so is turning down a step. Its amount is that of the steps that were added, withdrawn or turned down.
 - Amounts are in US dollars, from $0 to $100,000, and a job has at most 200 steps, counting each of a bundle's. If the steps come to more than $100,000, the customer isn't offered "Raise to $X", and is told why.
 - Anyone may join. In any 24 hours, a customer can make 500 check-ins, messages and changes of ceiling in all. A stop or a turn-down isn't counted or refused, and the shop has no limit.

@@ -111,6 +111,7 @@ test "a customer stops only at the bill that they were asked about" {
     tab.click("Stop the job")
     repair.start(2)
     wait(15s)
+    expect tab.has_text(css("dialog"), "The bill is now $135.50, so you can't stop at $105.50.")
     tab.click("Stop at $105.50")
     expect tab.screen().contains("The bill has just changed to $135.50")
 

@@ -1,19 +1,33 @@
 // What a customer is told about their job, and the choices that they have.
 import calls { Seen }
 import locale
-import widgets/dialog
 import widgets/toasts
-import ../../share/money { dollars }
+import ../../share/money { Usd, dollars }
 import ../../share/plan { Request, Step, billed }
 import ../../src/customer
 import ../../src/jobs { ShownJob }
 import ./ceiling_dialog { CeilingDialog }
-import ./effects { half_done_warnings }
 import ./prompt { Prompt }
+import ./stop_question { StopQuestion }
 
 pub view CustomerPrompt(job: ShownJob) {
   live news = news_of(job)
   var is_changing_ceiling = false
+  var asked_bill: Usd? = none  // The bill that an open "Stop this job?" names.
+
+  action stop(bill: Usd) {
+    skip if running
+
+    // allow(unchecked-edit): this is the very bill that the question named, however long it was open.
+    await Server.customer.stop(job.id, Seen.of(bill))
+  }
+
+  task close_question {
+    run while job.status is not :open and @asked_bill is not none
+
+    toasts.show("The job changed before you could answer “Stop this job?”", duration: 0s)
+    @asked_bill = none
+  }
 
   <Prompt phase={job.phase} headline={@news.0} detail={@news.1}>
     if job.status is :open {
@@ -21,11 +35,26 @@ pub view CustomerPrompt(job: ShownJob) {
         <ApproveButton id={job.id} request={request}/>
       }
       <button on.click={@is_changing_ceiling = true}>"Change ceiling"</button>
-      <button on.click={await stop(job)}>"Stop the job"</button>
+      <button
+        aria-busy={stop.running}
+        on.click={if not stop.running { @asked_bill = billed(job.plan.steps) }}
+      >
+        "Stop the job"
+      </button>
     }
   </Prompt>
   if @is_changing_ceiling {
     <CeilingDialog job={job} on.close={@is_changing_ceiling = false}/>
+  }
+  if @asked_bill is some(bill) {
+    <StopQuestion
+      plan={job.plan}
+      bill={bill}
+      on.answer={
+        if value { stop(bill) }
+        @asked_bill = none
+      }
+    />
   }
 }
 
@@ -78,22 +107,4 @@ view ApproveButton(id: Str, request: Request) {
   >
     "Raise to {dollars(request.ceiling)}"
   </button>
-}
-
-fn stop(job: ShownJob) {
-  bill = billed(job.plan.steps)
-  var sentences = half_done_warnings(job.plan, job.plan.once_stopped())
-  sentences.push(
-    "You'll pay {dollars(bill)} for the work that's been started, and we won't start any more. This can't be undone."
-  )
-  is_sure = await dialog.confirm(
-    "Stop this job?",
-    detail: sentences.join(" "),
-    accept: "Stop at {dollars(bill)}",
-    decline: "Keep going",
-    is_destructive: true,
-  )
-
-  // allow(unchecked-edit): this is the very bill that the question named, however long it was open.
-  if is_sure { await Server.customer.stop(job.id, Seen.of(bill)) }
 }
