@@ -68,6 +68,16 @@ pub fn Repair.add_bundle(self, name: BundleName, parts: [(StepTitle, Amount)]) {
   @technician.send(Server.shop.add_bundle(@id, name, added))
 }
 
+// Adds free steps until the job has this many.
+pub fn Repair.fill_to(self, size: Int) {
+  var left = size - @stages().size
+  while left > 0 {
+    count = min(left, 20)
+    if count == 1 { @add("Look", 0) } else { @add_bundle("Looks", List.filled(count, ("Look", 0))) }
+    left -= count
+  }
+}
+
 pub fn Repair.withdraw_bundle(self, position: Int) {
   @technician.send(Server.shop.withdraw_bundle(@id, position))
 }
