@@ -1,8 +1,9 @@
 // The notes in the forms for a step and a bundle, on a job that's full or nearly so.
+import random
 import test_tabs { BrowserTab, css }
 import server/scenarios
 import ./main { play }
-import ./scenes { diagnosed_repair }
+import ./scenes { Repair, diagnosed_repair }
 
 with scenarios, test_tabs
 
@@ -34,5 +35,48 @@ test "a note gives the limit, and promises nothing, for work that would pass 200
     expect step_note(tab) == limit
     tab.click("Already done")
     expect step_note(tab) == limit
+  })
+}
+
+// Presses the button, and checks what the note said against what the server then does.
+fn press_as_noted(repair: Repair, tab: BrowserTab, button: Str, note: Str) {
+  before = repair.stages().size
+  tab.click(button)
+  is_promised = ["It fits", "will wait", "The bill will come to"].any(it => note.contains(it))
+  expect is_promised == (repair.stages().size > before)
+
+  form = if button == "Add bundle" { ".add-bundle" } else { "section > form" }
+  expect note.contains(limit) == (tab.texts(css("{form} .form-error")) == [limit])
+}
+
+test "a note promises a step or a bundle just if the server then takes it" {
+  set_time_limit(3m)
+  play(() => {
+    var rng = random.new(u32(each(0..10)))
+    repair = diagnosed_repair()
+    repair.fill_to(195 + rng.below(3))
+    if rng.below(2) == 0 { repair.withdraw_bundle(1) }  // Withdrawn steps count too.
+    tab = repair.technicians_tab()
+    for _ in 0..6 {
+      cost = ["0", "10", "300"][rng.below(3)]
+      if rng.below(3) > 0 {
+        tab.type("Next step", "Cleaning")
+        tab.type("Cost", cost)
+        if rng.below(2) == 0 { tab.click("Already done") }
+        press_as_noted(repair, tab, "Add step", step_note(tab))
+        continue
+      }
+
+      tab.click("Add a bundle")
+      tab.type("Bundle name", "Kit")
+      for number in 1..=(2 + rng.below(3)) {
+        if number > 2 { tab.click("Another step") }
+        tab.type("Step {number}", "Part")
+        tab.type("Cost {number}", cost)
+      }
+
+      press_as_noted(repair, tab, "Add bundle", bundle_note(tab))
+      if tab.is_visible("Cancel") { tab.click("Cancel") }
+    }
   })
 }
