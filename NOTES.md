@@ -62,6 +62,7 @@ Messages and history:
 - The question before a stop keeps to the bill that it opened with. If the bill changes, it gives the new one and says that they have to ask again. It closes, and says so, if the job stops being open.
 - Adding, withdrawing or turning down a bundle is one line of history, and so is turning down a step. Its amount is that of the steps that were added, withdrawn or turned down.
 - Amounts are in US dollars, from $0 to $100,000, and a job has at most 200 steps, counting each of a bundle's. If the steps come to more than $100,000, the customer isn't offered "Raise to $X", and is told why.
+- Whenever a step or a bundle would take its job past 200 steps, its form's note says so and promises nothing, even before a cost is typed.
 - Anyone may join. In any 24 hours, a customer can make 500 check-ins, messages and changes of ceiling in all. A stop or a turn-down isn't counted or refused, and the shop has no limit.
 - A late request is judged by the job as it stands. So it still goes through if a ceiling or a status was changed and then changed back meanwhile.
 - A job can be marked ready only when every step is finished, withdrawn or turned down. The shop can reopen a ready job, and the customer can't stop one.

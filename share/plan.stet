@@ -20,6 +20,10 @@ pub fn Stage.is_in_line(self) -> Bool { self is :waiting | :cleared }
 // A step that's called off won't be done, and costs nothing.
 pub fn Stage.is_called_off(self) -> Bool { self is :withdrawn | :dropped | :turned_down }
 
+// A job's steps are saved and sent together, so there has to be some limit.
+const max_steps = 200
+pub const too_many_steps: Text = "A job can't have more than {max_steps} steps."
+
 pub const min_bundle_size = 2
 pub const max_bundle_size = 20
 
@@ -475,6 +479,8 @@ pub fn Plan.room(self) -> Usd {
 
   @ceiling - cleared(@steps)
 }
+
+pub fn Plan.can_take(self, more_steps: Size) -> Bool { @steps.size + more_steps <= max_steps }
 
 pub fn Plan.has_work_left(self) -> Bool {
   @steps.any(step => step.stage is :waiting | :cleared | :started)

@@ -20,6 +20,7 @@ test "a note gives the limit, and promises nothing, for work that would pass 200
     repair.fill_to(199)
     tab = repair.technicians_tab()
     tab.click("Add a bundle")
+    expect bundle_note(tab) == "$0.00 so far. {limit}"
     for cost in ["Cost 1", "Cost 2"] { tab.type(cost, "1") }
     expect bundle_note(tab) == "$2.00 in all. {limit}"
 
@@ -28,7 +29,7 @@ test "a note gives the limit, and promises nothing, for work that would pass 200
     tab.click("Already done")
     expect step_note(tab) == "The bill will come to $50.00."
     tab.click("Add step")
-    expect repair.stages().size == 200
+    expect repair.stages().size == 200 and step_note(tab) == limit
 
     tab.type("Next step", "Cleaning")
     tab.type("Cost", "10")

@@ -4,11 +4,9 @@ import ../share/money { Amount, dollars }
 import ../share/plan {
   Bundle, BundleName, Reason, Step, StepTitle, Terms, cents_owed, cents_started, has_step_in_line,
   is_same_but_for_clearing, item_at, max_bundle_size, min_bundle_size, nothing_waits, plan_for,
+  too_many_steps,
 }
 import ./job { Job }
-
-// A job's steps are saved and sent together, so there has to be some limit.
-const max_steps = 200
 
 pub data NewStep { title: StepTitle, cost: Amount, reason: Reason }
 
@@ -84,9 +82,7 @@ pub fn add_bundle(edit job: Job, name: BundleName, added: BundledSteps) {
 
 fn check_can_add(job: Job, count: Size) {
   job.check_open()
-  if job.plan.steps.size + count > max_steps {
-    fail calls.invalid("A job can't have more than {max_steps} steps.")
-  }
+  if not job.plan.can_take(count) { fail calls.invalid(too_many_steps) }
 }
 
 pub fn start(edit job: Job, position: Int) {

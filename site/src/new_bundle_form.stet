@@ -1,7 +1,7 @@
 // Where a technician adds a bundle, and is told its total and whether it will be cleared.
 import icons { Icon }
 import ../../share/money { Amount, Usd, dollars }
-import ../../share/plan { Plan, max_bundle_size, min_bundle_size }
+import ../../share/plan { Plan, max_bundle_size, min_bundle_size, too_many_steps }
 import ../../src/shop
 import ./layout { Field, MoneyField }
 import ./new_step_form { TitleField, forecast }
@@ -89,6 +89,8 @@ view NewBundleForm(id: Str, plan: Plan, on.close) {
 fn summary(plan: Plan, rows: [Row]) -> Text {
   costs = rows.filter_map(row => row.cost)
   total = costs.sum(cost => Usd(cost))
-  if costs.size < rows.size { return "{dollars(total)} so far." }
-  "{dollars(total)} in all. {forecast(plan, total)}"
+  is_priced = costs.size == rows.size
+  amount: Text = "{dollars(total)} {if is_priced { "in all" } else { "so far" }}."
+  if not plan.can_take(rows.size) { return "{amount} {too_many_steps}" }
+  if is_priced { "{amount} {forecast(plan, total)}" } else { amount }
 }

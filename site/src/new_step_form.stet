@@ -2,7 +2,7 @@
 import icons { Icon }
 import widgets/combobox
 import ../../share/money { Amount, Usd, dollars }
-import ../../share/plan { Plan, billed }
+import ../../share/plan { Plan, billed, too_many_steps }
 import ../../src/prices
 import ../../src/shop
 import ./layout { Field, MoneyField }
@@ -48,7 +48,9 @@ pub view NewStepForm(id: Str, plan: Plan, may_add: Bool) {
       <div class="row">
         <button><Icon name={icons.plus}/>"Add step"</button>
         <span class="muted forecast" role="status">
-          if @cost is some(cost) {
+          if not plan.can_take(1) {
+            {too_many_steps}
+          } else if @cost is some(cost) {
             if @is_done { {done_forecast(plan, cost)} } else { {forecast(plan, cost)} }
           }
         </span>
