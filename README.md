@@ -6,7 +6,7 @@ A repair shop's portal. A customer checks in a computer and names a ceiling, the
 
 Open http://127.0.0.1:8081. Those two settings add a manager, who can work on jobs and invite technicians at /people. To be a customer, create another account in a private window. `stet run` prints each email, with the code to join, and needs Node 22.15 or later. Managers can demote or disable each other, which also withdraws every open invitation for staff.
 
-NOTES.md has the rules, and the questions that the brief left open. In the code, start at share/plan.stet, which decides what's cleared. Then read src/job_rules.stet and src/history_rules.stet, which every change to a job has to pass, and src/access.stet, which says who may see and do what. The page is in site/.
+NOTES.md has the rules. In the code, start at share/plan.stet, which decides what's cleared. Then read src/job_rules.stet and src/history_rules.stet, which every change to a job has to pass, and src/access.stet, which says who may see and do what. The page is in site/.
 
 ## What's proved
 `stet prove` shows these, trusting Stet's store to make changes one at a time and its server to say who is calling. They say nothing of a call that panics, which saves nothing.
@@ -55,7 +55,7 @@ Of the facts that go into an email (src/notices.stet):
 - Its bill and ceiling are the job's.
 - A "waiting for you" names the first step that waits, or that step's bundle, and rightly says whether the bundle has been started. Its total is what that step, or the bundle's steps in line, would bring the work to, which is over the ceiling.
 
-It isn't proved that an email is sent. Which changes call for one, who gets it, its wording, and that its facts are read at the moment of sending are only tested.
+It isn't proved that an email is sent. Which changes call for one, who gets it, its wording, whether the shop has written again, and that its facts are read at the moment of sending are only tested.
 
 Of who sees what (src/main.stet, src/access.stet, src/jobs.stet and src/privacy.stet):
 - A saved job or its history is only opened for its customer or for staff. The exceptions are the server's own rules and indexes, and the task that emails customers.
@@ -72,11 +72,12 @@ That other replies give nothing away, and that no answer depends on another job'
 ## What's only tested
 - That any other fair request is accepted, and saves and records what was asked for. src/model.tests compares the server with a plain model for that, on random actions.
 - That the page offers just the buttons that would work, which is compared with the same model.
-- That a refusal says why.
-- What a customer is told before they choose: which steps a turn-down would clear, and which bundles would be left half done.
+- That a refusal says why, and that a form's note only promises a step or a bundle that the job has a place for (src/full_job_page.tests).
+- What a customer is told before they choose: which steps a turn-down would clear, and which bundles would be left half done. An open question about a stop or a ceiling is compared with the plain model as the job changes.
+- That each line of history is marked with its author's side, whatever their name or role, and that no name can be drawn where the mark is (src/sides.tests).
 - That disabling or demoting a manager ends every staff invitation, and that no other change to an account ends any (src/dismissal.tests).
-- That a customer gets just the right emails after an outage, which is compared with the plain model too.
-- Two people acting at once, lost and late requests, crashes and restarts. That includes that a step that's already done is saved whole, and charged for once if its request is sent again. A technician who types it again after a reload, or in another tab, adds a second step.
+- That a customer gets just the right emails after an outage, which is compared with the plain model too, and that a late message says so if the shop has written again (src/late_messages.tests).
+- Two people acting at once, lost and late requests, crashes and restarts. That includes that a step that's already done is saved whole, and charged for once if its request is sent again, and that no step or bundle is added twice without a warning, even if its form has gone and come back (src/added_once.tests). A technician who types it again after a reload, or in another tab, adds a second step.
 - That no other reply gives one customer another's job or messages. Ticket numbers and ids do show roughly how busy the shop is.
 - The bench, the emails, the accounts, and the page's figures, lists and buttons.
 - That the bench still opens with 40,000 jobs of the longest descriptions on it, that a job of ten of the largest bundles can be approved and turned down, that one can be filled with the largest steps as already done, and that a manager who has left 10,000 invitations can be disabled (test/flood.mjs).
@@ -85,7 +86,7 @@ That other replies give nothing away, and that no answer depends on another job'
 Run them with `stet test`, which needs Chromium for the printed bill and a phone's layout. `.ci/run` runs the proofs and the tests in full.
 
 ## Stet's parts
-The page uses the look, data_table, tabs, dialog, menus, toasts, combobox, relative_time, avatar and icons. A job's steps are a plain list and not a data_table, since their order is the rule and mustn't be sorted away. The question before a turn-down is a dialog.AlertDialog and not `dialog.confirm`, which would close without saying why if the step were started meanwhile. The meter is drawn by hand, as there's no part for charts.
+The page uses the look, data_table, tabs, dialog, menus, toasts, combobox, relative_time, avatar and icons. A job's steps are a plain list and not a data_table, since their order is the rule and mustn't be sorted away. The question before a turn-down is a dialog.AlertDialog and not `dialog.confirm`, which would close without saying why if the step were started meanwhile. So is the one before a stop, since `dialog.confirm` can't change its words while it's open. The meter is drawn by hand, as there's no part for charts.
 
 ## Putting it online
 Jobs that were saved before there were bundles open as they were. Once a bundle or a step that's already done has been added, or work turned down, a release from before that feature won't start on the data.
