@@ -72,7 +72,7 @@ Messages and history:
 - Disabling or demoting a manager who has joined withdraws every unaccepted invitation for someone who is now a technician or a manager, whoever sent it. Whoever made the change is shown those addresses, until they dismiss that notice or reload. No other change to an account withdraws any, and nor does disabling a manager who already is. People who have joined stay, and a dismissal doesn't point them out. An invitation from a manager who was dismissed before rule 14 was released works until it expires or is withdrawn at /people.
 - The bill is paid at the counter. The app takes no payments.
 - Either side can print the bill once the job isn't open. It has the problem and every step, and not the messages or the history.
-- Each line of history that isn't the reader's own is marked "Customer" or "Shop", apart from its author's name. That goes by the author's side on that job, whatever their role is now.
+- Each line of history that isn't the reader's own has a badge, "Customer" or "Shop", before its author's name. That goes by the author's side on that job, whatever their role is now.
 - Messages about a job close when the computer is handed back.
 - The bench's "To do" has every job that the shop can act on, including one that's waiting but has cleared steps, and one whose customer wrote last. A job on which work was turned down is marked, and stays there until the shop next changes it or writes, or the customer stops it.
 - A customer is emailed when a new step or bundle makes their job wait, when the shop writes, when the computer is ready, and when the job is reopened. Further steps on a job that's already waiting send nothing.
