@@ -7,7 +7,7 @@ import ./account { joined }
 import ./history
 import ./main { play }
 import ./people { invited }
-import ./scenes { Repair, busy_repair, check_in, new_repair }
+import ./scenes { Repair, busy_repair, check_in, diagnosed_repair, new_repair }
 import ./state { anns_job, line_by }
 
 with scenarios, test_tabs
@@ -63,6 +63,20 @@ test "all the jobs can be sorted and searched" {
     expect computers(tab) == ["Aspire", "iMac", "Pavilion", "Surface", "ThinkPad", "Zenbook"]
     tab.visit("/bench?shelf=every_job&search=BO+1005")
     expect computers(tab) == ["Pavilion"]
+  })
+}
+
+test "the bill and what's cleared each sort the jobs their own way" {
+  play(() => {
+    first = diagnosed_repair()
+    second = check_in(first.customer, first.technician, "iMac", 100)
+    second.add_done("Cleaning", 10)
+    second.add("Fan", 60)
+    tab = first.technician.open_tab("/bench")
+    tab.click("Bill")
+    expect computers(tab) == ["iMac", "ThinkPad"]
+    tab.click("Cleared")
+    expect computers(tab) == ["ThinkPad", "iMac"]
   })
 }
 

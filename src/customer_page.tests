@@ -3,7 +3,7 @@ import test_tabs { css }
 import server/scenarios { becomes_true, wait }
 import ./jobs { figures }
 import ./main { play }
-import ./scenes { busy_repair, new_repair }
+import ./scenes { busy_repair, diagnosed_repair, new_repair }
 
 with scenarios, test_tabs
 
@@ -24,6 +24,21 @@ test "one press raises the ceiling by just enough, whatever the network does" {
     expect figures(tab) == ["$40.00", "$105.50", "$265.50", "$265.50"]
     expect tab.is_visible("There's nothing you need to do")
     expect not tab.screen().contains("Nothing is waiting any more")
+  })
+}
+
+test "the prompt names up to three waiting steps, and only counts them if there are more" {
+  play(() => {
+    repair = diagnosed_repair()
+    repair.add("Screen", 170)
+    repair.add("Fan", 30)
+    repair.add("Cleaning", 10)
+    tab = repair.customers_tab()
+    expect tab.texts(css(".prompt p")) == [asking("“Screen”, “Fan”, and “Cleaning”", "$50.00")]
+    repair.add("Polish", 5)
+    expect becomes_true(15s, () => tab.is_visible("4 steps are waiting for you"))
+    expect tab.texts(css(".prompt p")) == [asking("They", "$55.00")]
+    expect tab.is_visible("Raise to $255.00")
   })
 }
 

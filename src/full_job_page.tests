@@ -1,7 +1,7 @@
 // The notes in the forms for a step and a bundle, on a job that's full or nearly so.
 import random
 import test_tabs { BrowserTab, css }
-import server/scenarios
+import server/scenarios { wait }
 import ./main { play }
 import ./scenes { Repair, diagnosed_repair }
 
@@ -36,6 +36,30 @@ test "a note gives the limit, and promises nothing, for work that would pass 200
     expect step_note(tab) == limit
     tab.click("Already done")
     expect step_note(tab) == limit
+  })
+}
+
+test "the note and the refusal put the limit before a waiting step, and that before the ceiling" {
+  set_time_limit(2m)
+  play(() => {
+    repair = diagnosed_repair()
+    repair.add("Screen", 170)
+    tab = repair.technicians_tab()
+    tab.type("Next step", "Board")
+    tab.type("Cost", "300")
+    expect step_note(tab) == "It will wait behind the steps that are waiting."
+    tab.click("Already done")
+    reason = "would be behind a step that's waiting, so it can't be added as already done."
+    expect step_note(tab) == "It {reason}"
+    tab.click("Add step")
+    expect tab.texts(css(".form-error")) == ["“Board” {reason} Untick the box to ask the customer."]
+    expect repair.stages() == [:finished, :waiting]
+
+    repair.fill_to(200)
+    wait(15s)
+    expect step_note(tab) == limit
+    tab.click("Add step")
+    expect tab.texts(css(".form-error")) == [limit] and repair.stages().size == 200
   })
 }
 

@@ -41,6 +41,20 @@ test "a manager invites a technician, demotes them, and disables them" with scen
   })
 }
 
+test "an invitation that's withdrawn leaves the list, and its link sets no password"
+    with scenarios, test_tabs {
+  play(() => {
+    (admin, since) = (signed_in("admin"), checkpoint())
+    admin.send(Server.people.invite("Cy", "cy@example.com", :technician))
+    (code, office) = (mailed_code("cy", since), admin.open_tab("/people"))
+    for button in ["Change cy@example.com", "Withdraw the invitation"] { office.click(button) }
+    expect not office.screen().contains("cy@example.com")
+    expect admin.send(Server.people.list()).map(person => person.name) == ["The manager"]
+    expect anonymous().send(Server.reset.set_password(code, "a-password")) fails _
+    expect anonymous().send(Server.account.sign_in("cy@example.com", "a-password")) fails _
+  })
+}
+
 test "a technician can't give a role, or change their equals or a manager" with scenarios {
   play(() => {
     ((ann, _), _) = (invited("ann", :technician), invited("bo", :technician))

@@ -4,7 +4,7 @@ import server/scenarios { becomes_true, wait }
 import ../share/plan { Stage }
 import ./jobs { figures }
 import ./main { play }
-import ./scenes { Repair, busy_repair, new_repair }
+import ./scenes { Repair, busy_repair, diagnosed_repair, new_repair }
 
 with scenarios, test_tabs
 
@@ -49,6 +49,29 @@ test "a technician takes a job from its first step to the counter" {
     tab.click("Paid and handed back")
     expect tab.count(css(".step button")) == 0 and not tab.is_visible("Add step")
     expect repair.customers_tab().is_visible("You paid $95.00. Thank you.")
+  })
+}
+
+test "a computer is only handed back at the bill that the technician was asked about" {
+  play(() => {
+    repair = diagnosed_repair()
+    tab = repair.technicians_tab()
+    for button in ["Mark as ready", "Hand it back"] { tab.click(button) }
+    repair.set_cost(0, 25)
+    wait(15s)
+    expect tab.is_visible("Has ann paid $40.00?")
+    tab.click("Paid and handed back")
+    expect tab.screen().contains("The bill has just changed to $25.00.")
+    expect repair.shown().status is :ready
+
+    tab.click("Hand it back")
+    expect tab.is_visible("Has ann paid $25.00?")
+    tab.click("Paid and handed back")
+    expect repair.customers_tab().texts(css(".deed"))[..3] == [
+      "tom took $25.00 and handed it back",
+      "tom lowered “Diagnosis” from $40.00 to $25.00",
+      "tom marked it as ready for pickup",
+    ]
   })
 }
 

@@ -27,6 +27,42 @@ test "an open question gains a warning when a bundle is started, and loses it wh
   })
 }
 
+test "a stop is refused at a bill that has gone down too, and can be made at the new one" {
+  play(() => {
+    repair = diagnosed_repair()
+    tab = repair.customers_tab()
+    tab.click("Stop the job")
+    repair.set_cost(0, 25)
+    wait(15s)
+    expect is_asked(tab, "The bill is now $25.00, so you can't stop at $40.00.")
+    tab.click("Stop at $40.00")
+    reason = "The bill has just changed to $25.00, so the job hasn't been stopped."
+    expect tab.screen().contains(reason) and repair.shown().status is :open
+
+    for button in ["Stop the job", "Stop at $25.00"] { tab.click(button) }
+    expect repair.shown().status is :stopped and repair.events()[0] == :stopped(25)
+  })
+}
+
+test "the questions before a stop and a turn-down begin at the safe answer, which Escape gives" {
+  play(() => {
+    repair = diagnosed_repair()
+    repair.add("Fan", 30)
+    tab = repair.customers_tab()
+    before = (repair.shown(), repair.events())
+    for (button, safe_answer) in [("Stop the job", "Keep going"), ("Turn down Fan", "Keep it")] {
+      tab.click(button)
+      expect tab.is_focused(safe_answer)
+      tab.press("escape")
+      expect tab.count(css("dialog")) == 0 and tab.is_focused(button)
+    }
+
+    expect (repair.shown(), repair.events()) == before
+    for button in ["Turn down Fan", "Turn down $30.00"] { tab.click(button) }
+    expect repair.stages() == [:finished, :turned_down]
+  })
+}
+
 test "a stop that a technician's start overtakes is refused, and can be made at the new bill" {
   play(() => {
     repair = diagnosed_repair()
