@@ -480,7 +480,19 @@ pub fn Plan.room(self) -> Usd {
   @ceiling - cleared(@steps)
 }
 
-pub fn Plan.can_take(self, more_steps: Size) -> Bool { @steps.size + more_steps <= max_steps }
+pub fn Plan.has_waiting_step(self) -> Bool { @steps.any(step => step.stage is :waiting) }
+
+// What would become of new work. Only work that `fits` is cleared, or may be added as already done.
+pub type Outlook = behind_waiting_step | over_ceiling(excess: Usd) | fits(spare: Usd)
+
+// For a step or a bundle that has `count` steps and costs `cost` in all. Returns none if that would
+// be too many steps. The server's refusals and the forms' notes both come from this, so they agree.
+pub fn Plan.outlook(self, count: Size, cost: Usd) -> Outlook? {
+  if @steps.size + count > max_steps { return none }
+  if @has_waiting_step() { return Outlook.behind_waiting_step }
+  room = @room()
+  if cost > room { Outlook.over_ceiling(cost - room) } else { Outlook.fits(room - cost) }
+}
 
 pub fn Plan.has_work_left(self) -> Bool {
   @steps.any(step => step.stage is :waiting | :cleared | :started)

@@ -34,7 +34,7 @@ pub type Phase = checked_in | in_progress | waiting | ready | stopped | collecte
 pub fn Job.phase(self) -> Phase {
   match @status {
     :open if @plan.steps.is_empty() => :checked_in
-    :open if @plan.request() is not none => :waiting
+    :open if @plan.has_waiting_step() => :waiting
     :open => :in_progress
     :ready => :ready
     :stopped => :stopped

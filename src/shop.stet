@@ -44,7 +44,7 @@ export mutation add_bundle(
   var row = access.job_to_spend_on(db, staff, tx, id)
   was_waiting = row.job.phase() is :waiting
   steps.add_bundle(edit row.job, name, added)
-  db.save(edit tx, row, :added_bundle(name, added.sum(step => Usd(step.cost))))
+  db.save(edit tx, row, :added_bundle(name, steps.total_cost(added)))
   for step in added {
     prices.remember(edit db, Price { title: step.title, cost: step.cost })
   }

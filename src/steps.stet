@@ -1,10 +1,10 @@
 // What can be done to a job's steps. A step is known by its position, which never changes.
 import calls { Seen }
-import ../share/money { Amount, dollars }
+import ../share/money { Amount, Usd, dollars }
 import ../share/plan {
-  Bundle, BundleName, Reason, Step, StepTitle, Terms, cents_owed, cents_started, has_step_in_line,
-  is_same_but_for_clearing, item_at, max_bundle_size, min_bundle_size, nothing_waits, plan_for,
-  too_many_steps,
+  Bundle, BundleName, Outlook, Reason, Step, StepTitle, Terms, cents_owed, cents_started,
+  has_step_in_line, is_same_but_for_clearing, item_at, max_bundle_size, min_bundle_size,
+  nothing_waits, plan_for, too_many_steps,
 }
 import ./job { Job }
 
@@ -13,8 +13,10 @@ pub data NewStep { title: StepTitle, cost: Amount, reason: Reason }
 pub type BundledSteps = List<NewStep>
   where min_bundle_size <= it.size <= max_bundle_size, "A bundle has 2 to 20 steps."
 
+pub fn total_cost(added: [NewStep]) -> Usd { added.sum(step => Usd(step.cost)) }
+
 pub fn add(edit job: Job, title: StepTitle, reason: Reason, cost: Amount) {
-  check_can_add(job, 1)
+  check_can_add(job, 1, cost)
   var steps = copy job.plan.steps
   steps.push(Step { title, reason, quoted: cost, cost, stage: :waiting })
   job.plan = plan_for(job.plan.ceiling, steps)
@@ -32,14 +34,13 @@ pub fn add_done(edit job: Job, title: StepTitle, reason: Reason, cost: Amount) {
         == was.plan.steps + [Step { title, reason, quoted: cost, cost, stage: :finished }]
   }
 
-  check_can_add(job, 1)
   refusal = "so it can't be added as already done. Untick the box to ask the customer."
-  if job.plan.request() is not none {
-    fail calls.invalid("“{title}” would be behind a step that's waiting, {refusal}")
-  }
-
-  if cost > job.plan.room() {
-    fail calls.invalid("“{title}” is {dollars(cost - job.plan.room())} over the ceiling, {refusal}")
+  match check_can_add(job, 1, cost) {
+    :behind_waiting_step =>
+      fail calls.invalid("“{title}” would be behind a step that's waiting, {refusal}")
+    :over_ceiling(excess) =>
+      fail calls.invalid("“{title}” is {dollars(excess)} over the ceiling, {refusal}")
+    :fits(_) => {}
   }
 
   var steps = copy job.plan.steps
@@ -69,7 +70,7 @@ pub fn add_bundle(edit job: Job, name: BundleName, added: BundledSteps) {
     }
   }
 
-  check_can_add(job, added.size)
+  check_can_add(job, added.size, total_cost(added))
   var steps = copy job.plan.steps
   bundle = Bundle { name, first: steps.size, end: steps.size + added.size }
   for new in added {
@@ -80,9 +81,10 @@ pub fn add_bundle(edit job: Job, name: BundleName, added: BundledSteps) {
   job.plan = plan_for(job.plan.ceiling, steps)
 }
 
-fn check_can_add(job: Job, count: Size) {
+// Fails if the job can't take the work at all, even to wait.
+fn check_can_add(job: Job, count: Size, cost: Usd) -> ignorable Outlook {
   job.check_open()
-  if not job.plan.can_take(count) { fail calls.invalid(too_many_steps) }
+  job.plan.outlook(count, cost) else fail calls.invalid(too_many_steps)
 }
 
 pub fn start(edit job: Job, position: Int) {

@@ -1,10 +1,11 @@
 // Where a technician adds a bundle, and is told its total and whether it will be cleared.
 import icons { Icon }
 import ../../share/money { Amount, Usd, dollars }
-import ../../share/plan { Plan, max_bundle_size, min_bundle_size, too_many_steps }
+import ../../share/plan { Plan, max_bundle_size, min_bundle_size }
 import ../../src/shop
+import ./forecast { forecast }
 import ./layout { Field, MoneyField }
-import ./new_step_form { TitleField, forecast }
+import ./title_field { TitleField }
 
 pub view AddBundle(id: Str, plan: Plan) {
   var is_open = false
@@ -91,6 +92,6 @@ fn summary(plan: Plan, rows: [Row]) -> Text {
   total = costs.sum(cost => Usd(cost))
   is_priced = costs.size == rows.size
   amount: Text = "{dollars(total)} {if is_priced { "in all" } else { "so far" }}."
-  if not plan.can_take(rows.size) { return "{amount} {too_many_steps}" }
-  if is_priced { "{amount} {forecast(plan, total)}" } else { amount }
+  note = forecast(plan, rows.size, if is_priced { total } else { none }) else return amount
+  "{amount} {note}"
 }
