@@ -89,11 +89,11 @@ pub fn last_message(db: State, user: User, id: Str) -> Entry? {
 }
 
 // Whether the customer has turned work down since the shop last changed the job or wrote.
-pub fn has_new_turn_down(db: State, user: User, id: Str) -> Bool {
-  for row in db.history.all().under(id).reversed() {
-    stored = row.value()
+pub fn has_new_turn_down(db: State, user: User, row: JobRow) -> Bool {
+  for line in db.history.all().under(row.id).reversed() {
+    stored = line.value()
     entry = open(user, stored) else return false
-    if entry.author_id != stored.owner { return false }
+    if side(entry.author_id, row) is :shop { return false }
     if entry.event is :turned_down(_, _) { return true }
   }
 

@@ -69,12 +69,14 @@ fn listed(db: State, user: User, id: Str) -> BenchJob {
     customer_id: row.customer_id,
     phase: job.phase(),
     next_step: steps.first_where(step => is_in_shop and step.stage is :started | :cleared)?.title,
-    is_unanswered: is_in_shop and access.last_message(db, user, id)?.author_id == row.customer_id,
+    is_unanswered: is_in_shop
+      and access.last_message(db, user, id) is some(last)
+      and access.side(last.author_id, row) is :customer,
     // There's nothing to offer on a stopped job. Most others have nothing turned down, and then the
     // history needn't be read.
     has_new_turn_down: job.status is :open
       and steps.any(step => step.stage is :turned_down)
-      and access.has_new_turn_down(db, user, id),
+      and access.has_new_turn_down(db, user, row),
     bill: billed(steps),
     cleared: cleared(steps),
     ceiling: job.plan.ceiling,

@@ -15,7 +15,7 @@ import server/saved_state
 import ./access
 import ./daily_limit
 import ./decisions
-import ./job_mail
+import ./job_mail_sender
 import ./people
 import ./privacy
 import ./routes
@@ -25,7 +25,7 @@ import ./state { database }
 // history. This doesn't cover a copy.
 claim never uses private_rows.read_as except [
   access.open,
-  job_mail.send_queued,
+  job_mail_sender.send_queued,
   state.State.rules,
   state.State.invariants,
 ]

@@ -6,7 +6,7 @@ import ./account_mail
 import ./bench
 import ./customer
 import ./history
-import ./job_mail
+import ./job_mail_sender
 import ./jobs
 import ./people
 import ./prices
@@ -35,7 +35,7 @@ pub fn add(edit router: backend.Router) {
   backend.add_sign_out(edit router, database)
   router.background(() => account_mail.send_codes(database))
   router.background(() => account_mail.send_links(database))
-  router.background(() => job_mail.send_queued())
+  router.background(() => job_mail_sender.send_queued())
 }
 
 // Says who sent each request.
