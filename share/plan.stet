@@ -2,6 +2,8 @@
 // only what `plan_for` returns, and the page calls it too, to show what a change would do.
 import ./money { Amount, Usd }
 
+// ## Steps
+
 pub type StepTitle = Text
   where not it.is_blank() and it.char_count() <= 100, "Name the step, in up to 100 characters."
 
@@ -19,10 +21,6 @@ pub fn Stage.is_in_line(self) -> Bool { self is :waiting | :cleared }
 
 // A step that's called off won't be done, and costs nothing.
 pub fn Stage.is_called_off(self) -> Bool { self is :withdrawn | :dropped | :turned_down }
-
-// A job's steps are saved and sent together, so there has to be some limit.
-const max_steps = 200
-pub const too_many_steps: Text = "A job can't have more than {max_steps} steps."
 
 pub const min_bundle_size = 2
 pub const max_bundle_size = 20
@@ -149,7 +147,8 @@ pub spec fn cents_asked(steps: [Step], position: Int) -> Int {
   cents_in_line(steps.filter(step => step.bundle == steps[position].bundle))
 }
 
-// ## Clearing
+// ## Plans
+// A plan is a ceiling and the steps under it, with just the right ones cleared.
 
 pub data Plan { ceiling: Amount, steps: List<Step> }
   // What's cleared never exceeds the ceiling, and so nor does the work that's been started.
@@ -159,6 +158,26 @@ pub data Plan { ceiling: Amount, steps: List<Step> }
     bundles_are_whole(steps),
     bundles_wait_whole(steps),
     nothing_waits_needlessly(ceiling, steps)
+
+// No step is cleared while an earlier one waits.
+fn is_in_order(steps: [Step]) -> Bool {
+  every later in 0..steps.size {
+    steps[later].stage is not :cleared
+      or every earlier in 0..later { steps[earlier].stage is not :waiting }
+  }
+}
+
+// The line is cleared in order, so only the bundle where the waiting begins could be split.
+fn bundles_wait_whole(steps: [Step]) -> Bool {
+  at = first_waiting(steps) else return true
+  every i in item_start(steps, at)..at { steps[i].stage is not :cleared }
+}
+
+// An item waits only if it doesn't fit, or an earlier one is waiting.
+fn nothing_waits_needlessly(ceiling: Usd, steps: [Step]) -> Bool {
+  at = first_waiting(steps) else return true
+  in_line(item_at(steps, at)) > ceiling - cleared(steps)
+}
 
 // NOTES.md's first three rules, worded apart from the `where` above so that it can't be loosened
 // unnoticed.
@@ -187,27 +206,19 @@ pub proof fn every_plan_is_fair(plan: Plan) {
   if first_waiting(steps) is some(first) { an_item_is_what_is_asked(steps, first) }
 }
 
-// No step is cleared while an earlier one waits.
-fn is_in_order(steps: [Step]) -> Bool {
-  every later in 0..steps.size {
-    steps[later].stage is not :cleared
-      or every earlier in 0..later { steps[earlier].stage is not :waiting }
-  }
-}
-
 pub fn first_waiting(steps: [Step]) -> Int? { steps.find_where(step => step.stage is :waiting) }
 
-// The line is cleared in order, so only the bundle where the waiting begins could be split.
-fn bundles_wait_whole(steps: [Step]) -> Bool {
-  at = first_waiting(steps) else return true
-  every i in item_start(steps, at)..at { steps[i].stage is not :cleared }
+pub spec fn nothing_waits(steps: [Step]) -> Bool {
+  every step in steps { step.stage is not :waiting }
 }
 
-// An item waits only if it doesn't fit, or an earlier one is waiting.
-fn nothing_waits_needlessly(ceiling: Usd, steps: [Step]) -> Bool {
-  at = first_waiting(steps) else return true
-  in_line(item_at(steps, at)) > ceiling - cleared(steps)
+pub fn Plan.has_waiting_step(self) -> Bool { @steps.any(step => step.stage is :waiting) }
+
+pub fn Plan.has_work_left(self) -> Bool {
+  @steps.any(step => step.stage is :waiting | :cleared | :started)
 }
+
+// ## Clearing
 
 // Decides afresh which of the steps in line are cleared.
 pub fn plan_for(ceiling: Amount, steps: [Step]) -> Plan {
@@ -278,18 +289,6 @@ fn where_waiting_begins(ceiling: Amount, steps: [Step]) -> Int {
   steps.size
 }
 
-spec fn is_where_waiting_begins(ceiling: Amount, steps: [Step], at: Int) -> Bool {
-  require bundles_are_whole(steps)
-
-  0 <= at <= steps.size
-    and cents_started(steps) + cents_in_line(steps[..at]) <= ceiling.units
-    and if at < steps.size {
-      item_start(steps, at) == at
-        and cents_needed(steps, at) > ceiling.units
-        and any i in at..item_end(steps, at) { steps[i].stage is :waiting | :cleared }
-    }
-}
-
 // Clears the steps in line before `held_from`, and has the rest wait.
 fn clear_before(held_from: Int, steps: [Step]) -> List<Step> {
   proved require 0 <= held_from <= steps.size
@@ -317,77 +316,103 @@ fn clear_before(held_from: Int, steps: [Step]) -> List<Step> {
   decided
 }
 
-// Every item before where the waiting begins fits, and none does from there on.
-proof fn the_line_splits(ceiling: Amount, steps: [Step], held_from: Int, position: Int) {
-  require bundles_are_whole(steps) and 0 <= position < steps.size
-  require is_where_waiting_begins(ceiling, steps, held_from)
-  claim (position < held_from) == (cents_needed(steps, position) <= ceiling.units)
+// ## Room for new work
 
-  if position < held_from {
-    the_line_adds_up(steps, item_end(steps, position), held_from)
+// How much of the ceiling no step has been cleared for.
+pub fn Plan.room(self) -> Usd {
+  claim result.units == @ceiling.units - cents_started(@steps) - cents_to_start(@steps)
+  claim result >= 0
+
+  @ceiling - cleared(@steps)
+}
+
+// A job's steps are saved and sent together, so there has to be some limit.
+const max_steps = 200
+pub const too_many_steps: Text = "A job can't have more than {max_steps} steps."
+
+// What would become of new work. Only work that `fits` is cleared, or may be added as already done.
+pub type Outlook = behind_waiting_step | over_ceiling(excess: Usd) | fits(spare: Usd)
+
+// For a step or a bundle that has `count` steps and costs `cost` in all. Returns none if that would
+// be too many steps. The server's refusals and the forms' notes both come from this, so they agree.
+pub fn Plan.outlook(self, count: Size, cost: Usd) -> Outlook? {
+  if @steps.size + count > max_steps { return none }
+  if @has_waiting_step() { return Outlook.behind_waiting_step }
+  room = @room()
+  if cost > room { Outlook.over_ceiling(cost - room) } else { Outlook.fits(room - cost) }
+}
+
+// ## What a customer is asked for
+
+// What the customer is being asked: the steps that wait, and the ceiling that would clear them all.
+// It has the one that it `replaces`, so that a late answer can't undo a newer choice.
+pub data Request { waiting: List<Step>, ceiling: Usd, replaces: Amount }
+
+// The steps may come to more than any ceiling can be.
+pub fn Request.can_be_met(self) -> Bool { Amount.of(@ceiling) is not none }
+
+pub fn Plan.request(self) -> Request? {
+  claim (result is none) == nothing_waits(@steps)
+  claim if result is some(request) {
+    request.waiting == @steps.filter(step => step.stage is :waiting)
+  }
+
+  waiting = @steps.filter(step => step.stage is :waiting)
+  if waiting.is_empty() {
+    none
   } else {
-    the_line_adds_up(steps, item_end(steps, held_from), item_end(steps, position))
+    Request { waiting, ceiling: planned(@steps), replaces: @ceiling }
   }
 }
 
-proof fn the_line_adds_up(steps: [Step], first: Int, end: Int) {
-  require 0 <= first <= end <= steps.size
-  claim cents_in_line(steps[..end])
-    == cents_in_line(steps[..first]) + cents_in_line(steps[first..end])
-  claim cents_in_line(steps[first..end]) >= 0
-}
+// "Raise to $X": that much or more clears every waiting step, and nothing less does.
+pub proof fn a_request_is_just_enough(plan: Plan, tried: Amount) {
+  require cents_started(plan.steps) <= tried.units
+  claim if plan.request() is some(request) {
+    nothing_waits(plan_for(tried, plan.steps).steps) == (tried >= request.ceiling)
+  }
 
-proof fn clearing_keeps_the_line(was: [Step], now: [Step]) {
-  require was.size == now.size
-    and every i in 0..was.size { is_same_but_for_clearing(was[i], now[i]) }
-  claim cents_in_line(now) == cents_in_line(was)
-
-  if was.size > 0 {
-    clearing_keeps_the_line(was[..was.size - 1], now[..now.size - 1])
+  // The last step in line needs the whole amount.
+  if plan.steps.find_last_where(step => step.stage.is_in_line()) is some(last) {
+    end = item_end(plan.steps, last)
+    prove cents_in_line(plan.steps[end..]) == 0
+    the_line_adds_up(plan.steps, end, plan.steps.size)
+    prove cents_needed(plan.steps, last) == cents_started(plan.steps) + cents_in_line(plan.steps)
   }
 }
 
-// The steps that `item_at` finds are all those that belong to the item.
-pub proof fn an_item_is_what_is_asked(steps: [Step], position: Int) {
-  require bundles_are_whole(steps) and 0 <= position < steps.size
-  claim cents_in_line(item_at(steps, position)) == cents_asked(steps, position)
+// Nobody is asked to "raise" their ceiling to where it already is, or lower.
+pub proof fn a_request_is_a_raise(plan: Plan) {
+  claim if plan.request() is some(request) { request.ceiling > plan.ceiling }
 
-  if steps[position].bundle is some(bundle) {
-    (before, item, after) = (steps[..bundle.first], item_at(steps, position), steps[bundle.end..])
-    prove steps == before + item + after
-    prove before.filter(step => step.bundle == steps[position].bundle) == []
-    prove item.filter(step => step.bundle == steps[position].bundle) == item
-    prove after.filter(step => step.bundle == steps[position].bundle) == []
+  if first_waiting(plan.steps) is some(first) {
+    (start, end) = (item_start(plan.steps, first), item_end(plan.steps, first))
+    prove cents_to_start(plan.steps[start..]) == 0
+    prove cents_to_start(plan.steps) == cents_to_start(plan.steps[..start])
+    prove cents_to_start(plan.steps[..start]) <= cents_in_line(plan.steps[..start])
+    the_line_adds_up(plan.steps, start, end)
+    the_line_adds_up(plan.steps, end, plan.steps.size)
   }
 }
 
-// The work that's started, with the steps in line up to the end of the item at `position`.
-spec fn cents_needed(steps: [Step], position: Int) -> Int {
-  require 0 <= position < steps.size and bundles_are_whole(steps)
+// The lowest ceiling that clears the step in line at `position`, with the rest of any bundle.
+pub fn Plan.ceiling_to_clear(self, position: Int) -> Usd {
+  require 0 <= position < @steps.size
+  claim result.units == cents_needed(@steps, position)
 
-  cents_started(steps) + cents_in_line(steps[..steps[position].bundle?.end else (position + 1)])
+  end = item_end(@steps, position)
+  planned(@steps[..end]) + billed(@steps[end..])
 }
 
-pub spec fn is_same_but_for_clearing(was: Step, now: Step) -> Bool {
-  now == Step { ..was, stage: now.stage }
-    and if was.stage is :waiting | :cleared {
-      now.stage is :waiting | :cleared
-    } else {
-      now.stage == was.stage
-    }
+// "Waiting for a ceiling of $X": that much or more clears the step, and nothing less does.
+pub proof fn a_step_needs_what_it_says(plan: Plan, position: Int, tried: Amount) {
+  require 0 <= position < plan.steps.size and plan.steps[position].stage is :waiting
+  require cents_started(plan.steps) <= tried.units
+  claim (plan_for(tried, plan.steps).steps[position].stage is :cleared)
+    == (tried >= plan.ceiling_to_clear(position))
 }
 
-// If every step in line is cleared and they still fit, deciding afresh changes nothing.
-pub proof fn what_fits_stays_cleared(ceiling: Amount, steps: [Step]) {
-  require bundles_are_whole(steps) and nothing_waits(steps)
-  require cents_started(steps) + cents_to_start(steps) <= ceiling.units
-  claim plan_for(ceiling, steps).steps == steps
-
-  prove cents_in_line(steps) == cents_to_start(steps)
-  prove every i in 0..steps.size { cents_needed(steps, i) <= ceiling.units } by {
-    the_line_adds_up(steps, item_end(steps, i), steps.size)
-  }
-}
+// ## Stopping, withdrawing and turning down
 
 // Takes the steps in line at `first..end` out of it, and clears what's left afresh.
 pub fn Plan.ending(self, first: Int, end: Int, stage: Stage) -> Plan {
@@ -451,102 +476,89 @@ pub fn Plan.terms(self, position: Int) -> List<Terms> {
   item_at(@steps, position).map(step => step.terms())
 }
 
-// What the customer is being asked: the steps that wait, and the ceiling that would clear them all.
-// It has the one that it `replaces`, so that a late answer can't undo a newer choice.
-pub data Request { waiting: List<Step>, ceiling: Usd, replaces: Amount }
+// ## What the proofs of clearing rest on
+// None of this runs.
 
-// The steps may come to more than any ceiling can be.
-pub fn Request.can_be_met(self) -> Bool { Amount.of(@ceiling) is not none }
+// The work that's started, with the steps in line up to the end of the item at `position`.
+spec fn cents_needed(steps: [Step], position: Int) -> Int {
+  require 0 <= position < steps.size and bundles_are_whole(steps)
 
-pub fn Plan.request(self) -> Request? {
-  claim (result is none) == nothing_waits(@steps)
-  claim if result is some(request) {
-    request.waiting == @steps.filter(step => step.stage is :waiting)
-  }
+  cents_started(steps) + cents_in_line(steps[..steps[position].bundle?.end else (position + 1)])
+}
 
-  waiting = @steps.filter(step => step.stage is :waiting)
-  if waiting.is_empty() {
-    none
+spec fn is_where_waiting_begins(ceiling: Amount, steps: [Step], at: Int) -> Bool {
+  require bundles_are_whole(steps)
+
+  0 <= at <= steps.size
+    and cents_started(steps) + cents_in_line(steps[..at]) <= ceiling.units
+    and if at < steps.size {
+      item_start(steps, at) == at
+        and cents_needed(steps, at) > ceiling.units
+        and any i in at..item_end(steps, at) { steps[i].stage is :waiting | :cleared }
+    }
+}
+
+pub spec fn is_same_but_for_clearing(was: Step, now: Step) -> Bool {
+  now == Step { ..was, stage: now.stage }
+    and if was.stage is :waiting | :cleared {
+      now.stage is :waiting | :cleared
+    } else {
+      now.stage == was.stage
+    }
+}
+
+// Every item before where the waiting begins fits, and none does from there on.
+proof fn the_line_splits(ceiling: Amount, steps: [Step], held_from: Int, position: Int) {
+  require bundles_are_whole(steps) and 0 <= position < steps.size
+  require is_where_waiting_begins(ceiling, steps, held_from)
+  claim (position < held_from) == (cents_needed(steps, position) <= ceiling.units)
+
+  if position < held_from {
+    the_line_adds_up(steps, item_end(steps, position), held_from)
   } else {
-    Request { waiting, ceiling: planned(@steps), replaces: @ceiling }
+    the_line_adds_up(steps, item_end(steps, held_from), item_end(steps, position))
   }
 }
 
-// How much of the ceiling no step has been cleared for.
-pub fn Plan.room(self) -> Usd {
-  claim result.units == @ceiling.units - cents_started(@steps) - cents_to_start(@steps)
-  claim result >= 0
-
-  @ceiling - cleared(@steps)
+proof fn the_line_adds_up(steps: [Step], first: Int, end: Int) {
+  require 0 <= first <= end <= steps.size
+  claim cents_in_line(steps[..end])
+    == cents_in_line(steps[..first]) + cents_in_line(steps[first..end])
+  claim cents_in_line(steps[first..end]) >= 0
 }
 
-pub fn Plan.has_waiting_step(self) -> Bool { @steps.any(step => step.stage is :waiting) }
+proof fn clearing_keeps_the_line(was: [Step], now: [Step]) {
+  require was.size == now.size
+    and every i in 0..was.size { is_same_but_for_clearing(was[i], now[i]) }
+  claim cents_in_line(now) == cents_in_line(was)
 
-// What would become of new work. Only work that `fits` is cleared, or may be added as already done.
-pub type Outlook = behind_waiting_step | over_ceiling(excess: Usd) | fits(spare: Usd)
-
-// For a step or a bundle that has `count` steps and costs `cost` in all. Returns none if that would
-// be too many steps. The server's refusals and the forms' notes both come from this, so they agree.
-pub fn Plan.outlook(self, count: Size, cost: Usd) -> Outlook? {
-  if @steps.size + count > max_steps { return none }
-  if @has_waiting_step() { return Outlook.behind_waiting_step }
-  room = @room()
-  if cost > room { Outlook.over_ceiling(cost - room) } else { Outlook.fits(room - cost) }
-}
-
-pub fn Plan.has_work_left(self) -> Bool {
-  @steps.any(step => step.stage is :waiting | :cleared | :started)
-}
-
-// The lowest ceiling that clears the step in line at `position`, with the rest of any bundle.
-pub fn Plan.ceiling_to_clear(self, position: Int) -> Usd {
-  require 0 <= position < @steps.size
-  claim result.units == cents_needed(@steps, position)
-
-  end = item_end(@steps, position)
-  planned(@steps[..end]) + billed(@steps[end..])
-}
-
-// ## What a customer is asked for
-
-pub spec fn nothing_waits(steps: [Step]) -> Bool {
-  every step in steps { step.stage is not :waiting }
-}
-
-// "Waiting for a ceiling of $X": that much or more clears the step, and nothing less does.
-pub proof fn a_step_needs_what_it_says(plan: Plan, position: Int, tried: Amount) {
-  require 0 <= position < plan.steps.size and plan.steps[position].stage is :waiting
-  require cents_started(plan.steps) <= tried.units
-  claim (plan_for(tried, plan.steps).steps[position].stage is :cleared)
-    == (tried >= plan.ceiling_to_clear(position))
-}
-
-// "Raise to $X": that much or more clears every waiting step, and nothing less does.
-pub proof fn a_request_is_just_enough(plan: Plan, tried: Amount) {
-  require cents_started(plan.steps) <= tried.units
-  claim if plan.request() is some(request) {
-    nothing_waits(plan_for(tried, plan.steps).steps) == (tried >= request.ceiling)
-  }
-
-  // The last step in line needs the whole amount.
-  if plan.steps.find_last_where(step => step.stage.is_in_line()) is some(last) {
-    end = item_end(plan.steps, last)
-    prove cents_in_line(plan.steps[end..]) == 0
-    the_line_adds_up(plan.steps, end, plan.steps.size)
-    prove cents_needed(plan.steps, last) == cents_started(plan.steps) + cents_in_line(plan.steps)
+  if was.size > 0 {
+    clearing_keeps_the_line(was[..was.size - 1], now[..now.size - 1])
   }
 }
 
-// Nobody is asked to "raise" their ceiling to where it already is, or lower.
-pub proof fn a_request_is_a_raise(plan: Plan) {
-  claim if plan.request() is some(request) { request.ceiling > plan.ceiling }
+// The steps that `item_at` finds are all those that belong to the item.
+pub proof fn an_item_is_what_is_asked(steps: [Step], position: Int) {
+  require bundles_are_whole(steps) and 0 <= position < steps.size
+  claim cents_in_line(item_at(steps, position)) == cents_asked(steps, position)
 
-  if first_waiting(plan.steps) is some(first) {
-    (start, end) = (item_start(plan.steps, first), item_end(plan.steps, first))
-    prove cents_to_start(plan.steps[start..]) == 0
-    prove cents_to_start(plan.steps) == cents_to_start(plan.steps[..start])
-    prove cents_to_start(plan.steps[..start]) <= cents_in_line(plan.steps[..start])
-    the_line_adds_up(plan.steps, start, end)
-    the_line_adds_up(plan.steps, end, plan.steps.size)
+  if steps[position].bundle is some(bundle) {
+    (before, item, after) = (steps[..bundle.first], item_at(steps, position), steps[bundle.end..])
+    prove steps == before + item + after
+    prove before.filter(step => step.bundle == steps[position].bundle) == []
+    prove item.filter(step => step.bundle == steps[position].bundle) == item
+    prove after.filter(step => step.bundle == steps[position].bundle) == []
+  }
+}
+
+// If every step in line is cleared and they still fit, deciding afresh changes nothing.
+pub proof fn what_fits_stays_cleared(ceiling: Amount, steps: [Step]) {
+  require bundles_are_whole(steps) and nothing_waits(steps)
+  require cents_started(steps) + cents_to_start(steps) <= ceiling.units
+  claim plan_for(ceiling, steps).steps == steps
+
+  prove cents_in_line(steps) == cents_to_start(steps)
+  prove every i in 0..steps.size { cents_needed(steps, i) <= ceiling.units } by {
+    the_line_adds_up(steps, item_end(steps, i), steps.size)
   }
 }
