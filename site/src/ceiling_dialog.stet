@@ -6,7 +6,7 @@ import ../../share/money { Amount, dollars }
 import ../../share/plan { Plan, billed, plan_for }
 import ../../src/customer
 import ../../src/jobs { ShownJob }
-import ./effects { half_done_warnings, moved }
+import ./effects { HalfDoneWarnings, moved }
 import ./layout { MoneyField }
 import ./meter { Meter }
 
@@ -50,9 +50,7 @@ fn with_ceiling(plan: Plan, typed: Amount?) -> Plan? {
 }
 
 view Preview(was: Plan, now: Plan) {
-  for i, warning in half_done_warnings(was, now) key i {
-    <div class="alert warning typed" role="alert">{warning}</div>
-  }
+  <HalfDoneWarnings was={was} now={now}/>
   <Meter plan={now}/>
   <div class="effects" role="status">
     <Effect label="Clears" titles={moved(was, now, :waiting, :cleared)}/>

@@ -1,33 +1,18 @@
 // What a customer is told about their job, and the choices that they have.
-import calls { Seen }
+import calls
 import locale
 import widgets/toasts
-import ../../share/money { Usd, dollars }
+import ../../share/money { dollars }
 import ../../share/plan { Request, Step, billed }
 import ../../src/customer
 import ../../src/jobs { ShownJob }
 import ./ceiling_dialog { CeilingDialog }
 import ./prompt { Prompt }
-import ./stop_question { StopQuestion }
+import ./stop_button { StopButton }
 
 pub view CustomerPrompt(job: ShownJob) {
   live news = news_of(job)
   var is_changing_ceiling = false
-  var asked_bill: Usd? = none  // The bill that an open "Stop this job?" names.
-
-  action stop(bill: Usd) {
-    skip if running
-
-    // allow(unchecked-edit): this is the very bill that the question named, however long it was open.
-    await Server.customer.stop(job.id, Seen.of(bill))
-  }
-
-  task close_question {
-    run while job.status is not :open and @asked_bill is not none
-
-    toasts.show("The job changed before you could answer “Stop this job?”", duration: 0s)
-    @asked_bill = none
-  }
 
   <Prompt phase={job.phase} headline={@news.0} detail={@news.1}>
     if job.status is :open {
@@ -35,26 +20,11 @@ pub view CustomerPrompt(job: ShownJob) {
         <ApproveButton id={job.id} request={request}/>
       }
       <button on.click={@is_changing_ceiling = true}>"Change ceiling"</button>
-      <button
-        aria-busy={stop.running}
-        on.click={if not stop.running { @asked_bill = billed(job.plan.steps) }}
-      >
-        "Stop the job"
-      </button>
     }
+    <StopButton id={job.id} plan={job.plan} is_open={job.status is :open}/>
   </Prompt>
   if @is_changing_ceiling {
     <CeilingDialog job={job} on.close={@is_changing_ceiling = false}/>
-  }
-  if @asked_bill is some(bill) {
-    <StopQuestion
-      plan={job.plan}
-      bill={bill}
-      on.answer={
-        if value { stop(bill) }
-        @asked_bill = none
-      }
-    />
   }
 }
 

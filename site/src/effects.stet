@@ -12,9 +12,18 @@ pub fn moved(was: Plan, now: Plan, from: Stage, to: Stage) -> List<Text> {
   titles
 }
 
+// If they `may_change` while their question is open, a screen reader announces each as it comes.
+pub view HalfDoneWarnings(was: Plan, now: Plan, may_change: Bool = true) {
+  for i, warning in half_done_warnings(was, now) key i {
+    <div class="alert warning typed" role={if may_change { "alert" }}>
+      {warning}
+    </div>
+  }
+}
+
 // A sentence for each started bundle whose other steps would be dropped, turned down or sent back
 // to wait.
-pub fn half_done_warnings(was: Plan, now: Plan) -> List<Text> {
+fn half_done_warnings(was: Plan, now: Plan) -> List<Text> {
   var warnings = List<Text>()
   for at, step in was.steps {
     bundle = step.bundle else continue

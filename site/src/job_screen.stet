@@ -37,7 +37,7 @@ view JobScreen(id: Text) at "/jobs/{id}" in Shell {
       </div>
     }
     if @job.my_side is :customer {
-      <CustomerPrompt key={id} job={@job}/>
+      <CustomerPrompt job={@job}/>
     } else {
       <ShopPrompt job={@job} is_customer_disabled={@is_customer_disabled}/>
     }

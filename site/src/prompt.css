@@ -15,4 +15,10 @@
 .words { flex: 1 1 20rem; overflow-wrap: anywhere }
 h2 { margin: 0 0 .15rem; font-size: 1.05rem }
 p { margin: 0 }
-.prompt :global(button:not(.primary, :hover)) { background: var(--card); box-shadow: inset 0 0 0 1px var(--border) }
+
+/* A button may draw a dialog beside itself, which these rules leave like any other. */
+.row > :global(button:not(.primary, :hover)) { background: var(--card); box-shadow: inset 0 0 0 1px var(--border) }
+@media print {
+  .row { display: contents }
+  .row > :global(:not(dialog)) { display: none }
+}

@@ -5,7 +5,7 @@ import widgets/dialog
 import ../../share/money { dollars }
 import ../../share/plan { Plan, Terms, has_begun, has_step_in_line, in_line, item_at }
 import ../../src/customer
-import ./effects { half_done_warnings, moved }
+import ./effects { HalfDoneWarnings, moved }
 
 // Keep this drawn when the work leaves the line, so that an open question stays, and its answer is
 // refused with the reason. `dialog.confirm` would go with the button, and not say why.
@@ -55,9 +55,7 @@ view Question(plan: Plan, position: Int, on.answer: Bool) {
       if has_begun(steps) { "Turn down the rest of “{@name}”?" } else { "Turn down “{@name}”?" }
     </h2>
     <form on.submit={on.answer(true)}>
-      for i, warning in half_done_warnings(plan, @after) key i {
-        <div class="alert warning typed">{warning}</div>
-      }
+      <HalfDoneWarnings was={plan} now={@after} may_change={false}/>
       <p class="typed" role="status">
         if @freed.is_empty() {
           "That clears no other step."
