@@ -13,6 +13,12 @@ import ./state { State }
 //
 // A change is refused under the first rule that it breaks, and state.tests goes by that order.
 pub fn enforce(before: State, after: State, edit tx: Tx) {
+  // The proof needs one rule here. Only a function with a `proved require` of its own passes on
+  // those of the functions that it calls, and the rest would have to hold of any change at all.
+  no_strangers = each_change(before, after, tx, change => change.is_by_either_side())
+  kept_no_strangers = tx.keeps_rule("only its customer or the shop can change a job", no_strangers)
+  proved require kept_no_strangers
+
   enforce_check_in(before, after, edit tx)
   enforce_sides(before, after, edit tx)
   enforce_steps(before, after, edit tx)
@@ -20,6 +26,8 @@ pub fn enforce(before: State, after: State, edit tx: Tx) {
   enforce_turning_down(before, after, edit tx)
   enforce_status(before, after, edit tx)
 }
+
+fn Change.is_by_either_side(self) -> Bool { @is_by_customer or @is_by_shop() }
 
 // ## Checking in
 
@@ -56,10 +64,6 @@ fn Change.keeps_the_check_in(self) -> Bool {
 // ## Who may change what
 
 fn enforce_sides(before: State, after: State, edit tx: Tx) {
-  no_strangers = each_change(before, after, tx, change => change.is_by_either_side())
-  kept_no_strangers = tx.keeps_rule("only its customer or the shop can change a job", no_strangers)
-  proved require kept_no_strangers
-
   own_ceiling = each_change(before, after, tx, change => change.leaves_ceiling_to_the_customer())
   kept_own_ceiling = tx.keeps_rule("only the customer can change the ceiling", own_ceiling)
   proved require kept_own_ceiling
@@ -78,8 +82,6 @@ fn enforce_sides(before: State, after: State, edit tx: Tx) {
     tx.keeps_rule("only the customer stops a job, and only the shop closes one", right_side)
   proved require kept_right_side
 }
-
-fn Change.is_by_either_side(self) -> Bool { @is_by_customer or @is_by_shop() }
 
 fn Change.leaves_ceiling_to_the_customer(self) -> Bool {
   @is_by_customer or @now.plan.ceiling == @was.plan.ceiling
