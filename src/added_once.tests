@@ -1,11 +1,12 @@
 // Work that was typed once is never added twice without a warning, whatever becomes of its form.
 import random
-import test_tabs { BrowserTab, css }
+import test_tabs { BrowserTab }
 import server/scenarios { wait }
 import ../share/plan { Step }
 import ./jobs
 import ./main { play }
-import ./scenes { Repair, diagnosed_repair, leave_for_a_day }
+import ./scenes { Repair, diagnosed_repair }
+import ./screens { fill_in_bundled_step, fill_in_step, leave_for_a_day }
 
 with scenarios, test_tabs
 
@@ -16,17 +17,14 @@ table Work | button: Str  | title: Str  | reason: Str {
 }
 
 fn Work.fill_in(self, tab: BrowserTab) {
-  if self is :bundle {
-    tab.click("Add a bundle")
-    tab.type("Bundle name", "Kit")
-    tab.type("Step 2", "Polish")
-    for cost in ["Cost 1", "Cost 2"] { tab.type(cost, "10") }
-  } else {
-    tab.type("Cost", "10")
+  if self is not :bundle {
+    return fill_in_step(tab, "Cleaning", "10", is_done: self is :done)
   }
 
-  tab.type(@title, "Cleaning")
-  if self is :done { tab.click("Already done") }
+  tab.click("Add a bundle")
+  tab.type("Bundle name", "Kit")
+  fill_in_bundled_step(tab, 1, "Cleaning", "10")
+  fill_in_bundled_step(tab, 2, "Polish", "10")
 }
 
 type Interruption =

@@ -1,41 +1,30 @@
 // Adding a step that's already done, through the page.
-import test_tabs { BrowserTab, css }
+import test_tabs { css }
 import server/scenarios { wait }
-import ./jobs { figures }
 import ./main { play }
-import ./scenes { diagnosed_repair, leave_for_a_day }
+import ./scenes { diagnosed_repair }
 import ./prices
+import ./screens {
+  entered, figures, fill_in_bundled_step, fill_in_step, leave_for_a_day, step_note,
+}
 
 with scenarios, test_tabs
-
-fn fill_in_as_done(tab: BrowserTab, title: Str, cost: Str) {
-  tab.type("Next step", title)
-  tab.type("Cost", cost)
-  tab.click("Already done")
-}
-
-fn note(tab: BrowserTab) -> Text { tab.texts(css(".forecast")).join("") }
-
-fn entered(tab: BrowserTab) -> (Text, Text, Bool) {
-  (tab.value("Next step"), tab.value("Cost"), tab.is_checked("Already done"))
-}
 
 test "a technician adds a step as already done, and the next one is ordinary again" {
   play(() => {
     repair = diagnosed_repair()
     tab = repair.technicians_tab()
     expect not tab.is_checked("Already done")
-    fill_in_as_done(tab, "Cleaning", "10")
-    expect note(tab) == "The bill will come to $50.00."
+    fill_in_step(tab, "Cleaning", "10", is_done: true)
+    expect step_note(tab) == "The bill will come to $50.00."
     tab.click("Add step")
     expect figures(tab) == ["$50.00", "$50.00", "$50.00", "$200.00"]
-    expect entered(tab) == ("", "", false) and note(tab) == ""
+    expect entered(tab) == ("", "", false) and step_note(tab) == ""
     expect repair.customers_tab().texts(css(".deed"))[..2]
       == ["tom added “Cleaning” for $10.00, already done", "tom finished “Diagnosis”"]
 
-    tab.type("Next step", "Fan")
-    tab.type("Cost", "30")
-    expect note(tab) == "It fits, with $120.00 to spare."
+    fill_in_step(tab, "Fan", "30")
+    expect step_note(tab) == "It fits, with $120.00 to spare."
     tab.click("Add step")
     expect tab.texts(css(".step .stage")) == ["Finished", "Finished", "Cleared to start"]
     tab.type("Next step", "Clea")
@@ -50,15 +39,15 @@ test "the note counts started work and not cleared work, and says when the step 
     repair.add("Fan", 30)
     repair.start(1)
     tab = repair.technicians_tab()
-    fill_in_as_done(tab, "Cleaning", "64.50")
-    expect note(tab) == "The bill will come to $170.00."
+    fill_in_step(tab, "Cleaning", "64.50", is_done: true)
+    expect step_note(tab) == "The bill will come to $170.00."
     tab.type("Cost", "64.51")
-    expect note(tab) == "It's $0.01 over the ceiling, so it can't be added as already done."
+    expect step_note(tab) == "It's $0.01 over the ceiling, so it can't be added as already done."
     tab.click("Already done")
-    expect note(tab) == "It's $0.01 over the ceiling, so it will wait."
+    expect step_note(tab) == "It's $0.01 over the ceiling, so it will wait."
     tab.click("Add step")
-    fill_in_as_done(tab, "Reseat cable", "0")
-    expect note(tab)
+    fill_in_step(tab, "Reseat cable", "0", is_done: true)
+    expect step_note(tab)
       == "It would be behind a step that's waiting, so it can't be added as already done."
   })
 }
@@ -68,7 +57,7 @@ test "a title that's too long is refused, and the form keeps what was typed and 
     (repair, title) = (diagnosed_repair(), "x".repeat(101))
     tab = repair.technicians_tab()
     before = (repair.shown(), repair.events())
-    fill_in_as_done(tab, title, "10")
+    fill_in_step(tab, title, "10", is_done: true)
     tab.click("Add step")
     expect tab.texts(css(".field-error")) == ["Name the step, in up to 100 characters."]
     expect entered(tab) == (title, "10", true) and (repair.shown(), repair.events()) == before
@@ -80,7 +69,7 @@ test "a step that a lower ceiling overtakes is refused, and can then be added to
   play(() => {
     repair = diagnosed_repair()
     tab = repair.technicians_tab()
-    fill_in_as_done(tab, "Cleaning", "10")
+    fill_in_step(tab, "Cleaning", "10", is_done: true)
     tab.set_network(:late_request(1s))
     tab.click("Add step")
     repair.set_ceiling(45)
@@ -97,7 +86,7 @@ test "a step that's refused as the form goes is quoted, and is still there if th
   play(() => {
     (repair, is_disabling) = (diagnosed_repair(), each(false, true))
     tab = repair.technicians_tab()
-    fill_in_as_done(tab, "Cleaning", "10")
+    fill_in_step(tab, "Cleaning", "10", is_done: true)
     tab.type("Why it's needed (optional)", "Dust")
     tab.set_network(:late_request(1s))
     tab.click("Add step")
@@ -120,7 +109,7 @@ test "it's charged for once, whatever the network does" {
   play(() => {
     repair = diagnosed_repair()
     (tab, earlier) = (repair.technicians_tab(), repair.events())
-    fill_in_as_done(tab, "Cleaning", "10")
+    fill_in_step(tab, "Cleaning", "10", is_done: true)
     tab.set_network(each(:lost_request(1), :lost_reply(1), :repeat(5s), :late_request(20s)))
     tab.click("Add step")
     wait(45s)
@@ -136,7 +125,7 @@ test "it's charged for once if the page gives up, and the technician presses aga
   play(() => {
     repair = diagnosed_repair()
     tab = repair.technicians_tab()
-    fill_in_as_done(tab, "Cleaning", "10")
+    fill_in_step(tab, "Cleaning", "10", is_done: true)
     tab.set_network(each(:lost_reply(1_000), :offline))
     tab.click("Add step")
     wait(5m)
@@ -152,7 +141,7 @@ test "it's charged for once if the form goes and comes back while the reply is m
   play(() => {
     (repair, gives_up) = (diagnosed_repair(), each(false, true))
     tab = repair.technicians_tab()
-    fill_in_as_done(tab, "Cleaning", "10")
+    fill_in_step(tab, "Cleaning", "10", is_done: true)
     tab.set_network(if gives_up { :lost_reply(1_000) } else { :lost_reply(2) })
     tab.click("Add step")
     repair.mark_ready()
@@ -172,7 +161,7 @@ test "a step that may have been saved comes back with its form, and is only doub
   play(() => {
     (repair, meanwhile) = (diagnosed_repair(), each("a day", "a reason", "disabling"))
     tab = repair.technicians_tab()
-    fill_in_as_done(tab, "Cleaning", "10")
+    fill_in_step(tab, "Cleaning", "10", is_done: true)
     tab.set_network(:lost_reply(1_000))
     tab.click("Add step")
     wait(1m)
@@ -200,7 +189,7 @@ test "a step that was plainly refused comes back, and is added at the first pres
   play(() => {
     repair = diagnosed_repair()
     tab = repair.technicians_tab()
-    fill_in_as_done(tab, "Cleaning", "10")
+    fill_in_step(tab, "Cleaning", "10", is_done: true)
     tab.set_network(:late_request(1s))
     tab.click("Add step")
     repair.mark_ready()
@@ -218,7 +207,7 @@ test "a reload doesn't put back a step whose reply was lost" {
   play(() => {
     repair = diagnosed_repair()
     tab = repair.technicians_tab()
-    fill_in_as_done(tab, "Cleaning", "10")
+    fill_in_step(tab, "Cleaning", "10", is_done: true)
     tab.set_network(:lost_reply(1_000))
     tab.click("Add step")
     wait(each(1s, 5m))
@@ -236,10 +225,7 @@ test "the form for bundles has no box, and the other form's doesn't affect it" {
     tab.click("Add a bundle")
     expect tab.count(css("[type=checkbox]")) == 1
     tab.type("Bundle name", "Kit")
-    for number in 1..=2 {
-      tab.type("Step {number}", "Part {number}")
-      tab.type("Cost {number}", "10")
-    }
+    for number in 1..=2 { fill_in_bundled_step(tab, number, "Part {number}", "10") }
 
     tab.click("Add bundle")
     expect repair.stages() == [:finished, :cleared, :cleared]

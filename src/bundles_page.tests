@@ -1,17 +1,11 @@
 // Bundles, as the page shows them.
-import test_tabs { BrowserTab, css }
+import test_tabs { css }
 import server/scenarios { wait }
-import ./customer_page { asking }
-import ./jobs { figures }
 import ./main { play }
 import ./scenes { bundled_repair, check_in, new_repair }
+import ./screens { asking, bundle_heads, bundle_note, figures, fill_in_bundled_step }
 
 with scenarios, test_tabs
-
-// Each bundle's name, then any ceiling that it waits for, then its total.
-pub fn bundle_heads(tab: BrowserTab) -> List<Text> {
-  tab.texts(css(".bundle h3, .bundle > header .stage, .bundle .total"))
-}
 
 test "both sides see a bundle's steps under its name, its total and the ceiling that it needs" {
   play(() => {
@@ -75,13 +69,6 @@ test "a technician withdraws the rest of a started bundle" {
   })
 }
 
-fn fill_row(tab: BrowserTab, number: Int, title: Str, cost: Str) {
-  tab.type("Step {number}", title)
-  tab.type("Cost {number}", cost)
-}
-
-fn forecast(tab: BrowserTab) -> Text { tab.texts(css(".bundle-forecast")).join("") }
-
 test "a technician adds a bundle from suggestions, and sees its total and whether it fits" {
   play(() => {
     earlier = bundled_repair()
@@ -92,17 +79,17 @@ test "a technician adds a bundle from suggestions, and sees its total and whethe
     tab.type("Step 1", "screen")
     expect tab.texts(css("[role=option] b")) == ["$80.00", "$150.00"]
     tab.click(css("[role=option] b", text: "$150.00"))
-    expect forecast(tab) == "$150.00 so far." and not tab.is_visible("Remove step 1")
-    fill_row(tab, 2, "Hinge", "50")
-    expect forecast(tab) == "$200.00 in all. It fits, with $0.00 to spare."
+    expect bundle_note(tab) == "$150.00 so far." and not tab.is_visible("Remove step 1")
+    fill_in_bundled_step(tab, 2, "Hinge", "50")
+    expect bundle_note(tab) == "$200.00 in all. It fits, with $0.00 to spare."
 
     tab.click("Another step")
     expect tab.is_focused("Step 3")
-    fill_row(tab, 3, "Cable", "12.50")
+    fill_in_bundled_step(tab, 3, "Cable", "12.50")
     tab.type("Why step 3 is needed (optional)", "It's frayed.")
-    expect forecast(tab) == "$212.50 in all. It's $12.50 over the ceiling, so it will wait."
+    expect bundle_note(tab) == "$212.50 in all. It's $12.50 over the ceiling, so it will wait."
     tab.click("Remove step 2")
-    expect forecast(tab) == "$162.50 in all. It fits, with $37.50 to spare."
+    expect bundle_note(tab) == "$162.50 in all. It fits, with $37.50 to spare."
 
     tab.set_network(each(:ok, :lost_request(1), :lost_reply(1), :repeat(5s)))
     tab.click("Add bundle")
@@ -122,8 +109,8 @@ test "a bundle's form says what's wrong, keeps what was typed, and stops at 20 s
     tab = repair.technicians_tab()
     tab.click("Add a bundle")
     tab.type("Bundle name", " ")
-    fill_row(tab, 1, "Nut", "1")
-    fill_row(tab, 2, "Bolt", "100000.01")
+    fill_in_bundled_step(tab, 1, "Nut", "1")
+    fill_in_bundled_step(tab, 2, "Bolt", "100000.01")
     tab.click("Add bundle")
     expect tab.texts(css(".field-error"))
       == ["Name the bundle, in up to 100 characters.", "Enter an amount from $0 to $100,000."]
@@ -133,11 +120,11 @@ test "a bundle's form says what's wrong, keeps what was typed, and stops at 20 s
     tab.type("Cost 2", "1")
     for number in 3..=20 {
       tab.click("Another step")
-      fill_row(tab, number, "Washer", "1")
+      fill_in_bundled_step(tab, number, "Washer", "1")
     }
 
     expect tab.is_disabled("Another step")
-    expect forecast(tab) == "$20.00 in all. It will wait behind the steps that are waiting."
+    expect bundle_note(tab) == "$20.00 in all. It will wait behind the steps that are waiting."
     tab.click("Add bundle")
     expect repair.stages().size == 24
   })

@@ -1,17 +1,11 @@
 // A customer's choices, made through the page.
 import test_tabs { css }
 import server/scenarios { becomes_true, wait }
-import ./jobs { figures }
 import ./main { play }
 import ./scenes { busy_repair, diagnosed_repair, new_repair }
+import ./screens { asking, figures }
 
 with scenarios, test_tabs
-
-// What the prompt says of work that's waiting.
-pub fn asking(names: Str, over: Str) -> Text {
-  "{names} would take the job {over} over your ceiling."
-    + " You can turn down work that you don't want, under Steps."
-}
 
 test "one press raises the ceiling by just enough, whatever the network does" {
   play(() => {

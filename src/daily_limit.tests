@@ -8,7 +8,7 @@ import ./account { joined }
 import ./bench { Counts }
 import ./customer
 import ./history
-import ./job_mail
+import ./mailbox { inbox, waiting }
 import ./main { play }
 import ./scenes { Repair, check_in, new_repair }
 
@@ -99,7 +99,7 @@ test "a customer at their limit turns down a step while mail is down, and is ask
     wait(1h)
     repair.add("Used screen", 60)
     wait(1h)
-    expect job_mail.inbox(since) == [job_mail.waiting("Board", "$150.00", "$100.00")]
+    expect inbox(since) == [waiting("Board", "$150.00", "$100.00")]
     expect repair.stages() == [:turned_down, :waiting, :waiting]
     expect repair.technician.send(shelves) == Counts { to_do: 0, waiting: 1, pickup: 0 }
   })

@@ -4,14 +4,11 @@ import test_tabs { BrowserTab, css }
 import server/scenarios { wait }
 import ./main { play }
 import ./scenes { Repair, diagnosed_repair }
+import ./screens { bundle_note, fill_in_bundled_step, fill_in_step, step_note }
 
 with scenarios, test_tabs
 
 const limit = "A job can't have more than 200 steps."
-
-fn step_note(tab: BrowserTab) -> Text { tab.texts(css(".forecast")).join("") }
-
-fn bundle_note(tab: BrowserTab) -> Text { tab.texts(css(".bundle-forecast")).join("") }
 
 test "a note gives the limit, and promises nothing, for work that would pass 200 steps" {
   set_time_limit(2m)
@@ -24,15 +21,12 @@ test "a note gives the limit, and promises nothing, for work that would pass 200
     for cost in ["Cost 1", "Cost 2"] { tab.type(cost, "1") }
     expect bundle_note(tab) == "$2.00 in all. {limit}"
 
-    tab.type("Next step", "Cleaning")
-    tab.type("Cost", "10")
-    tab.click("Already done")
+    fill_in_step(tab, "Cleaning", "10", is_done: true)
     expect step_note(tab) == "The bill will come to $50.00."
     tab.click("Add step")
     expect repair.stages().size == 200 and step_note(tab) == limit
 
-    tab.type("Next step", "Cleaning")
-    tab.type("Cost", "10")
+    fill_in_step(tab, "Cleaning", "10")
     expect step_note(tab) == limit
     tab.click("Already done")
     expect step_note(tab) == limit
@@ -45,8 +39,7 @@ test "the note and the refusal put the limit before a waiting step, and that bef
     repair = diagnosed_repair()
     repair.add("Screen", 170)
     tab = repair.technicians_tab()
-    tab.type("Next step", "Board")
-    tab.type("Cost", "300")
+    fill_in_step(tab, "Board", "300")
     expect step_note(tab) == "It will wait behind the steps that are waiting."
     tab.click("Already done")
     reason = "would be behind a step that's waiting, so it can't be added as already done."
@@ -85,9 +78,7 @@ test "a note promises a step or a bundle just if the server then takes it" {
     for _ in 0..6 {
       cost = ["0", "10", "300"][rng.below(3)]
       if rng.below(3) > 0 {
-        tab.type("Next step", "Cleaning")
-        tab.type("Cost", cost)
-        if rng.below(2) == 0 { tab.click("Already done") }
+        fill_in_step(tab, "Cleaning", cost, is_done: rng.below(2) == 0)
         press_as_noted(repair, tab, "Add step", step_note(tab))
         continue
       }
@@ -96,8 +87,7 @@ test "a note promises a step or a bundle just if the server then takes it" {
       tab.type("Bundle name", "Kit")
       for number in 1..=(2 + rng.below(3)) {
         if number > 2 { tab.click("Another step") }
-        tab.type("Step {number}", "Part")
-        tab.type("Cost {number}", cost)
+        fill_in_bundled_step(tab, number, "Part", cost)
       }
 
       press_as_noted(repair, tab, "Add bundle", bundle_note(tab))

@@ -1,14 +1,12 @@
 // What the screens show of a job. Every answer here was worked out by hand from `busy_repair`.
-import test_tabs { BrowserTab, css }
+import test_tabs { css }
 import server/scenarios { becomes_true }
 import ./account { joined }
 import ./main { play }
 import ./scenes { busy_repair, check_in, new_repair }
+import ./screens { figures }
 
 with scenarios, test_tabs
-
-// Spent, the bill for walking away, cleared and the ceiling.
-pub fn figures(tab: BrowserTab) -> List<Text> { tab.texts(css(".figures .amount")) }
 
 test "both sides see the same figures and steps" {
   play(() => {

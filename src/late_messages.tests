@@ -4,7 +4,7 @@ import server/scenarios { checkpoint, kill, set_peer, start, wait }
 import ./account { signed_in }
 import ./event { Message }
 import ./history
-import ./job_mail { inbox, written_again }
+import ./mailbox { inbox, written_again }
 import ./main { play }
 import ./people { invited }
 import ./scenes { check_in }

@@ -8,6 +8,7 @@ import ./job { Computer }
 import ./main { play }
 import ./people { invited }
 import ./scenes { new_repair }
+import ./screens { fill_in_step }
 import ./shop
 
 with scenarios, test_tabs
@@ -46,9 +47,8 @@ test "the refusal of a step that's already done fits on a phone" {
   play(() => {
     tab = new_repair(0).technicians_tab()
     tab.resize(390, 800)
-    tab.type("Next step", "w".repeat(100))
-    tab.type("Cost", "100000")
-    for button in ["Already done", "Add step"] { tab.click(button) }
+    fill_in_step(tab, "w".repeat(100), "100000", is_done: true)
+    tab.click("Add step")
     expect tab.count(css(".form-error")) == 1 and not tab.overflows_horizontally(css("main"))
   })
 }

@@ -11,8 +11,8 @@ import ./customer
 import ./event { Event }
 import ./history
 import ./job { Status }
-import ./job_mail
 import ./jobs
+import ./mailbox { inbox, not_ready, ready, waiting }
 import ./main { play }
 import ./scenes { Repair, check_in, new_repair }
 import ./shop
@@ -469,10 +469,10 @@ fn PlainJob.email(self, untold: Untold) -> Text? {
         "the rest of it"
       }
 
-      job_mail.waiting(name, dollars(total), dollars(@ceiling), unstarted: unstarted)
+      waiting(name, dollars(total), dollars(@ceiling), unstarted: unstarted)
     }
-    :ready if @status is :ready => job_mail.ready(dollars(@bill()))
-    :reopened if @status is :open => job_mail.not_ready(dollars(@bill()), dollars(@ceiling))
+    :ready if @status is :ready => ready(dollars(@bill()))
+    :reopened if @status is :open => not_ready(dollars(@bill()), dollars(@ceiling))
     else => none
   }
 }
@@ -519,7 +519,7 @@ test "whatever happens in an outage, the customer is then told just what's true,
       set_peer("smtp", :ok)
       wait(30m)
       due = Untold.all.filter(it => untold.has(it) and job.email(it) is not none)
-      expect job_mail.inbox(since) == due.filter_map(it => job.email(it)).sorted()
+      expect inbox(since) == due.filter_map(it => job.email(it)).sorted()
       for told in due { untold.swap_remove(told) }
     }
   })

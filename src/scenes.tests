@@ -1,7 +1,7 @@
 // What the scenes share.
 import calls { Edit, Seen }
 import test_tabs { BrowserTab }
-import server/scenarios { TestClient, wait }
+import server/scenarios { TestClient }
 import ../share/money { Amount, Usd }
 import ../share/plan { BundleName, Plan, Request, Stage, StepTitle, Terms, billed, cleared }
 import ./account { joined }
@@ -160,11 +160,3 @@ pub fn Repair.events(self) -> List<Event> {
 pub fn Repair.customers_tab(self) -> BrowserTab { @customer.open_tab("/jobs/{@id}") }
 
 pub fn Repair.technicians_tab(self) -> BrowserTab { @technician.open_tab("/jobs/{@id}") }
-
-// The tab is hidden meanwhile, since a day takes minutes to simulate in one that's showing.
-pub fn leave_for_a_day(tab: BrowserTab) {
-  tab.hide()
-  wait(24h)
-  tab.show()
-  wait(5s)
-}

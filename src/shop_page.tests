@@ -2,19 +2,18 @@
 import test_tabs { BrowserTab, css }
 import server/scenarios { becomes_true, wait }
 import ../share/plan { Stage }
-import ./jobs { figures }
 import ./main { play }
 import ./scenes { Repair, busy_repair, diagnosed_repair, new_repair }
+import ./screens { figures, fill_in_step, step_note }
 
 with scenarios, test_tabs
 
 // Adds a step, and returns what the form said would happen to it.
 fn add_by_form(tab: BrowserTab, title: Str, cost: Str) -> Text {
-  tab.type("Next step", title)
-  tab.type("Cost", cost)
-  forecast = tab.texts(css(".forecast")).join("")
+  fill_in_step(tab, title, cost)
+  note = step_note(tab)
   tab.click("Add step")
-  forecast
+  note
 }
 
 test "a technician takes a job from its first step to the counter" {

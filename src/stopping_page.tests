@@ -1,12 +1,11 @@
 // The question before a stop, while the job changes behind it.
-import test_tabs { BrowserTab, css }
+import test_tabs { css }
 import server/scenarios { becomes_true, wait }
 import ./main { play }
 import ./scenes { diagnosed_repair }
+import ./screens { is_asked }
 
 with scenarios, test_tabs
-
-fn is_asked(tab: BrowserTab, words: Str) -> Bool { tab.has_text(css("dialog"), words) }
 
 test "an open question gains a warning when a bundle is started, and loses it when that's withdrawn" {
   play(() => {

@@ -1,14 +1,11 @@
 // Turning work down through the page, and the warnings about half-done bundles.
 import test_tabs { BrowserTab, css }
 import server/scenarios { becomes_true, wait }
-import ./bundles_page { bundle_heads }
-import ./jobs { figures }
 import ./main { play }
 import ./scenes { bundled_repair, new_repair }
+import ./screens { bundle_heads, figures, is_asked }
 
 with scenarios, test_tabs
-
-fn is_asked(tab: BrowserTab, words: Str) -> Bool { tab.has_text(css("dialog"), words) }
 
 fn half_done(name: Str, bill: Str) -> Text {
   "“{name}” would be left half done, with {bill} to pay for it."
