@@ -8,23 +8,18 @@ import ./people { invited }
 
 // `Server.FILE.NAME(…)` makes the call that the page would. A client's `send` sends it and returns
 // the result, or fails as it would on the page. `post_call` returns the whole reply.
-pub fn joined(name: Str) -> TestClient {
-  if not anyone_may_join { return invited(name).0 }
+//
+// Their address is made from `name`, and others know them by that too unless given `known_as`.
+pub fn joined(name: Str, known_as: Str? = none) -> TestClient {
+  if not anyone_may_join { return invited(name, known_as: known_as).0 }
   since = checkpoint()
-  _ = post_join(name, none)
-  as_user(name).with_login(post_join(name, mailed_code(name, since)))
+  _ = post_join(name, none, known_as: known_as)
+  as_user(name).with_login(post_join(name, mailed_code(name, since), known_as: known_as))
 }
 
-// Their address is made from `login`, and others know them as `name`.
-pub fn joined_as(login: Str, name: Str) -> TestClient {
-  since = checkpoint()
-  _ = post_join(login, none, name: name)
-  as_user(login).with_login(post_join(login, mailed_code(login, since), name: name))
-}
-
-fn post_join(login: Str, code: Text?, name: Str? = none) -> Reply {
-  email: Text = "{login}@example.com"
-  anonymous().post_call(Server.account.join(name else login, email, "a-password", code))
+fn post_join(name: Str, code: Text?, known_as: Str? = none) -> Reply {
+  email: Text = "{name}@example.com"
+  anonymous().post_call(Server.account.join(known_as else name, email, "a-password", code))
 }
 
 // Returns the code in the newest mail to them, which starts with that or with a link that ends in

@@ -2,8 +2,6 @@
 import random
 import test_tabs { BrowserTab }
 import server/scenarios { wait }
-import ../share/plan { Step }
-import ./jobs
 import ./main { play }
 import ./scenes { Repair, diagnosed_repair }
 import ./screens { fill_in_bundled_step, fill_in_step, leave_for_a_day }
@@ -39,7 +37,7 @@ type Interruption =
 fn Interruption.happen(self, repair: Repair, tab: BrowserTab, work: Work) {
   match self {
     :reopening => {
-      for position, step in steps_of(repair) {
+      for position, step in repair.shown().plan.steps {
         if step.stage is :cleared { repair.complete(position) }
       }
 
@@ -69,12 +67,9 @@ fn Interruption.happen(self, repair: Repair, tab: BrowserTab, work: Work) {
   wait(10s)
 }
 
-// Ann is signed out once she's been disabled, so Tom asks.
-fn steps_of(repair: Repair) -> List<Step> {
-  repair.technician.send(Server.jobs.one(repair.id)).plan.steps
+fn cleanings(repair: Repair) -> Int {
+  repair.shown().plan.steps.count(step => step.title == "Cleaning")
 }
-
-fn cleanings(repair: Repair) -> Int { steps_of(repair).count(step => step.title == "Cleaning") }
 
 test "whatever happens while a save is in doubt, one more press never adds the work twice" {
   set_time_limit(5m)

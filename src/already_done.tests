@@ -2,16 +2,10 @@
 import server/scenarios { checkpoint, wait }
 import ../share/money { Amount }
 import ./main { play }
-import ./prices
 import ./scenes { Repair, busy_repair, check_in, diagnosed_repair }
 import ./shop
-import ./jobs
 
 with scenarios
-
-fn suggested(repair: Repair, typed: Str) -> List<(Text, Amount)> {
-  repair.technician.send(Server.prices.suggest(typed)).map(price => (price.title, price.cost))
-}
 
 test "a step that's already done is finished and billed, with one line of history and no email" {
   play(() => {
@@ -22,7 +16,7 @@ test "a step that's already done is finished and billed, with one line of histor
     expect repair.shown().plan.steps[1].reason == "Dust"
     expect repair.events()[0] == :added_done_step("Cleaning", 10)
     expect repair.events()[1..] == earlier
-    expect suggested(repair, "Clea") == [("Cleaning", 10)]
+    expect repair.suggested("Clea") == [("Cleaning", 10)]
     expect repair.withdraw(1) fails e and e.message == "“Cleaning” has already been finished."
     expect repair.turn_down(1) fails e and e.message == "“Cleaning” has already been finished."
     wait(1h)
@@ -32,14 +26,13 @@ test "a step that's already done is finished and billed, with one line of histor
 
 // Returns why Dusting can't be added as done, having checked that nothing of it was saved.
 fn refusal(repair: Repair, cost: Amount) -> Text {
-  tom = repair.technician
-  (job, events) = (tom.send(Server.jobs.one(repair.id)), repair.events())
+  (job, events) = (repair.shown(), repair.events())
   wait(1m)
   since = checkpoint()
   repair.add_done("Dusting", cost) catch e {
     wait(1h)
-    expect tom.send(Server.jobs.one(repair.id)) == job and repair.events() == events
-    expect suggested(repair, "Dusting") == [] and since.outgoing_calls("MAIL").is_empty()
+    expect repair.shown() == job and repair.events() == events
+    expect repair.suggested("Dusting") == [] and since.outgoing_calls("MAIL").is_empty()
     return "{e.message}"
   }
 

@@ -3,7 +3,6 @@ import test_tabs { css }
 import server/scenarios { wait }
 import ./main { play }
 import ./scenes { diagnosed_repair }
-import ./prices
 import ./screens {
   entered, figures, fill_in_bundled_step, fill_in_step, leave_for_a_day, step_note,
 }
@@ -61,7 +60,7 @@ test "a title that's too long is refused, and the form keeps what was typed and 
     tab.click("Add step")
     expect tab.texts(css(".field-error")) == ["Name the step, in up to 100 characters."]
     expect entered(tab) == (title, "10", true) and (repair.shown(), repair.events()) == before
-    expect repair.technician.send(Server.prices.suggest("x")) == []
+    expect repair.suggested("x") == []
   })
 }
 

@@ -87,7 +87,7 @@ test "a customer's message is something to do until it's answered" {
     stuck.add("Fan", 30)  // That isn't an answer.
     tab = stuck.technician.open_tab("/bench")
     expect computers(tab) == ["ThinkPad", "iMac", "Zenbook"] and tab.count(css(".unanswered")) == 1
-    stuck.technician.send(Server.history.send_message(stuck.id, "It is."))
+    stuck.write("It is.")
     tab.reload()
     expect computers(tab) == ["ThinkPad", "iMac"]
   })
@@ -107,7 +107,7 @@ test "work that's turned down is something to do, until the shop changes the job
     match each(0..3) {
       0 => stuck.add("Used board", 60)
       1 => stuck.set_cost(1, 140)
-      else => stuck.technician.send(Server.history.send_message(stuck.id, "We'll look around."))
+      else => stuck.write("We'll look around.")
     }
 
     tab.reload()

@@ -4,9 +4,7 @@ import server/scenarios
 import ../share/money { Amount }
 import ../share/plan { StepTitle }
 import ./account { joined }
-import ./jobs
 import ./main { play }
-import ./prices
 import ./scenes { Repair, bundled_repair, new_repair }
 
 with scenarios
@@ -76,11 +74,7 @@ fn ones(count: Size) -> List<Text> { List.filled(count, Text("1")) }
 
 // How many steps, lines of history and suggested prices there are.
 fn sizes(repair: Repair) -> (Int, Int, Int) {
-  (
-    repair.technician.send(Server.jobs.one(repair.id)).plan.steps.size,
-    repair.events().size,
-    repair.technician.send(Server.prices.suggest("")).size,
-  )
+  (repair.stages().size, repair.events().size, repair.suggested("").size)
 }
 
 test "a bundle that breaks a limit adds no step, history or suggested price" {

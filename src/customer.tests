@@ -5,7 +5,6 @@ import ./account { join_by_form, joined, signed_in }
 import ./main { play }
 import ./scenes { busy_repair, new_repair }
 import ./jobs
-import ./shop
 
 test "a newcomer joins and checks in a computer" with scenarios, test_tabs {
   play(() => {
@@ -110,7 +109,7 @@ test "stopping drops what hasn't been started, and can't be undone" with scenari
     expect repair.set_ceiling(900) fails e and e.message == stopped
     expect repair.add("One more thing", 1) fails e and e.message == stopped
     expect repair.start(2) fails e and e.message == stopped
-    expect repair.technician.send(Server.shop.reopen(repair.id)) fails e and e.message == stopped
+    expect repair.reopen() fails e and e.message == stopped
   })
 }
 

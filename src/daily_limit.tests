@@ -61,7 +61,7 @@ test "calls made at once can't pass the limit, which stops nobody else and no st
     tab.click("Raise to $120.00")
     expect tab.screen().contains(refusal)
 
-    repair.technician.send(greeting)
+    repair.write("Hello")
     _ = check_in(joined("bo"), repair.technician, "Surface", 70)
     repair.stop(0)
   })
@@ -85,7 +85,7 @@ test "a customer at their limit turns down a step while mail is down, and is ask
     (repair, shelves) = (new_repair(100), Server.bench.counts())
     repeat(repair, :write, times: 499)
     expect repeat(repair, :write) fails e and e.message == refusal
-    repair.technician.send(Server.history.send_message(repair.id, "Hello"))
+    repair.write("Hello")
     wait(1m)
     since = checkpoint()
     set_peer("smtp", :down)

@@ -1,16 +1,10 @@
 // What the shop can do with a job while its customer is disabled.
-import calls { Edit }
 import test_tabs { css }
 import server/scenarios { becomes_true, checkpoint, wait }
-import ../share/money { Amount, Usd }
-import ../share/plan { billed, cleared }
 import ./account { joined, signed_in }
-import ./history
-import ./jobs
 import ./main { play }
 import ./people { invited }
 import ./scenes { Repair, busy_repair, check_in, new_repair }
-import ./shop
 
 with scenarios, test_tabs
 
@@ -27,11 +21,6 @@ fn repair_under_way() -> Repair {
   repair
 }
 
-fn bill_and_cleared(repair: Repair) -> (Usd, Usd) {
-  shown = repair.technician.send(Server.jobs.one(repair.id))
-  (billed(shown.plan.steps), cleared(shown.plan.steps))
-}
-
 test "nobody adds or starts a step for a disabled customer, until they're enabled" {
   play(() => {
     repair = repair_under_way()
@@ -42,15 +31,15 @@ test "nobody adds or starts a step for a disabled customer, until they're enable
       expect theirs.add("Dusting", 0) fails e and e.message == refusal
     }
 
-    expect bill_and_cleared(repair) == (105.50, 135.50)
-    repair.technician.send(Server.shop.finish_step(repair.id, 1))
+    expect repair.totals() == (105.50, 135.50, 200)
+    repair.finish(1)
     bobs = check_in(joined("bob"), repair.technician, "iMac", 50)
     bobs.add("Diagnosis", 40)
     bobs.start(0)
 
     repair.set_disabled(false)
     repair.start(2)
-    expect bill_and_cleared(repair) == (135.50, 135.50)
+    expect repair.totals() == (135.50, 135.50, 200)
   })
 }
 
@@ -68,14 +57,14 @@ test "a disabled technician's own computer is spared too" {
 test "the shop can wind up a disabled customer's job, and they get no email" {
   play(() => {
     repair = repair_under_way()
-    (id, tom, since) = (repair.id, repair.technician, checkpoint())
+    since = checkpoint()
     repair.set_disabled(true)
-    tom.send(Server.shop.finish_step(id, 1))
-    _ = tom.send(Server.shop.lower_cost(id, 1, Edit<Amount>.of(65.50, 50)))
+    repair.finish(1)
+    repair.set_cost(1, 50)
     repair.withdraw(2)
-    tom.send(Server.history.send_message(id, "Please call us"))
+    repair.write("Please call us")
     repair.mark_ready()
-    tom.send(Server.shop.reopen(id))
+    repair.reopen()
     wait(1m)
     repair.mark_ready()
     wait(1m)

@@ -1,6 +1,6 @@
 import test_tabs { BrowserTab, css }
 import server/scenarios { becomes_true }
-import ./account { joined, joined_as, signed_in }
+import ./account { joined, signed_in }
 import ./main { play }
 import ./people { id_of, invited }
 import ./scenes { check_in, new_repair }
@@ -66,7 +66,7 @@ fn marked_lines(tab: BrowserTab) -> List<Text> { tab.texts(css(".activity .side,
 test "a customer who is named after the manager is shown as the customer, whatever their role is now"
     with scenarios, test_tabs {
   play(() => {
-    (mal, manager) = (joined_as("mal", "The manager"), signed_in("admin"))
+    (mal, manager) = (joined("mal", known_as: "The manager"), signed_in("admin"))
     repair = check_in(mal, invited("tom", :technician).0, "ThinkPad", 200)
     mal.send(Server.history.send_message(repair.id, "No charge for this one"))
     manager.send(Server.history.send_message(repair.id, "Full price"))

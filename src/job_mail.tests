@@ -35,7 +35,7 @@ test "a customer is mailed the shop's messages, and when the computer is ready" 
     repair = new_repair(100)
     greeting = Server.history.send_message(repair.id, "Hello")
     expect mail_from(() => repair.customer.send(greeting)) is none
-    expect mail_from(() => repair.technician.send(greeting))?.first() == "Hello"
+    expect mail_from(() => repair.write("Hello"))?.first() == "Hello"
 
     repair.add("Diagnosis", 40)
     repair.complete(0)
@@ -64,7 +64,7 @@ test "after an outage, a customer gets the shop's message and how the job then s
       repair.reopen()
       repair.add("Fan", 30)
       if is_ready_again { repair.complete(1) } else { repair.start(1) }
-      repair.technician.send(Server.history.send_message(repair.id, "The fan rattles"))
+      repair.write("The fan rattles")
       if is_ready_again { repair.mark_ready() }
     })
 
@@ -131,7 +131,7 @@ test "a customer who is enabled is told that their job is ready, unless they alr
   play(() => {
     (repair, since) = (diagnosed_repair(), checkpoint())
     repair.set_disabled(true)
-    repair.technician.send(Server.history.send_message(repair.id, "Please call us"))
+    repair.write("Please call us")
     repair.mark_ready()
     wait(1h)
     expect inbox(since) == []
@@ -162,7 +162,7 @@ test "email still goes out after an outage of a week" {
   play(() => {
     repair = diagnosed_repair()
     sent = mail_after_outage(() => {
-      repair.technician.send(Server.history.send_message(repair.id, "It's mended"))
+      repair.write("It's mended")
       repair.mark_ready()
       wait(168h)
     })

@@ -196,7 +196,7 @@ fn send(repair: Repair, job: PlainJob, action: Action) {
     :add_done(cost) => repair.add_done(job.next_title(), cost)
     :add_bundle(costs) => repair.add_bundle("Kit", job.next_parts(costs))
     :start(at) => repair.start(at)
-    :finish(at) => tom.send(Server.shop.finish_step(id, at))
+    :finish(at) => repair.finish(at)
     :withdraw(at) => repair.withdraw(at)
     :withdraw_bundle(at) => repair.withdraw_bundle(at)
     :set_cost(at, cost) => {
@@ -228,7 +228,7 @@ fn send(repair: Repair, job: PlainJob, action: Action) {
     }
     :stop(error) => repair.stop(job.bill() + error)
     :mark_ready => repair.mark_ready()
-    :reopen => tom.send(Server.shop.reopen(id))
+    :reopen => repair.reopen()
     :hand_back(error) => repair.hand_back(job.bill() + error)
     :set_disabled(is_disabled) => repair.set_disabled(is_disabled)
   }

@@ -11,7 +11,6 @@ import ./main { play }
 import ./people { id_of }
 import ./scenes { Repair, bundled_repair, busy_repair, diagnosed_repair, new_repair }
 import ./shop
-import ./prices
 
 with scenarios
 
@@ -207,8 +206,8 @@ test "a step is added once, even if the server crashes or its disk fails" {
 
 // The job's stages, its newest line of history, how many lines it has and the suggested steps.
 fn traces(repair: Repair) -> (List<Stage>, Event, Int, List<Text>) {
-  (events, suggested) = (repair.events(), repair.technician.send(Server.prices.suggest("")))
-  (repair.stages(), events[0], events.size, suggested.map(price => price.title))
+  events = repair.events()
+  (repair.stages(), events[0], events.size, repair.suggested("").map(price => price.0))
 }
 
 test "a step that's done is saved whole and once, even if the server crashes or its disk fails" {

@@ -1,4 +1,5 @@
-// What the scenes share.
+// What the scenes share: a job, and what its two people do with it. For its screen and its email,
+// see screens.tests and mailbox.tests.
 import calls { Edit, Seen }
 import test_tabs { BrowserTab }
 import server/scenarios { TestClient }
@@ -11,6 +12,7 @@ import ./history
 import ./job { Computer, Model }
 import ./jobs { ShownJob }
 import ./people { id_of, invited }
+import ./prices
 import ./shop
 import ./steps { NewStep }
 
@@ -92,9 +94,13 @@ pub fn Repair.add_done(self, title: StepTitle, cost: Amount) {
 
 pub fn Repair.start(self, position: Int) { @technician.send(Server.shop.start_step(@id, position)) }
 
+pub fn Repair.finish(self, position: Int) {
+  @technician.send(Server.shop.finish_step(@id, position))
+}
+
 pub fn Repair.complete(self, position: Int) {
   @start(position)
-  @technician.send(Server.shop.finish_step(@id, position))
+  @finish(position)
 }
 
 pub fn Repair.withdraw(self, position: Int) {
@@ -142,7 +148,8 @@ pub fn Repair.request(self) -> Seen<Request> {
   Seen.of(@shown().plan.request() else panic("nothing is waiting"))
 }
 
-pub fn Repair.shown(self) -> ShownJob { @customer.send(Server.jobs.one(@id)) }
+// Tom asks, since Ann is signed out once she's been disabled.
+pub fn Repair.shown(self) -> ShownJob { @technician.send(Server.jobs.one(@id)) }
 
 pub fn Repair.stages(self) -> List<Stage> { @shown().plan.steps.map(step => step.stage) }
 
@@ -155,6 +162,11 @@ pub fn Repair.totals(self) -> (Usd, Usd, Usd) {
 // Newest first.
 pub fn Repair.events(self) -> List<Event> {
   @technician.send(Server.history.list(@id)).map(line => line.event)
+}
+
+// The titles and costs that the technician is offered.
+pub fn Repair.suggested(self, typed: Str) -> List<(Text, Amount)> {
+  @technician.send(Server.prices.suggest(typed)).map(price => (price.title, price.cost))
 }
 
 pub fn Repair.customers_tab(self) -> BrowserTab { @customer.open_tab("/jobs/{@id}") }

@@ -39,8 +39,7 @@ test "a step only goes from cleared to started to finished" {
     expect repair.start(1) fails e and e.message == "“Battery” has already been started."
     expect repair.withdraw(1) fails e and e.message == "“Battery” has already been started."
     expect repair.withdraw(0) fails e and e.message == "“Diagnosis” has already been finished."
-    expect repair.technician.send(Server.shop.finish_step(repair.id, 2)) fails e
-      and e.message == "“Fan” hasn't been started yet."
+    expect repair.finish(2) fails e and e.message == "“Fan” hasn't been started yet."
     for position in [-1, 5] {
       expect repair.start(position) fails e and e.kind is :not_found
     }
@@ -106,7 +105,7 @@ test "a job is ready once no work is left, and final once it's handed back" {
     expect repair.stop(40) fails e and e.message.starts_with("This job is finished")
     expect repair.add("Fan", 30) fails e and e.message.starts_with("This job is finished")
 
-    repair.technician.send(Server.shop.reopen(repair.id))
+    repair.reopen()
     repair.add("Fan", 30)
     repair.complete(1)
     repair.mark_ready()

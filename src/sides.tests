@@ -2,7 +2,7 @@
 import random
 import test_tabs { css }
 import server/scenarios { TestClient }
-import ./account { joined_as, signed_in }
+import ./account { joined, signed_in }
 import ./history
 import ./main { play }
 import ./people { id_of }
@@ -39,7 +39,7 @@ test "every line but the reader's own is marked with its author's side on that j
     var rng = random.new(u32(each(0..8)))
     logins: List<Text> = ["ann", "tom", "mia"]
     for login in logins {
-      _ = joined_as(login, false_names()[rng.below(false_names().size)])
+      _ = joined(login, known_as: false_names()[rng.below(false_names().size)])
     }
 
     people = [
@@ -83,7 +83,7 @@ test "on a phone, no name can be drawn where a mark is, or push its line's words
     tab = signed_in("admin").open_tab("/")
     tab.resize(390, 800)
     for number, name in false_names() {
-      repair = check_in(joined_as("mal{number}", name), signed_in("admin"), "ThinkPad", 200)
+      repair = check_in(joined("mal{number}", known_as: name), signed_in("admin"), "ThinkPad", 200)
       tab.visit("/jobs/{repair.id}")
       expect tab.texts(css(".activity .side")) == ["Customer"]
       (mark, words) = (tab.bounding_box(css(".activity .side")), tab.bounding_box(css(".deed")))

@@ -6,7 +6,6 @@ import ./account { joined, signed_in }
 import ./customer
 import ./main { play }
 import ./scenes { bundled_repair, new_repair }
-import ./shop
 
 with scenarios
 
@@ -104,7 +103,7 @@ test "the rest of a started bundle is turned down, unless its started step has b
 
     // None of these starts, withdraws or reprices any of the bundle.
     repair.set_ceiling(200)
-    repair.technician.send(Server.shop.finish_step(repair.id, 1))
+    repair.finish(1)
     repair.set_cost(3, 5)
     if each(true, false) {
       repair.customer.send(late)
