@@ -1,5 +1,4 @@
 // What becomes of invitations when someone is disabled or demoted.
-import tasks
 import test_tabs
 import server/scenarios { TestClient, anonymous, checkpoint, set_peer, stored_rows, wait }
 import ./account { mailed_code, signed_in }
@@ -7,6 +6,7 @@ import ./main { play }
 import ./people { id_of, invited }
 import ./reset
 import ./roles { Role }
+import ./scenes { at_once }
 
 with scenarios, test_tabs
 
@@ -77,18 +77,15 @@ test "an invitation that a manager sends or upgrades just as they're dismissed i
       Server.people.invite("mia2", "mia2@example.com", :manager),
     )
 
-    (change, mias_turn) = (each(Change.disable, Change.make(:technician)), each(0, 1))
-    simulate(only: [], () => {
-      _ = tasks.map_index(2, turn => {
-        if turn == mias_turn {
-          _ = mia.post_call(last_try)
-        } else {
-          _ = change_account(admin, mia_id, change)
-        }
-      })
-
-      expect admin.send(Server.people.list()).all(it => it.role is :customer or not it.is_invited)
-    })
+    change = each(Change.disable, Change.make(:technician))
+    at_once(
+      () => { _ = mia.post_call(last_try) },
+      () => { _ = change_account(admin, mia_id, change) },
+      (_, _) => {
+        everyone = admin.send(Server.people.list())
+        expect everyone.all(it => it.role is :customer or not it.is_invited)
+      },
+    )
   })
 }
 

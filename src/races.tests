@@ -6,10 +6,9 @@ import ../share/money { Amount, Usd }
 import ../share/plan { Stage }
 import ./customer
 import ./event { Event }
-import ./jobs
 import ./main { play }
 import ./people { id_of }
-import ./scenes { Repair, bundled_repair, busy_repair, diagnosed_repair, new_repair }
+import ./scenes { Repair, at_once, bundled_repair, busy_repair, diagnosed_repair, new_repair }
 import ./shop
 
 with scenarios
@@ -19,25 +18,19 @@ test "if the ceiling is lowered just as a step is started, exactly one of them h
     repair = busy_repair()
     lowering = Server.customer.set_ceiling(repair.id, Edit<Amount>.of(200, 110))
     starting = Server.shop.start_step(repair.id, 2)
-    customers_turn = each(0, 1)
-    simulate(only: [], () => {
-      replies = tasks.map_index(2, turn => {
-        if turn == customers_turn {
-          repair.customer.post_call(lowering)
+    at_once(
+      () => repair.customer.post_call(lowering),
+      () => repair.technician.post_call(starting),
+      (to_customer, to_technician) => {
+        outcome = (repair.shown().plan.ceiling, repair.stages()[2])
+        if to_customer.status() == 200 {
+          expect outcome == (110, :waiting) and to_technician.contains("isn't cleared")
         } else {
-          repair.technician.post_call(starting)
+          expect outcome == (200, :started) and to_technician.status() == 200
+          expect to_customer.contains("already started $135.50 of work")
         }
-      })
-
-      (to_customer, to_technician) = (replies[customers_turn], replies[1 - customers_turn])
-      outcome = (repair.shown().plan.ceiling, repair.stages()[2])
-      if to_customer.status() == 200 {
-        expect outcome == (110, :waiting) and to_technician.contains("isn't cleared")
-      } else {
-        expect outcome == (200, :started) and to_technician.status() == 200
-        expect to_customer.contains("already started $135.50 of work")
-      }
-    })
+      },
+    )
   })
 }
 
@@ -46,24 +39,19 @@ test "if a job is stopped just as a step is started, exactly one of them happens
     repair = busy_repair()
     stopping = Server.customer.stop(repair.id, Seen<Usd>.of(105.50))
     starting = Server.shop.start_step(repair.id, 2)
-    customers_turn = each(0, 1)
-    simulate(only: [], () => {
-      replies = tasks.map_index(2, turn => {
-        if turn == customers_turn {
-          repair.customer.post_call(stopping)
+    at_once(
+      () => repair.customer.post_call(stopping),
+      () => repair.technician.post_call(starting),
+      (to_customer, to_technician) => {
+        expect (to_customer.status() == 200) != (to_technician.status() == 200)
+        outcome = (repair.shown().status, repair.stages()[2])
+        if to_customer.status() == 200 {
+          expect outcome == (:stopped, :dropped)
         } else {
-          repair.technician.post_call(starting)
+          expect outcome == (:open, :started)
         }
-      })
-
-      expect replies.count(reply => reply.status() == 200) == 1
-      outcome = (repair.shown().status, repair.stages()[2])
-      if replies[customers_turn].status() == 200 {
-        expect outcome == (:stopped, :dropped)
-      } else {
-        expect outcome == (:open, :started)
-      }
-    })
+      },
+    )
   })
 }
 
@@ -73,57 +61,43 @@ test "if a bundle is turned down just as it's started, exactly one of them happe
     repair.set_ceiling(280)
     refusing = Server.customer.turn_down(repair.id, 1, repair.terms(1))
     starting = Server.shop.start_step(repair.id, 1)
-    customers_turn = each(0, 1)
-    simulate(only: [], () => {
-      replies = tasks.map_index(2, turn => {
-        if turn == customers_turn {
-          repair.customer.post_call(refusing)
+    at_once(
+      () => repair.customer.post_call(refusing),
+      () => repair.technician.post_call(starting),
+      (to_customer, to_technician) => {
+        if to_customer.status() == 200 {
+          expect repair.stages() == [:finished, :turned_down, :turned_down, :cleared]
+          expect repair.totals() == (40, 50, 280) and to_technician.contains("has been turned down")
         } else {
-          repair.technician.post_call(starting)
+          expect repair.stages() == [:finished, :started, :cleared, :cleared]
+          expect repair.totals() == (190, 280, 280) and to_technician.status() == 200
+          expect to_customer.contains("has just been started")
         }
-      })
-
-      (to_customer, to_technician) = (replies[customers_turn], replies[1 - customers_turn])
-      if to_customer.status() == 200 {
-        expect repair.stages() == [:finished, :turned_down, :turned_down, :cleared]
-        expect repair.totals() == (40, 50, 280) and to_technician.contains("has been turned down")
-      } else {
-        expect repair.stages() == [:finished, :started, :cleared, :cleared]
-        expect repair.totals() == (190, 280, 280) and to_technician.status() == 200
-        expect to_customer.contains("has just been started")
-      }
-    })
+      },
+    )
   })
 }
 
 test "a step that's started just as its customer is disabled isn't billed after that" {
   play(() => {
     repair = busy_repair()
-    (tom, reading) = (repair.technician, Server.jobs.one(repair.id))
+    tom = repair.technician
     disabling = Server.people.set_disabled(id_of(tom, "ann"), true)
     starting = Server.shop.start_step(repair.id, 2)
-    disablers_turn = each(0, 1)
-    simulate(only: [], () => {
-      // Each has a reply, and the step's stage just after it.
-      outcomes = tasks.map_index(2, turn => {
-        reply = if turn == disablers_turn {
-          tom.post_call(disabling)
+
+    // Each gets a reply, and then reads the step's stage.
+    at_once(
+      () => (tom.post_call(disabling), repair.stages()[2]),
+      () => (tom.post_call(starting), repair.stages()[2]),
+      ((to_disabling, once_disabled), (to_starting, _)) => {
+        expect to_disabling.status() == 200 and repair.stages()[2] == once_disabled
+        if to_starting.status() == 200 {
+          expect once_disabled is :started
         } else {
-          tom.post_call(starting)
+          expect once_disabled is :cleared and to_starting.contains("This customer is disabled")
         }
-
-        (reply, tom.send(reading).plan.steps[2].stage)
-      })
-
-      ((to_disabling, once_disabled), (to_starting, _)) =
-        (outcomes[disablers_turn], outcomes[1 - disablers_turn])
-      expect to_disabling.status() == 200 and tom.send(reading).plan.steps[2].stage == once_disabled
-      if to_starting.status() == 200 {
-        expect once_disabled is :started
-      } else {
-        expect once_disabled is :cleared and to_starting.contains("This customer is disabled")
-      }
-    })
+      },
+    )
   })
 }
 
@@ -133,28 +107,22 @@ test "if a ceiling or a stop crosses a step that's added as done, exactly one of
     lowering = Server.customer.set_ceiling(repair.id, Edit<Amount>.of(200, 45))
     stopping = Server.customer.stop(repair.id, Seen<Usd>.of(40))
     adding = Server.shop.add_step(repair.id, "Cleaning", 10, "", is_done: true)
-    customers_turn = each(0, 1)
-    simulate(only: [], () => {
-      replies = tasks.map_index(2, turn => {
-        if turn != customers_turn {
-          repair.technician.post_call(adding)
+    ann = repair.customer
+    at_once(
+      () => if is_stopping { ann.post_call(stopping) } else { ann.post_call(lowering) },
+      () => repair.technician.post_call(adding),
+      (to_customer, to_technician) => {
+        expect (to_customer.status() == 200) != (to_technician.status() == 200)
+        outcome = (repair.shown().status, repair.totals())
+        if to_customer.status() != 200 {
+          expect outcome == (:open, (50, 50, 200))
         } else if is_stopping {
-          repair.customer.post_call(stopping)
+          expect outcome == (:stopped, (40, 40, 200))
         } else {
-          repair.customer.post_call(lowering)
+          expect outcome == (:open, (40, 40, 45))
         }
-      })
-
-      expect replies.count(reply => reply.status() == 200) == 1
-      outcome = (repair.shown().status, repair.totals())
-      if replies[customers_turn].status() != 200 {
-        expect outcome == (:open, (50, 50, 200))
-      } else if is_stopping {
-        expect outcome == (:stopped, (40, 40, 200))
-      } else {
-        expect outcome == (:open, (40, 40, 45))
-      }
-    })
+      },
+    )
   })
 }
 

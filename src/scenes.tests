@@ -1,6 +1,7 @@
 // What the scenes share: a job, and what its two people do with it. For its screen and its email,
 // see screens.tests and mailbox.tests.
 import calls { Edit, Seen }
+import tasks
 import test_tabs { BrowserTab }
 import server/scenarios { TestClient }
 import ../share/money { Amount, Usd }
@@ -172,3 +173,13 @@ pub fn Repair.suggested(self, typed: Str) -> List<(Text, Amount)> {
 pub fn Repair.customers_tab(self) -> BrowserTab { @customer.open_tab("/jobs/{@id}") }
 
 pub fn Repair.technicians_tab(self) -> BrowserTab { @technician.open_tab("/jobs/{@id}") }
+
+// Has two people act at once, in every order that the simulation finds, with either setting off
+// first. `check` is given what each of them returned.
+pub fn at_once<T>(one: concurrent fn() -> T, other: concurrent fn() -> T, check: fn(T, T)) {
+  ones_turn = each(0, 1)
+  simulate(only: [], () => {
+    results = tasks.map_index(2, turn => if turn == ones_turn { one() } else { other() })
+    check(results[ones_turn], results[1 - ones_turn])
+  })
+}
