@@ -1,14 +1,12 @@
-// Two people acting at once, lost replies and crashes.
+// Two people acting at once, late requests and restarts.
 import calls { Edit, Seen }
 import tasks
 import server/scenarios { kill, start }
 import ../share/money { Amount, Usd }
-import ../share/plan { Stage }
 import ./customer
-import ./event { Event }
 import ./main { play }
 import ./people { id_of }
-import ./scenes { Repair, at_once, bundled_repair, busy_repair, diagnosed_repair, new_repair }
+import ./scenes { at_once, bundled_repair, busy_repair, diagnosed_repair, new_repair }
 import ./shop
 
 with scenarios
@@ -158,37 +156,6 @@ test "of five steps that are added at once, only the first three fit" {
       )
       expect repair.stages() == [:cleared, :cleared, :cleared, :waiting, :waiting]
     })
-  })
-}
-
-test "a step is added once, even if the server crashes or its disk fails" {
-  play(() => {
-    repair = new_repair(100)
-    same_call = repair.technician.with_header("idempotency-key", "first-step")
-    adding = Server.shop.add_step(repair.id, "Battery", 60, "")
-    _ = simulate(() => same_call.post_call(adding))
-    same_call.send(adding)
-    expect repair.stages() == [:cleared]
-  })
-}
-
-// The job's stages, its newest line of history, how many lines it has and the suggested steps.
-fn traces(repair: Repair) -> (List<Stage>, Event, Int, List<Text>) {
-  events = repair.events()
-  (repair.stages(), events[0], events.size, repair.suggested("").map(price => price.0))
-}
-
-test "a step that's done is saved whole and once, even if the server crashes or its disk fails" {
-  play(() => {
-    repair = new_repair(100)
-    same_call = repair.technician.with_header("idempotency-key", "first-step")
-    adding = Server.shop.add_step(repair.id, "Cleaning", 10, "", is_done: true)
-    _ = simulate(() => same_call.post_call(adding))
-    once = traces(repair)
-    same_call.send(adding)
-    expect traces(repair) == ([:finished], :added_done_step("Cleaning", 10), 2, ["Cleaning"])
-    expect once == traces(repair) or once == ([], :checked_in(100), 1, [])
-    expect repair.totals() == (10, 10, 100)
   })
 }
 

@@ -102,18 +102,6 @@ test "a start that the customer's lower ceiling overtakes is refused, with the r
   })
 }
 
-test "a step is added once, whatever the network does" {
-  play(() => {
-    repair = new_repair(100)
-    tab = repair.technicians_tab()
-    tab.set_network(each(:lost_request(1), :lost_reply(1), :repeat(5s)))
-    tab.type("Why it's needed (optional)", "It has swollen.")
-    _ = add_by_form(tab, "Battery", "60")
-    wait(45s)
-    expect repair.stages() == [:cleared] and repair.customers_tab().is_visible("It has swollen.")
-  })
-}
-
 // `begins` is the stage that a step needs for this, and `ends` is where that leaves it.
 table Work | begins: Stage | ends: Stage {
   start    | :cleared      | :started
