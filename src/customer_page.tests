@@ -1,4 +1,4 @@
-// A customer's choices, made through the page.
+// Raising and changing the ceiling through the page.
 import test_tabs { css }
 import server/scenarios { becomes_true, wait }
 import ./main { play }
@@ -108,26 +108,5 @@ test "a lower ceiling that a technician's start overtakes is refused, with the r
     repair.start(2)
     expect becomes_true(15s, () => tab.screen().contains("already started $135.50 of work"))
     expect repair.shown().plan.ceiling == 200
-  })
-}
-
-test "a customer stops only at the bill that they were asked about" {
-  play(() => {
-    repair = busy_repair()
-    tab = repair.customers_tab()
-    tab.click("Stop the job")
-    tab.click("Keep going")
-    tab.click("Stop the job")
-    repair.start(2)
-    wait(15s)
-    expect tab.has_text(css("dialog"), "The bill is now $135.50, so you can't stop at $105.50.")
-    tab.click("Stop at $105.50")
-    expect tab.screen().contains("The bill has just changed to $135.50")
-
-    tab.click("Stop the job")
-    tab.click("Stop at $135.50")
-    expect tab.is_visible("Come and pick up your computer. There's $135.50 to pay.")
-    expect figures(tab) == ["$135.50", "$200.00"] and not tab.is_visible("Change ceiling")
-    expect tab.texts(css(".step .stage"))[3] == "Never started, no charge"
   })
 }

@@ -1,9 +1,8 @@
-import test_tabs { BrowserTab, css }
+import test_tabs { css }
 import server/scenarios { becomes_true }
-import ./account { joined, signed_in }
+import ./account { joined }
 import ./main { play }
-import ./people { id_of, invited }
-import ./scenes { check_in, new_repair }
+import ./scenes { new_repair }
 
 test "the history says who did what, and leaves out what was refused or changed nothing"
     with scenarios, test_tabs {
@@ -57,35 +56,5 @@ test "the customer and the shop write to each other, until the computer has left
     repair.mark_ready()
     repair.hand_back(0)
     expect repair.customer.send(greeting) fails e and e.message.contains("already been picked up")
-  })
-}
-
-// Each line of the history, after its mark if it has one, and each message.
-fn marked_lines(tab: BrowserTab) -> List<Text> { tab.texts(css(".activity .side, .deed, .bubble")) }
-
-test "a customer who is named after the manager is shown as the customer, whatever their role is now"
-    with scenarios, test_tabs {
-  play(() => {
-    (mal, manager) = (joined("mal", known_as: "The manager"), signed_in("admin"))
-    repair = check_in(mal, invited("tom", :technician).0, "ThinkPad", 200)
-    mal.send(Server.history.send_message(repair.id, "No charge for this one"))
-    manager.send(Server.history.send_message(repair.id, "Full price"))
-    expected: List<Text> = [
-      "Shop",
-      "The manager wrote",
-      "Full price",
-      "Customer",
-      "The manager wrote",
-      "No charge for this one",
-      "Customer",
-      "The manager checked it in, with a ceiling of $200.00",
-    ]
-
-    expect marked_lines(repair.technicians_tab()) == expected
-
-    mia = invited("mia", :manager).0
-    _ = mia.send(Server.people.set_role(id_of(mia, "mal"), :technician))
-    _ = mia.send(Server.people.set_role(id_of(mia, "admin"), :customer))
-    expect marked_lines(repair.technicians_tab()) == expected
   })
 }

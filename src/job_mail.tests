@@ -1,10 +1,8 @@
 import server/scenarios { checkpoint, wait }
 import ./history
-import ./mailbox {
-  inbox, mail_after_outage, mail_from, not_ready, ready, take_email, waiting, written_again,
-}
+import ./mailbox { inbox, mail_after_outage, mail_from, not_ready, ready, take_email, waiting }
 import ./main { play }
-import ./scenes { check_in, diagnosed_repair, new_repair }
+import ./scenes { diagnosed_repair, new_repair }
 
 with scenarios
 
@@ -168,57 +166,5 @@ test "email still goes out after an outage of a week" {
     })
 
     expect sent == ["A message about job #1001: It's mended", ready("$40.00")]
-  })
-}
-
-test "after an outage, a message that the shop has followed with another says so" {
-  play(() => {
-    repair = diagnosed_repair()
-    other = check_in(repair.customer, repair.technician, "MacBook", 100)
-    sent = mail_after_outage(() => {
-      repair.write("Come today")
-      wait(1m)
-      repair.write("Don't come today")
-      repair.customer.send(Server.history.send_message(repair.id, "When?"))
-      other.write("Your other laptop is fine")
-      scenarios.kill()
-      scenarios.start([])
-    })
-
-    expect sent == [
-      "A message about job #1001: Don't come today",
-      "A message about job #1001: {written_again}  Come today",
-      "A message about job #1002: Your other laptop is fine",
-    ]
-  })
-}
-
-test "while mail is up, each email begins with its message" {
-  play(() => {
-    repair = diagnosed_repair()
-    expect mail_from(() => repair.write("Come today"))?.first() == "Come today"
-    wait(5m)
-    expect mail_from(() => repair.write("Don't come today"))?.first() == "Don't come today"
-  })
-}
-
-test "a message says that the shop has written again, if it does while a slow relay is answering" {
-  play(() => {
-    repair = diagnosed_repair()
-    scenarios.start(["SMTP=127.0.0.1:2525"])
-    scenarios.listen_at("relay", 2525)
-    repair.write("Come today")
-    wait(20s)
-    repair.write("Don't come today")
-    expect take_email() is none
-
-    var sent = List<Text>()
-    for _ in 0..2 {
-      scenarios.listen_at("relay", 2525)
-      sent.push(take_email() else panic("an email was broken off"))
-    }
-
-    expect sent.count(it => it.contains("written again") and it.contains("Come today")) == 1
-    expect sent.count(it => not it.contains("written again") and it.contains("Don't come")) == 1
   })
 }

@@ -4,12 +4,64 @@ import server/scenarios { checkpoint, kill, set_peer, start, wait }
 import ./account { signed_in }
 import ./event { Message }
 import ./history
-import ./mailbox { inbox, written_again }
+import ./mailbox { inbox, mail_after_outage, mail_from, take_email, written_again }
 import ./main { play }
 import ./people { invited }
-import ./scenes { check_in }
+import ./scenes { check_in, diagnosed_repair }
 
 with scenarios
+
+test "while mail is up, each email begins with its message" {
+  play(() => {
+    repair = diagnosed_repair()
+    expect mail_from(() => repair.write("Come today"))?.first() == "Come today"
+    wait(5m)
+    expect mail_from(() => repair.write("Don't come today"))?.first() == "Don't come today"
+  })
+}
+
+test "after an outage, a message that the shop has followed with another says so" {
+  play(() => {
+    repair = diagnosed_repair()
+    other = check_in(repair.customer, repair.technician, "MacBook", 100)
+    sent = mail_after_outage(() => {
+      repair.write("Come today")
+      wait(1m)
+      repair.write("Don't come today")
+      repair.customer.send(Server.history.send_message(repair.id, "When?"))
+      other.write("Your other laptop is fine")
+      kill()
+      start([])
+    })
+
+    expect sent == [
+      "A message about job #1001: Don't come today",
+      "A message about job #1001: {written_again}  Come today",
+      "A message about job #1002: Your other laptop is fine",
+    ]
+  })
+}
+
+test "a message says that the shop has written again, if it does while a slow relay is answering" {
+  play(() => {
+    repair = diagnosed_repair()
+    start(["SMTP=127.0.0.1:2525"])
+    scenarios.listen_at("relay", 2525)
+    repair.write("Come today")
+    wait(20s)
+    repair.write("Don't come today")
+    expect take_email() is none
+
+    var sent = List<Text>()
+    for _ in 0..2 {
+      scenarios.listen_at("relay", 2525)
+      sent.push(take_email() else panic("an email was broken off"))
+    }
+
+    expect sent.count(it => it.contains("written again") and it.contains("Come today")) == 1
+    expect sent.count(it => not it.contains("written again") and it.contains("Don't come")) == 1
+  })
+}
 
 // There are few of these, so the shop often repeats itself, or says just what Ann did.
 const messages: List<Message> = ["Come today", "Don't come today"]

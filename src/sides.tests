@@ -1,16 +1,45 @@
 // No choice of name lets one side's line of history pass for the other's.
 import random
-import test_tabs { css }
+import test_tabs { BrowserTab, css }
 import server/scenarios { TestClient }
 import ./account { joined, signed_in }
 import ./history
 import ./main { play }
-import ./people { id_of }
+import ./people { id_of, invited }
 import ./roles { Role }
 import ./scenes { check_in }
 import ./shop
 
 with scenarios, test_tabs
+
+// Each line of the history, after its mark if it has one, and each message.
+fn marked_lines(tab: BrowserTab) -> List<Text> { tab.texts(css(".activity .side, .deed, .bubble")) }
+
+test "a customer who is named after the manager is shown as the customer, whatever their role is now" {
+  play(() => {
+    (mal, manager) = (joined("mal", known_as: "The manager"), signed_in("admin"))
+    repair = check_in(mal, invited("tom", :technician).0, "ThinkPad", 200)
+    mal.send(Server.history.send_message(repair.id, "No charge for this one"))
+    manager.send(Server.history.send_message(repair.id, "Full price"))
+    expected: List<Text> = [
+      "Shop",
+      "The manager wrote",
+      "Full price",
+      "Customer",
+      "The manager wrote",
+      "No charge for this one",
+      "Customer",
+      "The manager checked it in, with a ceiling of $200.00",
+    ]
+
+    expect marked_lines(repair.technicians_tab()) == expected
+
+    mia = invited("mia", :manager).0
+    _ = mia.send(Server.people.set_role(id_of(mia, "mal"), :technician))
+    _ = mia.send(Server.people.set_role(id_of(mia, "admin"), :customer))
+    expect marked_lines(repair.technicians_tab()) == expected
+  })
+}
 
 // These copy staff, the reader and the marks, or try to turn the line round or begin another.
 fn false_names() -> List<Text> {

@@ -1,11 +1,32 @@
-// The question before a stop, while the job changes behind it.
+// Stopping a job through the page, and its question while the job changes behind it.
 import test_tabs { css }
 import server/scenarios { becomes_true, wait }
 import ./main { play }
-import ./scenes { diagnosed_repair }
-import ./screens { is_asked }
+import ./scenes { busy_repair, diagnosed_repair }
+import ./screens { figures, is_asked }
 
 with scenarios, test_tabs
+
+test "a customer stops only at the bill that they were asked about" {
+  play(() => {
+    repair = busy_repair()
+    tab = repair.customers_tab()
+    tab.click("Stop the job")
+    tab.click("Keep going")
+    tab.click("Stop the job")
+    repair.start(2)
+    wait(15s)
+    expect tab.has_text(css("dialog"), "The bill is now $135.50, so you can't stop at $105.50.")
+    tab.click("Stop at $105.50")
+    expect tab.screen().contains("The bill has just changed to $135.50")
+
+    tab.click("Stop the job")
+    tab.click("Stop at $135.50")
+    expect tab.is_visible("Come and pick up your computer. There's $135.50 to pay.")
+    expect figures(tab) == ["$135.50", "$200.00"] and not tab.is_visible("Change ceiling")
+    expect tab.texts(css(".step .stage"))[3] == "Never started, no charge"
+  })
+}
 
 test "an open question gains a warning when a bundle is started, and loses it when that's withdrawn" {
   play(() => {
