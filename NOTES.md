@@ -26,7 +26,7 @@ Steps:
 11. A step keeps its place, its bundle and its wording, and its cost never goes up.
 12. Only a cleared step can be started, and work that's started stays started. A step that's finished, withdrawn, dropped or turned down stays so.
 13. A step is only added as already done if an ordinary step would be cleared in its place: nothing waits, and it fits in the room that's left, even if it's free. It's saved whole and finished, or nothing is saved.
-14. Work that was typed once is never added or charged for twice without a warning. If it may have been saved, the next press either counts as the earlier one or is stopped with that warning, even if its form has gone and come back. Once warned, the technician may press again to add another. Work that was plainly refused is added at the first press.
+14. Work that was typed once is never added or charged for twice without a warning. If it may have been saved, the next press either counts as the earlier one or is stopped with that warning, even if its form has gone and come back. Once warned, the technician may press again to add another. A step that was plainly refused is added at the first press.
 15. I can only turn down steps in line on an open job, and in a bundle all of those at once. That never changes my bill or my ceiling. I never pay for such a step, even if the technician starts it at the same moment: just one of us succeeds.
 
 Jobs:
@@ -73,7 +73,7 @@ The bench and the history:
 - Adding a step as already done is one line of history. So is turning down a step, and adding, withdrawing or turning down a bundle. Its amount is that of the steps that were added, withdrawn or turned down.
 
 Email:
-- A customer is emailed only when a new step or bundle makes their job wait, when the shop writes, when the computer is ready, and when the job is reopened. Further steps on a job that's already waiting send nothing.
+- A customer is emailed about a job only when a new step or bundle makes their job wait, when the shop writes, when the computer is ready, and when the job is reopened. Further steps on a job that's already waiting send nothing.
 - "Waiting for you" names the first step that waits, with the total that it would bring the work to. If that step is in a bundle, it names the bundle and counts all its steps in line, and doesn't call a started bundle unstarted. It ends "You can raise the ceiling, turn the work down, or stop the job.", or where a ceiling can't be that high, "You can write to us, turn the work down, or stop the job."
 - One of rule 21's emails that can't go yet, because it isn't true or the customer is disabled, is kept until the computer is picked up. It goes within ten minutes of when it can, and only once, however often it was called for meanwhile. A message to a disabled customer is never emailed, and stays on the job's page.
 - An email about a job is tried until the relay takes it, even if the relay has refused it. Late emails go in any order.
